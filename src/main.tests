@@ -1,0 +1,55 @@
+// These tests run the real main on a simulated network and clock.
+import tasks
+import server/scenarios { checkpoint, send_sigterm, write_bytes }
+
+with scenarios
+
+fn with_server(scenario: fn()) {
+  scenarios.run(main, settings: ["--listen", "127.0.0.1:8090"], scenario)
+}
+
+// Sends requests on the named connection, which stays open, and returns the replies.
+fn send(connection: Str, requests: Str) -> Text {
+  write_bytes(connection, "{requests}\n", 1s).bytes().utf8_lossy().trim_end()
+}
+
+test "callers share one furnace, and comments and blank lines get no reply" {
+  with_server(() => {
+    expect send("ann", "# The stock\n\nSTOCK nickel 5 Ni=100  # pellets\r") == "OK"
+    expect send("bo", "SHELF").starts_with("OK lines=1\nnickel on_shelf=5 ")
+  })
+}
+
+test "a refusal keeps the connection open, unless the line isn't a command" {
+  with_server(() => {
+    reply = write_bytes("ann", "SHELF now\nHELLO\nSTOCK nickel 5 Ni=100\n", 1s)
+    expect reply.bytes() == "ERR bad_arguments\nERR unknown_command\n"
+    expect reply.is_closed()
+    expect send("bo", "SHELF") == "OK lines=0"
+  })
+}
+
+test "a line that's too long closes the connection" {
+  with_server(() => {
+    reply = write_bytes("ann", "SHELF{" ".repeat(2_000)}\n", 1s)
+    expect reply.bytes() == "ERR line_too_long\n"
+    expect reply.is_closed()
+  })
+}
+
+test "when callers stock the same name at once, only one gets it" {
+  with_server(() => {
+    replies = simulate(only: [], () => tasks.map_index(3, i => send("{i}", "STOCK a 5 Ni=100")))
+    expect replies.sorted() == ["ERR name_taken", "ERR name_taken", "OK"]
+  })
+}
+
+test "a shutdown doesn't wait for an idle caller" {
+  with_server(() => {
+    expect send("ann", "SHELF") == "OK lines=0"
+    since = checkpoint()
+    send_sigterm()
+    expect since.exit_codes() == [0]
+    expect checkpoint().at - since.at < 1000
+  })
+}

@@ -1,0 +1,8 @@
+// Why a request was refused. The caller gets "ERR" and the case's name.
+pub type Refusal =
+  | unknown_command
+  | bad_arguments  // There are too many or too few, or one is malformed or out of range.
+  | unknown_element
+  | not_100_percent  // A material's elements don't add up to the whole.
+  | name_taken       // A material in stock already has that name.
+  | stock_full       // The stock has as many materials as it can list.

@@ -1,0 +1,31 @@
+// Helpers for the tests that work a furnace by its commands, with no server.
+import ./commands
+import ./furnace { Furnace }
+import ./protocol
+import ./queries
+
+// Returns the reply to one request. Unlike the server, this keeps whatever a refused command did.
+pub fn ask(edit furnace: Furnace, line: Str) -> Text {
+  reply = match protocol.parse(line) {
+    :query(query) => queries.answer(furnace, query)
+    :command(command) => commands.run(edit furnace, command)
+  } catch refusal {
+    "ERR {refusal.name}"
+  }
+
+  reply
+}
+
+// Runs requests that are separated by semicolons, and expects each to be accepted.
+pub fn run(edit furnace: Furnace, script: Str) {
+  for line in script.split(';') {
+    reply = ask(edit furnace, line)
+    if not reply.starts_with("OK") { panic("{line}: {reply}") }
+  }
+}
+
+pub fn furnace_after(script: Str) -> Furnace {
+  var furnace = Furnace()
+  run(edit furnace, script)
+  furnace
+}

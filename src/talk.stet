@@ -1,0 +1,53 @@
+// Handles one connection: it reads each line, carries it out, and sends the reply.
+import net
+import shared_state { SharedState }
+import server/listener
+import ./commands
+import ./furnace { Furnace }
+import ./protocol
+import ./queries
+
+// Every caller works the same furnace. A command edits a draft of it, which is dropped if the
+// command is refused.
+pub shared port SharedFurnace = SharedState<Furnace>
+
+const max_line_size = 1_024
+
+pub const options: listener.Options = listener.Options {
+  idle_timeout: 1h,  // A person at a terminal may stop to think.
+  request_read_timeout: 30s,
+  shutdown_timeout: 4s,
+}
+
+pub fn handle_connection(edit connection: listener.Connection) {
+  loop {
+    connection.mark_idle()  // A shutdown doesn't wait for a connection that is between requests.
+    line = connection.read_line(max_line_size)
+    (request, _comment) = line.cut('#')
+    if request.trim().is_empty() { continue }
+
+    reply = respond(request) catch refusal {
+      // The caller may be speaking another protocol, so its later lines mustn't run as commands.
+      if refusal is :unknown_command { return connection.send("ERR {refusal.name}\n") }
+      "ERR {refusal.name}"
+    }
+
+    connection.send("{reply}\n")
+  }
+}
+
+fn respond(line: [u8]) -> Text {
+  match protocol.parse(line) {
+    :query(query) => shared_state.read(SharedFurnace, furnace => queries.answer(furnace, query))
+    :command(command) =>
+      shared_state.change(SharedFurnace, (furnace, _) => commands.run(edit furnace, command))
+  }
+}
+
+pub fn send_goodbye(socket: net.Conn, reason: listener.EndReason) {
+  match reason {
+    :full => _ = Net.write(socket, "ERR busy\n")
+    :too_long => _ = Net.write(socket, "ERR line_too_long\n")
+    :draining | :idle | :stopped(_) | :closed | :aborted => {}
+  }
+}
