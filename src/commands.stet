@@ -6,6 +6,16 @@ import ./protocol { Command }
 pub fn run(edit furnace: Furnace, command: Command) -> Text {
   match command {
     :stock(name, composition, weight) => furnace.add_stock(name, composition, weight)
+    :pump(:chamber) => furnace.chamber.pump()
+    :pump(:lock) => furnace.chamber.pump_lock()
+    :argon(pressure) => furnace.chamber.backfill(pressure)
+    :vent => furnace.chamber.vent()
+    :open(door) => furnace.chamber.open(door)
+    :close(door) => furnace.chamber.close(door)
+    :wait(seconds) => {
+      furnace.wait(seconds)
+      return "OK time={furnace.time}"
+    }
   }
 
   "OK"

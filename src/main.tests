@@ -53,3 +53,14 @@ test "a shutdown doesn't wait for an idle caller" {
     expect checkpoint().at - since.at < 1000
   })
 }
+
+test "when callers open both doors at once, only one opens" {
+  with_server(() => {
+    replies =
+      simulate(only: [], () => tasks.map(["INNER", "OUTER"], door => send(door, "OPEN {door}")))
+    expect replies.sorted() == ["ERR other_door_open", "OK"]
+
+    opened = if replies[0] == "OK" { "inner" } else { "outer" }
+    expect send("ann", "STATUS").ends_with(" open_door={opened}")
+  })
+}

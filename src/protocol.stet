@@ -1,16 +1,27 @@
 // Parses a line into a request. README.md lists the commands.
 import ./amounts { Composition, Percent, Share, Weight }
+import ./chamber { Backfill, Door, Millibars }
 import ./elements { Element, element_count }
+import ./furnace { Seconds }
 import ./refusal { Refusal }
 import ./stock { Name, Portion }
 
 pub type Request = query(Query) | command(Command)
 
-pub type Query = | shelf
+pub type Query = shelf | status
 
-pub type Command = | stock(name: Name, composition: Composition, weight: Portion)
+pub type Command =
+  | stock(name: Name, composition: Composition, weight: Portion)
+  | pump(Space)
+  | argon(Backfill)
+  | vent
+  | open(Door)
+  | close(Door)
+  | wait(Seconds)
 
-type Verb = stock | shelf
+pub type Space = chamber | lock
+
+type Verb = stock | shelf | pump | argon | vent | open | close | wait | status
 
 pub fn parse(line: [u8]) -> Request {
   words = (line.utf8() else fail Refusal.unknown_command).words().list()
@@ -20,19 +31,24 @@ pub fn parse(line: [u8]) -> Request {
     (:stock, [name, weight, ..]) =>
       :command(:stock(parse_name(name), parse_composition(words[3..]), parse_portion(weight)))
     (:shelf, []) => :query(:shelf)
+    (:pump, [space]) => :command(:pump(valid(Space.from_name(space.lower_ascii()))))
+    (:argon, [pressure]) => :command(:argon(valid(Backfill.of(valid(Millibars.read(pressure))))))
+    (:vent, []) => :command(:vent)
+    (:open, [door]) => :command(:open(parse_door(door)))
+    (:close, [door]) => :command(:close(parse_door(door)))
+    (:wait, [seconds]) => :command(:wait(parse_seconds(seconds)))
+    (:status, []) => :query(:status)
     else => fail Refusal.bad_arguments
   }
 }
 
-fn parse_name(word: Str) -> Name { Name.of(word) else fail Refusal.bad_arguments }
+fn valid<T>(take argument: T?) -> T { argument else fail Refusal.bad_arguments }
 
-fn parse_portion(word: Str) -> Portion {
-  Portion.of(Weight.read(word) else fail Refusal.bad_arguments) else fail Refusal.bad_arguments
-}
-
-fn parse_percent(word: Str) -> Percent {
-  Percent.of(Share.read(word) else fail Refusal.bad_arguments) else fail Refusal.bad_arguments
-}
+fn parse_name(word: Str) -> Name { valid(Name.of(word)) }
+fn parse_door(word: Str) -> Door { valid(Door.from_name(word.lower_ascii())) }
+fn parse_seconds(word: Str) -> Seconds { valid(Seconds.of(valid(word.parse_digits(10)))) }
+fn parse_portion(word: Str) -> Portion { valid(Portion.of(valid(Weight.read(word)))) }
+fn parse_percent(word: Str) -> Percent { valid(Percent.of(valid(Share.read(word)))) }
 
 // Reads words such as "Fe=30 Cr=70".
 fn parse_composition(words: [Str]) -> Composition {

@@ -3,6 +3,10 @@ pub type Refusal =
   | unknown_command
   | bad_arguments  // There are too many or too few, or one is malformed or out of range.
   | unknown_element
-  | not_100_percent  // A material's elements don't add up to the whole.
-  | name_taken       // A material in stock already has that name.
-  | stock_full       // The stock has as many materials as it can list.
+  | not_100_percent     // A material's elements don't add up to the whole.
+  | name_taken          // A material in stock already has that name.
+  | stock_full          // The stock has as many materials as it can list.
+  | pressure_is_higher  // Argon can't lower the chamber's pressure.
+  | door_open           // The lock can't be pumped with a door open.
+  | other_door_open
+  | lock_not_pumped  // The inner door would let air into the chamber.
