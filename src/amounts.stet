@@ -1,4 +1,5 @@
 // Weights and compositions. They're exact decimals, so that the accounts balance to the last digit.
+import arrays
 import ./elements { element_count }
 
 // What a caller weighs out, in grams, to the milligram.
@@ -10,3 +11,26 @@ pub type Percent = Share where 0 <= it <= 100
 
 // Each element's share of a material.
 pub type Composition = [Percent; element_count]
+
+// A milligram times a part per million is a nanogram, so a Weight splits into its elements exactly.
+pub type Grams = Decimal(9)
+
+// The grams of each element.
+pub type Masses = [Grams; element_count]
+
+pub const no_masses: Masses = [0; element_count]
+
+pub fn in_grams(weight: Weight) -> Grams { Grams.units(weight.units * 1_000_000) }
+
+pub fn split(weight: Weight, composition: Composition) -> Masses {
+  claim every i in 0..element_count { result[i].units == weight.units * composition[i].units }
+  claim result.sum().units == weight.units * composition.sum(share => share.units)
+
+  arrays.map(composition, share => Grams.units(weight.units * share.units))
+}
+
+pub fn plus(a: Masses, b: Masses) -> Masses {
+  claim result.sum() == a.sum() + b.sum()
+
+  arrays.filled_by(i => a[i] + b[i])
+}

@@ -12,6 +12,9 @@ pub fn run(edit furnace: Furnace, command: Command) -> Text {
     :vent => furnace.chamber.vent()
     :open(door) => furnace.chamber.open(door)
     :close(door) => furnace.chamber.close(door)
+    :load(name, weight) => furnace.load(name, weight)
+    :unload => furnace.unload()
+    :drop => furnace.drop_load()
     :wait(seconds) => {
       furnace.wait(seconds)
       return "OK time={furnace.time}"

@@ -1,7 +1,11 @@
 // The whole furnace, and the rules that span its parts.
-import ./amounts { Composition }
-import ./chamber { Chamber }
+import ./amounts { Composition, Grams, in_grams }
+import ./chamber { Chamber, Door }
+import ./ledger { Ledger }
+import ./refusal { Refusal }
 import ./stock { Name, Portion, Stock }
+
+const capacity: Grams = 25_000
 
 // Other callers are held up while a stretch of time is simulated, so it has a limit.
 pub type Seconds = Int where 1 <= it <= 3_600
@@ -10,12 +14,41 @@ pub type Furnace {
   pub readonly time: Int = 0,  // Seconds since the heat began.
   pub chamber: Chamber = Chamber(),
   pub readonly stock: Stock = Stock(),
+  pub readonly ledger: Ledger = Ledger(),
 }
+  // The crucible is never overfilled, and has room for whatever is waiting in the lock.
+  claim @ledger.nanograms_in_crucible() + @stock.nanograms_in_lock() <= 25_000 * 1_000_000_000
 
 pub fn Furnace.new() -> Furnace { Furnace {} }
 
 pub fn Furnace.add_stock(edit self, name: Name, composition: Composition, weight: Portion) {
   @stock.add(name, composition, weight)
+}
+
+// ## Additions
+
+// How much more can be loaded.
+pub fn Furnace.room(self) -> Grams { capacity - @ledger.weight() - @stock.weight_in_lock() }
+
+fn Furnace.check_open(self, door: Door) {
+  if @chamber.open_door != door { fail Refusal.door_closed }
+}
+
+pub fn Furnace.load(edit self, name: Name, weight: Portion) {
+  @check_open(:outer)
+  if in_grams(weight) > @room() { fail Refusal.overfill }
+  @stock.load(name, weight)
+}
+
+pub fn Furnace.unload(edit self) {
+  @check_open(:outer)
+  @stock.unload()
+}
+
+pub fn Furnace.drop_load(edit self) {
+  @check_open(:inner)
+  if @stock.weight_in_lock() == 0 { fail Refusal.lock_empty }
+  @ledger.charge(@stock.use_load())
 }
 
 // ## Time

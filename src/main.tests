@@ -64,3 +64,11 @@ test "when callers open both doors at once, only one opens" {
     expect send("ann", "STATUS").ends_with(" open_door={opened}")
   })
 }
+
+test "when callers load at once, they can't overfill the crucible between them" {
+  with_server(() => {
+    expect send("ann", "STOCK nickel 90000 Ni=100\nOPEN OUTER") == "OK\nOK"
+    replies = simulate(only: [], () => tasks.map_index(3, i => send("{i}", "LOAD nickel 10000")))
+    expect replies.sorted() == ["ERR overfill", "OK", "OK"]
+  })
+}

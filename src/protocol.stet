@@ -8,7 +8,7 @@ import ./stock { Name, Portion }
 
 pub type Request = query(Query) | command(Command)
 
-pub type Query = shelf | status
+pub type Query = shelf | status | balance
 
 pub type Command =
   | stock(name: Name, composition: Composition, weight: Portion)
@@ -17,11 +17,27 @@ pub type Command =
   | vent
   | open(Door)
   | close(Door)
+  | load(name: Name, weight: Portion)
+  | unload
+  | drop
   | wait(Seconds)
 
 pub type Space = chamber | lock
 
-type Verb = stock | shelf | pump | argon | vent | open | close | wait | status
+type Verb =
+  | stock
+  | shelf
+  | pump
+  | argon
+  | vent
+  | open
+  | close
+  | load
+  | unload
+  | drop
+  | wait
+  | status
+  | balance
 
 pub fn parse(line: [u8]) -> Request {
   words = (line.utf8() else fail Refusal.unknown_command).words().list()
@@ -36,8 +52,12 @@ pub fn parse(line: [u8]) -> Request {
     (:vent, []) => :command(:vent)
     (:open, [door]) => :command(:open(parse_door(door)))
     (:close, [door]) => :command(:close(parse_door(door)))
+    (:load, [name, weight]) => :command(:load(parse_name(name), parse_portion(weight)))
+    (:unload, []) => :command(:unload)
+    (:drop, []) => :command(:drop)
     (:wait, [seconds]) => :command(:wait(parse_seconds(seconds)))
     (:status, []) => :query(:status)
+    (:balance, []) => :query(:balance)
     else => fail Refusal.bad_arguments
   }
 }

@@ -1,13 +1,16 @@
 // Answers the requests that only look at the furnace.
+import ./elements { Element }
 import ./furnace { Furnace }
+import ./ledger { Ledger, Place }
 import ./protocol { Query }
-import ./replies { listing, number, shares }
+import ./replies { listing, number, rounded, shares }
 import ./stock { Material }
 
 pub fn answer(furnace: Furnace, query: Query) -> Text {
   match query {
     :shelf => listing(furnace.stock.materials.map(material => shelf_line(material)))
     :status => status(furnace)
+    :balance => balance(furnace.ledger)
   }
 }
 
@@ -15,6 +18,9 @@ fn status(furnace: Furnace) -> Text {
   chamber = furnace.chamber
   readings = [
     "time={furnace.time}",
+    "solid={rounded(furnace.ledger.at(:solid).sum())}",
+    "melt={rounded(furnace.ledger.at(:melt).sum())}",
+    "in_lock={rounded(furnace.stock.weight_in_lock())}",
     "pressure={number(chamber.pressure())}",
     "pump={on_or_off(chamber.is_pumping)}",
     "lock_air={number(chamber.lock_air)}",
@@ -29,5 +35,16 @@ fn on_or_off(is_on: Bool) -> Str {
 }
 
 fn shelf_line(material: Material) -> Text {
-  "{material.name} on_shelf={number(material.on_shelf)} {shares(material.composition)}"
+  weights = "on_shelf={number(material.on_shelf)} in_lock={number(material.in_lock)}"
+  "{material.name} {weights} {shares(material.composition)}"
+}
+
+// Nothing is rounded here, so each line adds up exactly.
+fn balance(ledger: Ledger) -> Text {
+  listing(Element.all.filter_map(element => {
+    account = ledger.accounts[Int(element)]
+    if account.charged == 0 { return none }
+    places = Place.all.map(place => "{place.name}={number(account.at(place))}")
+    "{element.symbol} charged={number(account.charged)} {places.join(" ")}"
+  }))
 }

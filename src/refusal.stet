@@ -10,3 +10,8 @@ pub type Refusal =
   | door_open           // The lock can't be pumped with a door open.
   | other_door_open
   | lock_not_pumped  // The inner door would let air into the chamber.
+  | door_closed      // Loading and unloading need the outer door open, and dropping the inner one.
+  | unknown_material
+  | not_enough  // There's less of that material on the shelf.
+  | overfill    // The crucible couldn't hold that, with all that's in it and in the lock.
+  | lock_empty

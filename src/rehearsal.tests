@@ -29,3 +29,9 @@ pub fn furnace_after(script: Str) -> Furnace {
   run(edit furnace, script)
   furnace
 }
+
+// Takes a portion through the air lock, as in `add(edit furnace, "nickel 500")`.
+pub fn add(edit furnace: Furnace, portion: Str) {
+  run(edit furnace, "OPEN OUTER; LOAD {portion}; CLOSE OUTER; PUMP LOCK; WAIT 30")
+  run(edit furnace, "OPEN INNER; DROP; CLOSE INNER")
+}

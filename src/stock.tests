@@ -3,7 +3,7 @@ import ./rehearsal { ask, furnace_after, run }
 test "the shelf lists each material in the order that it was stocked" {
   var furnace = furnace_after("STOCK FeCr 2500.5 Cr=70 Fe=29.95 C=0.05; stock nickel 9000 Ni=100")
   expect ask(edit furnace, "SHELF")
-    == "OK lines=2\nFeCr on_shelf=2500.5 Fe=29.95 Cr=70 C=0.05\nnickel on_shelf=9000 Ni=100"
+    == "OK lines=2\nFeCr on_shelf=2500.5 in_lock=0 Fe=29.95 Cr=70 C=0.05\nnickel on_shelf=9000 in_lock=0 Ni=100"
 }
 
 test "a material that makes no sense is refused" {

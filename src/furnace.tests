@@ -1,0 +1,38 @@
+import ./rehearsal { add, ask, furnace_after, run }
+
+test "an addition is split into its elements with nothing rounded away" {
+  var furnace = furnace_after("STOCK FeCr 10 Cr=70.0001 Fe=29.9999")
+  add(edit furnace, "FeCr 1.001")
+  expect ask(edit furnace, "BALANCE") == """
+    OK lines=2
+    Fe charged=0.300298999 solid=0.300298999 melt=0 samples=0 vapor=0 gas=0 slag=0 ingot=0
+    Cr charged=0.700701001 solid=0.700701001 melt=0 samples=0 vapor=0 gas=0 slag=0 ingot=0
+    """
+  expect ask(edit furnace, "SHELF").contains("on_shelf=8.999 in_lock=0 ")
+}
+
+test "the crucible takes exactly 25 kg, counting what waits in the lock" {
+  var furnace = furnace_after("STOCK nickel 90000 Ni=100")
+  add(edit furnace, "nickel 20000")
+  run(edit furnace, "OPEN OUTER; LOAD nickel 3000")
+  expect ask(edit furnace, "LOAD nickel 2000.001") == "ERR overfill"
+  run(edit furnace, "LOAD nickel 2000; CLOSE OUTER; PUMP LOCK; WAIT 30; OPEN INNER; DROP")
+  expect ask(edit furnace, "STATUS").contains(" solid=25000 melt=0 in_lock=0 ")
+}
+
+test "only what's on the shelf can be loaded, and unloading puts it back" {
+  var furnace = furnace_after("STOCK nickel 100 Ni=100; OPEN OUTER; LOAD nickel 60")
+  expect ask(edit furnace, "LOAD nickel 40.001") == "ERR not_enough"
+  expect ask(edit furnace, "LOAD iron 1") == "ERR unknown_material"
+  run(edit furnace, "UNLOAD")
+  expect ask(edit furnace, "SHELF") == "OK lines=1\nnickel on_shelf=100 in_lock=0 Ni=100"
+}
+
+test "nothing passes through a closed door" {
+  var furnace = furnace_after("STOCK nickel 100 Ni=100; OPEN OUTER; LOAD nickel 60")
+  expect ask(edit furnace, "DROP") == "ERR door_closed"
+  run(edit furnace, "CLOSE OUTER; OPEN INNER")
+  expect ask(edit furnace, each("LOAD nickel 1", "UNLOAD")) == "ERR door_closed"
+  run(edit furnace, "DROP")
+  expect ask(edit furnace, "DROP") == "ERR lock_empty"
+}

@@ -1,0 +1,68 @@
+// Where each element's grams are. Nothing else can write these accounts, and once a gram has been
+// charged, it can only be moved from one place to another.
+import arrays
+import ./amounts { Grams, Masses }
+import ./elements { element_count }
+
+pub table Place | is_in_crucible: Bool {
+  solid         | true  // not yet melted, or frozen again
+  melt          | true
+  samples       | false
+  vapor         | false  // evaporated
+  gas           | false  // pumped away as carbon monoxide or nitrogen
+  slag          | false  // oxidized
+  ingot         | false
+}
+
+const place_count = 7
+
+// One element's account.
+pub type Account {
+  pub readonly charged: Grams = 0,
+  pub readonly places: [Grams; place_count] = [0; place_count],
+}
+  claim @places.sum() == @charged
+  claim every grams in @places { grams >= 0 }
+
+pub fn Account.at(self, place: Place) -> Grams { @places[Int(place)] }
+
+pub fn Account.in_crucible(self) -> Grams { @at(:solid) + @at(:melt) }
+
+fn Account.charge(edit self, grams: Grams) {
+  require grams >= 0
+
+  @charged += grams
+  @places[Int(Place.solid)] += grams
+}
+
+pub type Ledger { pub readonly accounts: [Account; element_count] = [Account {}; element_count] }
+
+pub fn Ledger.new() -> Ledger { Ledger {} }
+
+pub fn Ledger.at(self, place: Place) -> Masses {
+  arrays.map(@accounts, account => account.at(place))
+}
+
+pub fn Ledger.in_crucible(self) -> Masses {
+  arrays.map(@accounts, account => account.in_crucible())
+}
+
+// The same as `weight`, for claims, whose arithmetic can't overflow.
+pub spec fn Ledger.nanograms_in_crucible(self) -> Int {
+  @accounts.sum(account => account.at(:solid).units + account.at(:melt).units)
+}
+
+// The weight of all that's in the crucible.
+pub fn Ledger.weight(self) -> Grams {
+  claim result.units == @nanograms_in_crucible()
+
+  @accounts.sum(account => account.in_crucible())
+}
+
+// Puts solid metal in the crucible.
+pub fn Ledger.charge(edit self, masses: Masses) {
+  claim every i in 0..element_count { @accounts[i].charged == old @accounts[i].charged + masses[i] }
+  claim @nanograms_in_crucible() == old @nanograms_in_crucible() + masses.sum().units
+
+  for i, grams in masses { @accounts[i].charge(grams) }
+}
