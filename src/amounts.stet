@@ -1,6 +1,6 @@
 // Weights and compositions. They're exact decimals, so that the accounts balance to the last digit.
 import arrays
-import ./elements { element_count }
+import ./elements { Element, element_count }
 
 // What a caller weighs out, in grams, to the milligram.
 pub type Weight = Decimal(3)
@@ -33,4 +33,20 @@ pub fn plus(a: Masses, b: Masses) -> Masses {
   claim result.sum() == a.sum() + b.sum()
 
   arrays.filled_by(i => a[i] + b[i])
+}
+
+pub fn masses_by(grams_of: fn(Element) -> Grams) -> Masses {
+  arrays.filled_by(i => grams_of(Element.all[i]))
+}
+
+// ## For the physics, which works out its rates in floats
+
+pub fn as_float<D: Decimal>(value: D) -> F64 { F64(value.units) / F64(10.pow(D.places)) }
+
+// Rounds down. A share of 1 or more is all of it.
+pub fn part_of(grams: Grams, share: F64) -> Grams {
+  if share >= 1 { return grams }
+  Grams.units(
+    (F64(grams.units) * share).to_int(0, grams.units) else panic("a share is a number from 0 up")
+  )
 }

@@ -15,6 +15,7 @@ pub fn run(edit furnace: Furnace, command: Command) -> Text {
     :load(name, weight) => furnace.load(name, weight)
     :unload => furnace.unload()
     :drop => furnace.drop_load()
+    :power(power) => furnace.power = power
     :wait(seconds) => {
       furnace.wait(seconds)
       return "OK time={furnace.time}"

@@ -1,7 +1,9 @@
 // The whole furnace, and the rules that span its parts.
 import ./amounts { Composition, Grams, in_grams }
 import ./chamber { Chamber, Door }
+import ./heat { Power }
 import ./ledger { Ledger }
+import ./melting
 import ./refusal { Refusal }
 import ./stock { Name, Portion, Stock }
 
@@ -12,6 +14,8 @@ pub type Seconds = Int where 1 <= it <= 3_600
 
 pub type Furnace {
   pub readonly time: Int = 0,  // Seconds since the heat began.
+  pub power: Power = 0,
+  pub readonly temperature: F64 = heat.room_temperature,
   pub chamber: Chamber = Chamber(),
   pub readonly stock: Stock = Stock(),
   pub readonly ledger: Ledger = Ledger(),
@@ -48,6 +52,7 @@ pub fn Furnace.unload(edit self) {
 pub fn Furnace.drop_load(edit self) {
   @check_open(:inner)
   if @stock.weight_in_lock() == 0 { fail Refusal.lock_empty }
+  @temperature = heat.after_adding(@temperature, @ledger.weight(), @stock.weight_in_lock())
   @ledger.charge(@stock.use_load())
 }
 
@@ -60,4 +65,9 @@ pub fn Furnace.wait(edit self, seconds: Seconds) {
 fn Furnace.pass_second(edit self) {
   @time += 1
   @chamber.pass_second()
+
+  solid_before = @ledger.at(:solid).sum()
+  melting.pass_second(edit @ledger, @temperature)
+  melted = solid_before - @ledger.at(:solid).sum()
+  @temperature = heat.after_second(@temperature, @power, @ledger.weight(), melted)
 }

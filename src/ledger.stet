@@ -35,6 +35,13 @@ fn Account.charge(edit self, grams: Grams) {
   @places[Int(Place.solid)] += grams
 }
 
+fn Account.move(edit self, from: Place, to: Place, grams: Grams) {
+  require 0 <= grams <= @at(from)
+
+  @places[Int(from)] -= grams
+  @places[Int(to)] += grams
+}
+
 pub type Ledger { pub readonly accounts: [Account; element_count] = [Account {}; element_count] }
 
 pub fn Ledger.new() -> Ledger { Ledger {} }
@@ -65,4 +72,18 @@ pub fn Ledger.charge(edit self, masses: Masses) {
   claim @nanograms_in_crucible() == old @nanograms_in_crucible() + masses.sum().units
 
   for i, grams in masses { @accounts[i].charge(grams) }
+}
+
+// Whether this could be what's left of an earlier ledger, with nothing added since.
+pub spec fn Ledger.is_left_of(self, earlier: Ledger) -> Bool {
+  @nanograms_in_crucible() <= earlier.nanograms_in_crucible()
+    and every i in 0..element_count { @accounts[i].charged == earlier.accounts[i].charged }
+}
+
+// What has left the crucible never comes back.
+pub fn Ledger.move(edit self, from: Place, to: Place, masses: Masses) {
+  require from.is_in_crucible
+  claim @is_left_of(old self)
+
+  for i, grams in masses { @accounts[i].move(from, to, grams) }
 }

@@ -3,6 +3,7 @@ import ./amounts { Composition, Percent, Share, Weight }
 import ./chamber { Backfill, Door, Millibars }
 import ./elements { Element, element_count }
 import ./furnace { Seconds }
+import ./heat { Kilowatts, Power }
 import ./refusal { Refusal }
 import ./stock { Name, Portion }
 
@@ -20,6 +21,7 @@ pub type Command =
   | load(name: Name, weight: Portion)
   | unload
   | drop
+  | power(Power)
   | wait(Seconds)
 
 pub type Space = chamber | lock
@@ -35,6 +37,7 @@ type Verb =
   | load
   | unload
   | drop
+  | power
   | wait
   | status
   | balance
@@ -55,6 +58,7 @@ pub fn parse(line: [u8]) -> Request {
     (:load, [name, weight]) => :command(:load(parse_name(name), parse_portion(weight)))
     (:unload, []) => :command(:unload)
     (:drop, []) => :command(:drop)
+    (:power, [power]) => :command(:power(valid(Power.of(valid(Kilowatts.read(power))))))
     (:wait, [seconds]) => :command(:wait(parse_seconds(seconds)))
     (:status, []) => :query(:status)
     (:balance, []) => :query(:balance)

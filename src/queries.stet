@@ -2,6 +2,7 @@
 import ./elements { Element }
 import ./furnace { Furnace }
 import ./ledger { Ledger, Place }
+import ./melting
 import ./protocol { Query }
 import ./replies { listing, number, rounded, shares }
 import ./stock { Material }
@@ -18,6 +19,9 @@ fn status(furnace: Furnace) -> Text {
   chamber = furnace.chamber
   readings = [
     "time={furnace.time}",
+    "power={number(furnace.power)}",
+    "temperature={furnace.temperature.to_fixed(0)}",
+    "liquidus={melting.liquidus(furnace.ledger.in_crucible())?.to_fixed(0) else "none"}",
     "solid={rounded(furnace.ledger.at(:solid).sum())}",
     "melt={rounded(furnace.ledger.at(:melt).sum())}",
     "in_lock={rounded(furnace.stock.weight_in_lock())}",

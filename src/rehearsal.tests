@@ -35,3 +35,16 @@ pub fn add(edit furnace: Furnace, portion: Str) {
   run(edit furnace, "OPEN OUTER; LOAD {portion}; CLOSE OUTER; PUMP LOCK; WAIT 30")
   run(edit furnace, "OPEN INNER; DROP; CLOSE INNER")
 }
+
+// A furnace with 20 kg of an alloy, which is held molten under vacuum at about 1550 °C.
+pub fn molten(alloy: Str) -> Furnace {
+  var furnace = furnace_after("STOCK charge 20000 {alloy}")
+  add(edit furnace, "charge 20000")
+  run(edit furnace, "PUMP CHAMBER; WAIT 300; POWER 40")
+  while furnace.temperature < 1550 { run(edit furnace, "WAIT 1") }
+
+  run(edit furnace, "POWER 13")
+  while furnace.ledger.at(:solid).sum() > 0 { run(edit furnace, "WAIT 1") }
+
+  furnace
+}
