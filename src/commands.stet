@@ -5,6 +5,7 @@ import ./protocol { Command }
 // Returns the reply.
 pub fn run(edit furnace: Furnace, command: Command) -> Text {
   match command {
+    :new_heat(seed) => furnace = Furnace(seed)
     :stock(name, composition, weight) => furnace.add_stock(name, composition, weight)
     :pump(:chamber) => furnace.chamber.pump()
     :pump(:lock) => furnace.chamber.pump_lock()

@@ -1,8 +1,9 @@
 // The whole furnace, and the rules that span its parts.
-import ./amounts { Composition, Grams, in_grams }
+import ./amounts { as_float, Composition, Grams, in_grams }
 import ./chamber { Chamber, Door }
 import ./heat { Power }
 import ./ledger { Ledger }
+import ./losses { Conditions, Quirks }
 import ./melting
 import ./refusal { Refusal }
 import ./stock { Name, Portion, Stock }
@@ -19,11 +20,16 @@ pub type Furnace {
   pub chamber: Chamber = Chamber(),
   pub readonly stock: Stock = Stock(),
   pub readonly ledger: Ledger = Ledger(),
+  quirks: Quirks,
 }
   // The crucible is never overfilled, and has room for whatever is waiting in the lock.
   claim @ledger.nanograms_in_crucible() + @stock.nanograms_in_lock() <= 25_000 * 1_000_000_000
 
-pub fn Furnace.new() -> Furnace { Furnace {} }
+pub const default_seed: u32 = 1
+
+pub fn Furnace.new(seed: u32 = default_seed) -> Furnace {
+  Furnace { quirks: losses.quirks_for(seed) }
+}
 
 pub fn Furnace.add_stock(edit self, name: Name, composition: Composition, weight: Portion) {
   @stock.add(name, composition, weight)
@@ -70,4 +76,15 @@ fn Furnace.pass_second(edit self) {
   melting.pass_second(edit @ledger, @temperature)
   melted = solid_before - @ledger.at(:solid).sum()
   @temperature = heat.after_second(@temperature, @power, @ledger.weight(), melted)
+
+  conditions = @conditions()
+  losses.pass_second(edit @ledger, conditions, @quirks)
+}
+
+fn Furnace.conditions(self) -> Conditions {
+  Conditions {
+    temperature: @temperature,
+    pressure: as_float(@chamber.pressure()),
+    air: as_float(@chamber.air),
+  }
 }

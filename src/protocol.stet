@@ -2,7 +2,7 @@
 import ./amounts { Composition, Percent, Share, Weight }
 import ./chamber { Backfill, Door, Millibars }
 import ./elements { Element, element_count }
-import ./furnace { Seconds }
+import ./furnace { default_seed, Seconds }
 import ./heat { Kilowatts, Power }
 import ./refusal { Refusal }
 import ./stock { Name, Portion }
@@ -12,6 +12,7 @@ pub type Request = query(Query) | command(Command)
 pub type Query = shelf | status | balance
 
 pub type Command =
+  | new_heat(seed: u32)
   | stock(name: Name, composition: Composition, weight: Portion)
   | pump(Space)
   | argon(Backfill)
@@ -27,6 +28,7 @@ pub type Command =
 pub type Space = chamber | lock
 
 type Verb =
+  | new
   | stock
   | shelf
   | pump
@@ -47,6 +49,8 @@ pub fn parse(line: [u8]) -> Request {
   [first, ..] = words else fail Refusal.unknown_command
   verb = Verb.from_name(first.lower_ascii()) else fail Refusal.unknown_command
   match (verb, words[1..]) {
+    (:new, []) => :command(:new_heat(default_seed))
+    (:new, [seed]) => :command(:new_heat(valid(u32.of(valid(seed.parse_digits(10))))))
     (:stock, [name, weight, ..]) =>
       :command(:stock(parse_name(name), parse_composition(words[3..]), parse_portion(weight)))
     (:shelf, []) => :query(:shelf)
