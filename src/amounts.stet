@@ -39,6 +39,18 @@ pub fn masses_by(grams_of: fn(Element) -> Grams) -> Masses {
   arrays.filled_by(i => grams_of(Element.all[i]))
 }
 
+// Each share is rounded to the nearest part per million. Returns none if there's nothing there.
+pub fn composition_of(masses: Masses) -> Composition? {
+  total = masses.sum()
+  if total == 0 { return none }
+  arrays.map(masses, grams => percent_of(grams, total))
+}
+
+fn percent_of(grams: Grams, total: Grams) -> Percent {
+  whole: Share = 100
+  whole.mul_div(grams.units, total.units, :half_even) else panic("a part is within its whole")
+}
+
 // ## For the physics, which works out its rates in floats
 
 pub fn as_float<D: Decimal>(value: D) -> F64 { F64(value.units) / F64(10.pow(D.places)) }

@@ -21,6 +21,11 @@ pub fn run(edit furnace: Furnace, command: Command) -> Text {
       furnace.wait(seconds)
       return "OK time={furnace.time}"
     }
+    :sample => {
+      sample = furnace.take_sample()
+      number = furnace.lab.samples.size
+      return "OK sample={number} taken_at={sample.taken_at} due_at={sample.due_at()}"
+    }
   }
 
   "OK"

@@ -1,7 +1,8 @@
 // The whole furnace, and the rules that span its parts.
-import ./amounts { as_float, Composition, Grams, in_grams }
+import ./amounts { as_float, Composition, composition_of, Grams, in_grams }
 import ./chamber { Chamber, Door }
 import ./heat { Power }
+import ./lab { Lab, Sample, sample_weight }
 import ./ledger { Ledger }
 import ./losses { Conditions, Quirks }
 import ./melting
@@ -20,6 +21,7 @@ pub type Furnace {
   pub chamber: Chamber = Chamber(),
   pub readonly stock: Stock = Stock(),
   pub readonly ledger: Ledger = Ledger(),
+  pub readonly lab: Lab = Lab(),
   quirks: Quirks,
 }
   // The crucible is never overfilled, and has room for whatever is waiting in the lock.
@@ -60,6 +62,17 @@ pub fn Furnace.drop_load(edit self) {
   if @stock.weight_in_lock() == 0 { fail Refusal.lock_empty }
   @temperature = heat.after_adding(@temperature, @ledger.weight(), @stock.weight_in_lock())
   @ledger.charge(@stock.use_load())
+}
+
+// ## Samples
+
+pub fn Furnace.take_sample(edit self) -> Sample {
+  analysis = composition_of(@ledger.in_crucible()) else fail Refusal.crucible_empty
+  if @ledger.at(:solid).sum() > 0 { fail Refusal.not_molten }
+  if @ledger.weight() <= sample_weight { fail Refusal.too_little_melt }
+  sample = @lab.send(analysis, @time)
+  @ledger.take_sample(sample_weight)
+  sample
 }
 
 // ## Time

@@ -1,7 +1,7 @@
 // Where each element's grams are. Nothing else can write these accounts, and once a gram has been
 // charged, it can only be moved from one place to another.
 import arrays
-import ./amounts { Grams, Masses }
+import ./amounts { as_float, Grams, Masses, part_of }
 import ./elements { element_count }
 
 pub table Place | is_in_crucible: Bool {
@@ -86,4 +86,13 @@ pub fn Ledger.move(edit self, from: Place, to: Place, masses: Masses) {
   claim @is_left_of(old self)
 
   for i, grams in masses { @accounts[i].move(from, to, grams) }
+}
+
+// Takes the same share of each element in the melt.
+pub fn Ledger.take_sample(edit self, weight: Grams) {
+  claim @is_left_of(old self)
+
+  melt = @at(:melt)
+  share = as_float(weight) / as_float(melt.sum())
+  @move(:melt, :samples, arrays.map(melt, grams => part_of(grams, share)))
 }

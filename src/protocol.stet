@@ -9,7 +9,7 @@ import ./stock { Name, Portion }
 
 pub type Request = query(Query) | command(Command)
 
-pub type Query = shelf | status | balance
+pub type Query = shelf | status | balance | result(sample: Int)
 
 pub type Command =
   | new_heat(seed: u32)
@@ -24,6 +24,7 @@ pub type Command =
   | drop
   | power(Power)
   | wait(Seconds)
+  | sample
 
 pub type Space = chamber | lock
 
@@ -41,6 +42,8 @@ type Verb =
   | drop
   | power
   | wait
+  | sample
+  | result
   | status
   | balance
 
@@ -64,6 +67,8 @@ pub fn parse(line: [u8]) -> Request {
     (:drop, []) => :command(:drop)
     (:power, [power]) => :command(:power(valid(Power.of(valid(Kilowatts.read(power))))))
     (:wait, [seconds]) => :command(:wait(parse_seconds(seconds)))
+    (:sample, []) => :command(:sample)
+    (:result, [sample]) => :query(:result(valid(sample.parse_digits(10))))
     (:status, []) => :query(:status)
     (:balance, []) => :query(:balance)
     else => fail Refusal.bad_arguments

@@ -4,6 +4,7 @@ import ./furnace { Furnace }
 import ./ledger { Ledger, Place }
 import ./melting
 import ./protocol { Query }
+import ./refusal { Refusal }
 import ./replies { listing, number, rounded, shares }
 import ./stock { Material }
 
@@ -12,7 +13,14 @@ pub fn answer(furnace: Furnace, query: Query) -> Text {
     :shelf => listing(furnace.stock.materials.map(material => shelf_line(material)))
     :status => status(furnace)
     :balance => balance(furnace.ledger)
+    :result(sample) => lab_result(furnace, sample)
   }
+}
+
+fn lab_result(furnace: Furnace, sample_number: Int) -> Text {
+  sample = furnace.lab.samples.get(sample_number - 1) else fail Refusal.unknown_sample
+  analysis = sample.result_at(furnace.time) else fail Refusal.result_pending
+  "OK taken_at={sample.taken_at} {shares(analysis)}"
 }
 
 fn status(furnace: Furnace) -> Text {

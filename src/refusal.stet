@@ -15,3 +15,9 @@ pub type Refusal =
   | not_enough  // There's less of that material on the shelf.
   | overfill    // The crucible couldn't hold that, with all that's in it and in the lock.
   | lock_empty
+  | crucible_empty
+  | not_molten       // Some of what's in the crucible is solid.
+  | too_little_melt  // A sample would take all of it.
+  | lab_full         // The lab has had as many samples as it takes in one heat.
+  | unknown_sample
+  | result_pending

@@ -1,0 +1,30 @@
+// The samples that have been sent for analysis. Only this module can see a result before it's due.
+import ./amounts { Composition, Grams }
+import ./refusal { Refusal }
+
+pub const sample_weight: Grams = 50
+pub const max_samples = 200  // This quota bounds the server's memory.
+const delay = 300
+
+pub type Sample { pub readonly taken_at: Int, analysis: Composition }
+
+pub fn Sample.due_at(self) -> Int { @taken_at + delay }
+
+// The melt's composition when the sample was taken, or none if the lab is still at work.
+pub fn Sample.result_at(self, now: Int) -> Composition? {
+  claim (result is none) == (now - @taken_at < 5 * 60)
+
+  if now >= @due_at() { @analysis } else { none }
+}
+
+// Samples are numbered from 1.
+pub type Lab { pub readonly samples: List<Sample> = [] }
+
+pub fn Lab.new() -> Lab { Lab {} }
+
+pub fn Lab.send(edit self, analysis: Composition, now: Int) -> Sample {
+  if @samples.size >= max_samples { fail Refusal.lab_full }
+  sample = Sample { taken_at: now, analysis }
+  @samples.push(sample)
+  sample
+}
