@@ -22,6 +22,10 @@ pub const no_masses: Masses = [0; element_count]
 
 pub fn in_grams(weight: Weight) -> Grams { Grams.units(weight.units * 1_000_000) }
 
+pub fn weighed(grams: Grams) -> Weight {
+  Weight.from_decimal(grams, :half_even) else panic("a Weight has the wider range")
+}
+
 pub fn split(weight: Weight, composition: Composition) -> Masses {
   claim every i in 0..element_count { result[i].units == weight.units * composition[i].units }
   claim result.sum().units == weight.units * composition.sum(share => share.units)

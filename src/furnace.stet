@@ -1,6 +1,7 @@
 // The whole furnace, and the rules that span its parts.
-import ./amounts { as_float, Composition, composition_of, Grams, in_grams }
+import ./amounts { as_float, Composition, composition_of, Grams, in_grams, weighed }
 import ./chamber { Chamber, Door }
+import ./estimator { Estimator }
 import ./heat { Power }
 import ./lab { Lab, Sample, sample_weight }
 import ./ledger { Ledger }
@@ -22,6 +23,7 @@ pub type Furnace {
   pub readonly stock: Stock = Stock(),
   pub readonly ledger: Ledger = Ledger(),
   pub readonly lab: Lab = Lab(),
+  pub readonly estimator: Estimator = Estimator(),
   quirks: Quirks,
 }
   // The crucible is never overfilled, and has room for whatever is waiting in the lock.
@@ -61,7 +63,9 @@ pub fn Furnace.drop_load(edit self) {
   @check_open(:inner)
   if @stock.weight_in_lock() == 0 { fail Refusal.lock_empty }
   @temperature = heat.after_adding(@temperature, @ledger.weight(), @stock.weight_in_lock())
-  @ledger.charge(@stock.use_load())
+  masses = @stock.use_load()
+  @ledger.charge(masses)
+  @estimator.note_addition(masses)
 }
 
 // ## Samples
@@ -72,7 +76,17 @@ pub fn Furnace.take_sample(edit self) -> Sample {
   if @ledger.weight() <= sample_weight { fail Refusal.too_little_melt }
   sample = @lab.send(analysis, @time)
   @ledger.take_sample(sample_weight)
+  @estimator.note_sample(weighed(@ledger.weight()))
   sample
+}
+
+// The composition that the furnace believes it has now, or none if the crucible is empty.
+pub fn Furnace.estimate(self) -> Composition? { composition_of(@estimator.masses()) }
+
+fn Furnace.collect_results(edit self) {
+  while @lab.samples.get(@estimator.basis)?.result_at(@time) is some(analysis) {
+    @estimator.learn(analysis)
+  }
 }
 
 // ## Time
@@ -85,13 +99,15 @@ fn Furnace.pass_second(edit self) {
   @time += 1
   @chamber.pass_second()
 
+  conditions = @conditions()
   solid_before = @ledger.at(:solid).sum()
-  melting.pass_second(edit @ledger, @temperature)
+  melting.pass_second(edit @ledger, conditions.temperature)
+  losses.pass_second(edit @ledger, conditions, @quirks)
   melted = solid_before - @ledger.at(:solid).sum()
   @temperature = heat.after_second(@temperature, @power, @ledger.weight(), melted)
 
-  conditions = @conditions()
-  losses.pass_second(edit @ledger, conditions, @quirks)
+  @estimator.note_second(conditions)
+  @collect_results()
 }
 
 fn Furnace.conditions(self) -> Conditions {

@@ -9,7 +9,7 @@ import ./stock { Name, Portion }
 
 pub type Request = query(Query) | command(Command)
 
-pub type Query = shelf | status | balance | result(sample: Int)
+pub type Query = shelf | status | balance | result(sample: Int) | estimate
 
 pub type Command =
   | new_heat(seed: u32)
@@ -44,6 +44,7 @@ type Verb =
   | wait
   | sample
   | result
+  | estimate
   | status
   | balance
 
@@ -69,6 +70,7 @@ pub fn parse(line: [u8]) -> Request {
     (:wait, [seconds]) => :command(:wait(parse_seconds(seconds)))
     (:sample, []) => :command(:sample)
     (:result, [sample]) => :query(:result(valid(sample.parse_digits(10))))
+    (:estimate, []) => :query(:estimate)
     (:status, []) => :query(:status)
     (:balance, []) => :query(:balance)
     else => fail Refusal.bad_arguments

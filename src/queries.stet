@@ -14,7 +14,15 @@ pub fn answer(furnace: Furnace, query: Query) -> Text {
     :status => status(furnace)
     :balance => balance(furnace.ledger)
     :result(sample) => lab_result(furnace, sample)
+    :estimate => estimate(furnace)
   }
+}
+
+fn estimate(furnace: Furnace) -> Text {
+  composition = shares(furnace.estimate() else fail Refusal.crucible_empty)
+  basis = furnace.estimator.basis
+  if basis == 0 { return "OK sample=none age=none {composition}" }
+  "OK sample={basis} age={furnace.time - furnace.lab.samples[basis - 1].taken_at} {composition}"
 }
 
 fn lab_result(furnace: Furnace, sample_number: Int) -> Text {

@@ -1,6 +1,6 @@
 // Helpers for the tests that work a furnace by its commands, with no server.
 import ./commands
-import ./furnace { Furnace }
+import ./furnace { default_seed, Furnace }
 import ./protocol
 import ./queries
 
@@ -37,8 +37,8 @@ pub fn add(edit furnace: Furnace, portion: Str) {
 }
 
 // A furnace with 20 kg of an alloy, which is held molten under vacuum at about 1550 °C.
-pub fn molten(alloy: Str) -> Furnace {
-  var furnace = furnace_after("STOCK charge 20000 {alloy}")
+pub fn molten(alloy: Str, seed: u32 = default_seed) -> Furnace {
+  var furnace = furnace_after("NEW {seed}; STOCK charge 20000 {alloy}")
   add(edit furnace, "charge 20000")
   run(edit furnace, "PUMP CHAMBER; WAIT 300; POWER 40")
   while furnace.temperature < 1550 { run(edit furnace, "WAIT 1") }

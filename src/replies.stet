@@ -1,5 +1,5 @@
 // How values are written in replies.
-import ./amounts { Composition, Grams, Weight }
+import ./amounts { Composition, Grams, weighed }
 import ./elements { Element }
 
 // A reply of several lines says first how many follow.
@@ -13,9 +13,7 @@ pub fn listing(lines: [Text]) -> Text {
 pub fn number<D: Decimal>(value: D) -> Text { value.text().without_trailing_zeros() }
 
 // To the milligram.
-pub fn rounded(grams: Grams) -> Text {
-  number(Weight.from_decimal(grams, :half_even) else panic("a Weight has the wider range"))
-}
+pub fn rounded(grams: Grams) -> Text { number(weighed(grams)) }
 
 // Leaves out the elements that aren't there.
 pub fn shares(composition: Composition) -> Text {
