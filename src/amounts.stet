@@ -51,6 +51,9 @@ pub fn composition_of(masses: Masses) -> Composition? {
 }
 
 fn percent_of(grams: Grams, total: Grams) -> Percent {
+  require 0 <= grams <= total and total > 0
+  claim 2 * (result.units * total.units - 1_000_000 * grams.units).abs() <= total.units
+
   whole: Share = 100
   whole.mul_div(grams.units, total.units, :half_even) else panic("a part is within its whole")
 }

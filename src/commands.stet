@@ -1,6 +1,8 @@
 // Carries out the requests that change the furnace.
+import ./amounts { composition_of }
 import ./furnace { Furnace }
 import ./protocol { Command }
+import ./replies { rounded, shares }
 
 // Returns the reply.
 pub fn run(edit furnace: Furnace, command: Command) -> Text {
@@ -26,7 +28,24 @@ pub fn run(edit furnace: Furnace, command: Command) -> Text {
       number = furnace.lab.samples.size
       return "OK sample={number} taken_at={sample.taken_at} due_at={sample.due_at()}"
     }
+    :target(target) => furnace.target = target
+    :pour(is_overridden) => {
+      furnace.pour(is_overridden)
+      return ingot_report(furnace)
+    }
   }
 
   "OK"
+}
+
+// What was really poured, which may not be what the furnace believed.
+fn ingot_report(furnace: Furnace) -> Text {
+  ingot = furnace.ledger.at(:ingot)
+  composition = composition_of(ingot) else panic("an empty crucible isn't poured")
+  verdict = match furnace.target {
+    none => "none"
+    some(target) => if target.allows(composition) { "yes" } else { "no" }
+  }
+
+  "OK weight={rounded(ingot.sum())} within_limits={verdict} {shares(composition)}"
 }

@@ -2,6 +2,7 @@
 import ./amounts { as_float, Composition, composition_of, Grams, in_grams, weighed }
 import ./chamber { Chamber, Door }
 import ./estimator { Estimator }
+import ./elements { element_count }
 import ./heat { Power }
 import ./lab { Lab, Sample, sample_weight }
 import ./ledger { Ledger }
@@ -9,8 +10,10 @@ import ./losses { Conditions, Quirks }
 import ./melting
 import ./refusal { Refusal }
 import ./stock { Name, Portion, Stock }
+import ./target { Target }
 
 const capacity: Grams = 25_000
+const pouring_superheat = 50.0  // How far above its liquidus a melt has to be, to fill the mold.
 
 // Other callers are held up while a stretch of time is simulated, so it has a limit.
 pub type Seconds = Int where 1 <= it <= 3_600
@@ -19,6 +22,7 @@ pub type Furnace {
   pub readonly time: Int = 0,  // Seconds since the heat began.
   pub power: Power = 0,
   pub readonly temperature: F64 = heat.room_temperature,
+  pub target: Target? = none,
   pub chamber: Chamber = Chamber(),
   pub readonly stock: Stock = Stock(),
   pub readonly ledger: Ledger = Ledger(),
@@ -28,6 +32,10 @@ pub type Furnace {
 }
   // The crucible is never overfilled, and has room for whatever is waiting in the lock.
   claim @ledger.nanograms_in_crucible() + @stock.nanograms_in_lock() <= 25_000 * 1_000_000_000
+
+  // Metal comes in only by a drop, and reaches the ingot only by a pour.
+  claim every method except [drop_load] { @ledger.has_charge_of(old @ledger) }
+  claim every method except [pour] { @ledger.has_ingot_of(old @ledger) }
 
 pub const default_seed: u32 = 1
 
@@ -62,6 +70,7 @@ pub fn Furnace.unload(edit self) {
 pub fn Furnace.drop_load(edit self) {
   @check_open(:inner)
   if @stock.weight_in_lock() == 0 { fail Refusal.lock_empty }
+  if @ledger.at(:ingot).sum() > 0 { fail Refusal.already_poured }
   @temperature = heat.after_adding(@temperature, @ledger.weight(), @stock.weight_in_lock())
   masses = @stock.use_load()
   @ledger.charge(masses)
@@ -81,12 +90,49 @@ pub fn Furnace.take_sample(edit self) -> Sample {
 }
 
 // The composition that the furnace believes it has now, or none if the crucible is empty.
-pub fn Furnace.estimate(self) -> Composition? { composition_of(@estimator.masses()) }
+pub fn Furnace.estimate(self) -> Composition? {
+  if @ledger.weight() == 0 { none } else { composition_of(@estimator.masses()) }
+}
 
 fn Furnace.collect_results(edit self) {
   while @lab.samples.get(@estimator.basis)?.result_at(@time) is some(analysis) {
     @estimator.learn(analysis)
   }
+}
+
+// ## Pouring
+
+// Why the metal can't be poured at all.
+pub fn Furnace.obstacle(self) -> Refusal? {
+  liquidus = melting.liquidus(@ledger.in_crucible()) else return :crucible_empty
+  if @ledger.at(:solid).sum() > 0 { return :not_molten }
+  if @temperature < liquidus + pouring_superheat { :too_cold } else { none }
+}
+
+// Why the furnace can't vouch for the composition. The override sets these aside.
+pub fn Furnace.doubts(self) -> List<Refusal> {
+  var doubts = List<Refusal>()
+  if @target is none { doubts.push(:no_target) }
+  if @estimator.basis == 0 { doubts.push(:no_result) }
+  if @target is some(target) and not (@estimate() is some(estimate) and target.allows(estimate)) {
+    doubts.push(:outside_limits)
+  }
+
+  doubts
+}
+
+pub fn Furnace.pour(edit self, is_overridden: Bool) {
+  spec is_within_limits = old @target is some(target)
+    and old @estimate() is some(estimate)
+    and every i in 0..element_count { target.limits[i].low <= estimate[i] <= target.limits[i].high }
+  spec is_vouched_for = is_within_limits and old @estimator.basis != 0
+
+  claim succeeds == (old @obstacle() is none and (is_vouched_for or is_overridden))
+
+  if @obstacle() is some(obstacle) { fail obstacle }
+  if not is_overridden and @doubts().first() is some(doubt) { fail doubt }
+  @ledger.pour()
+  @power = 0
 }
 
 // ## Time

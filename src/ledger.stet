@@ -70,19 +70,29 @@ pub fn Ledger.weight(self) -> Grams {
 pub fn Ledger.charge(edit self, masses: Masses) {
   claim every i in 0..element_count { @accounts[i].charged == old @accounts[i].charged + masses[i] }
   claim @nanograms_in_crucible() == old @nanograms_in_crucible() + masses.sum().units
+  claim @has_ingot_of(old self)
 
   for i, grams in masses { @accounts[i].charge(grams) }
 }
 
-// Whether this could be what's left of an earlier ledger, with nothing added since.
+// Whether this could be what's left of an earlier ledger, with nothing added or poured since.
 pub spec fn Ledger.is_left_of(self, earlier: Ledger) -> Bool {
   @nanograms_in_crucible() <= earlier.nanograms_in_crucible()
-    and every i in 0..element_count { @accounts[i].charged == earlier.accounts[i].charged }
+    and @has_charge_of(earlier)
+    and @has_ingot_of(earlier)
+}
+
+pub spec fn Ledger.has_charge_of(self, other: Ledger) -> Bool {
+  every i in 0..element_count { @accounts[i].charged == other.accounts[i].charged }
+}
+
+pub spec fn Ledger.has_ingot_of(self, other: Ledger) -> Bool {
+  every i in 0..element_count { @accounts[i].at(:ingot) == other.accounts[i].at(:ingot) }
 }
 
 // What has left the crucible never comes back.
 pub fn Ledger.move(edit self, from: Place, to: Place, masses: Masses) {
-  require from.is_in_crucible
+  require from.is_in_crucible and to is not :ingot
   claim @is_left_of(old self)
 
   for i, grams in masses { @accounts[i].move(from, to, grams) }
@@ -95,4 +105,10 @@ pub fn Ledger.take_sample(edit self, weight: Grams) {
   melt = @at(:melt)
   share = as_float(weight) / as_float(melt.sum())
   @move(:melt, :samples, arrays.map(melt, grams => part_of(grams, share)))
+}
+
+pub fn Ledger.pour(edit self) {
+  claim @nanograms_in_crucible() <= old @nanograms_in_crucible() and @has_charge_of(old self)
+
+  for i, grams in @at(:melt) { @accounts[i].move(:melt, :ingot, grams) }
 }

@@ -72,3 +72,13 @@ test "when callers load at once, they can't overfill the crucible between them" 
     expect replies.sorted() == ["ERR overfill", "OK", "OK"]
   })
 }
+
+test "when callers pour at once, there's one ingot" {
+  with_server(() => {
+    charge = "STOCK nickel 900 Ni=100\nOPEN OUTER\nLOAD nickel 900\nCLOSE OUTER\nOPEN INNER\nDROP"
+    expect send("ann", "{charge}\nPOWER 40\nWAIT 500").ends_with("OK time=500")
+    replies = simulate(only: [], () => tasks.map_index(2, i => send("{i}", "POUR OVERRIDE")))
+    expect replies.sorted()[0] == "ERR crucible_empty"
+    expect replies.sorted()[1].ends_with(" within_limits=none Ni=100")
+  })
+}

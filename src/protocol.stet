@@ -6,10 +6,11 @@ import ./furnace { default_seed, Seconds }
 import ./heat { Kilowatts, Power }
 import ./refusal { Refusal }
 import ./stock { Name, Portion }
+import ./target { Limits, Target }
 
 pub type Request = query(Query) | command(Command)
 
-pub type Query = shelf | status | balance | result(sample: Int) | estimate
+pub type Query = shelf | status | balance | result(sample: Int) | estimate | ready
 
 pub type Command =
   | new_heat(seed: u32)
@@ -25,6 +26,8 @@ pub type Command =
   | power(Power)
   | wait(Seconds)
   | sample
+  | target(Target)
+  | pour(is_overridden: Bool)
 
 pub type Space = chamber | lock
 
@@ -45,6 +48,9 @@ type Verb =
   | sample
   | result
   | estimate
+  | target
+  | ready
+  | pour
   | status
   | balance
 
@@ -71,6 +77,10 @@ pub fn parse(line: [u8]) -> Request {
     (:sample, []) => :command(:sample)
     (:result, [sample]) => :query(:result(valid(sample.parse_digits(10))))
     (:estimate, []) => :query(:estimate)
+    (:target, [_, ..]) => :command(:target(parse_target(words[1..])))
+    (:ready, []) => :query(:ready)
+    (:pour, []) => :command(:pour(false))
+    (:pour, [word]) if word.lower_ascii() == "override" => :command(:pour(true))
     (:status, []) => :query(:status)
     (:balance, []) => :query(:balance)
     else => fail Refusal.bad_arguments
@@ -91,6 +101,22 @@ fn parse_composition(words: [Str]) -> Composition {
   for element, value in parse_by_element(words) { composition[Int(element)] = parse_percent(value) }
 
   composition
+}
+
+// Reads words such as "Ni=50.. Cr=17..21 O=..0.003".
+fn parse_target(words: [Str]) -> Target {
+  var limits = [Limits {}; element_count]
+  for element, value in parse_by_element(words) { limits[Int(element)] = parse_limits(value) }
+
+  Target { limits }
+}
+
+fn parse_limits(range: Str) -> Limits {
+  (from, some(to)) = range.cut_text("..") else fail Refusal.bad_arguments
+  low: Percent = if from.is_empty() { 0 } else { parse_percent(from) }
+  high: Percent = if to.is_empty() { 100 } else { parse_percent(to) }
+  if range == ".." or low > high { fail Refusal.bad_arguments }
+  Limits { low, high }
 }
 
 // Splits each word into an element and its value. No element may be given twice.

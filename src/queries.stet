@@ -15,7 +15,26 @@ pub fn answer(furnace: Furnace, query: Query) -> Text {
     :balance => balance(furnace.ledger)
     :result(sample) => lab_result(furnace, sample)
     :estimate => estimate(furnace)
+    :ready => readiness(furnace)
   }
+}
+
+fn readiness(furnace: Furnace) -> Text {
+  var reasons = furnace.doubts()
+  if furnace.obstacle() is some(obstacle) { reasons.insert(0, obstacle) }
+  if reasons.is_empty() { return "OK ready=yes" }
+
+  var reply = "OK ready=no why={reasons.map(reason => reason.name).join(",")}"
+  if furnace.target is some(target) and furnace.estimate() is some(composition) {
+    reply.add(symbols("low", target.too_low(composition)))
+    reply.add(symbols("high", target.too_high(composition)))
+  }
+
+  reply
+}
+
+fn symbols(label: Str, elements: [Element]) -> Text {
+  if elements.is_empty() { "" } else { " {label}={elements.map(it => it.symbol).join(",")}" }
 }
 
 fn estimate(furnace: Furnace) -> Text {

@@ -21,3 +21,8 @@ pub type Refusal =
   | lab_full         // The lab has had as many samples as it takes in one heat.
   | unknown_sample
   | result_pending
+  | too_cold  // The melt is too close to freezing to pour.
+  | no_target
+  | no_result  // No sample backs the estimate yet.
+  | outside_limits
+  | already_poured
