@@ -22,6 +22,15 @@ pub fn Estimator.new() -> Estimator { Estimator {} }
 
 pub fn Estimator.masses(self) -> Masses { @believed.in_crucible() }
 
+// What the crucible would hold after an addition, if these conditions lasted for so long.
+pub fn Estimator.forecast(self, added: Masses, conditions: Conditions, seconds: Int) -> Masses {
+  var ledger = copy @believed
+  ledger.charge(added)
+  for _ in 0..seconds { apply(edit ledger, :second(conditions)) }
+
+  ledger.in_crucible()
+}
+
 pub fn Estimator.note_second(edit self, conditions: Conditions) { @note(:second(conditions)) }
 pub fn Estimator.note_addition(edit self, masses: Masses) { @note(:added(masses)) }
 pub fn Estimator.note_sample(edit self, weight_left: Weight) { @note(:sampled(weight_left)) }

@@ -11,6 +11,7 @@ import ./melting
 import ./refusal { Refusal }
 import ./stock { Name, Portion, Stock }
 import ./target { Target }
+import ./trim { Situation, Trim }
 
 const capacity: Grams = 25_000
 const pouring_superheat = 50.0  // How far above its liquidus a melt has to be, to fill the mold.
@@ -77,7 +78,7 @@ pub fn Furnace.drop_load(edit self) {
   @estimator.note_addition(masses)
 }
 
-// ## Samples
+// ## Samples and trims
 
 pub fn Furnace.take_sample(edit self) -> Sample {
   analysis = composition_of(@ledger.in_crucible()) else fail Refusal.crucible_empty
@@ -98,6 +99,21 @@ fn Furnace.collect_results(edit self) {
   while @lab.samples.get(@estimator.basis)?.result_at(@time) is some(analysis) {
     @estimator.learn(analysis)
   }
+}
+
+pub fn Furnace.propose_trim(self, seconds_to_pour: Seconds) -> Trim {
+  if @estimate() is none { fail Refusal.crucible_empty }
+  situation = Situation {
+    estimator: @estimator,
+    conditions: @conditions(),
+    seconds_to_pour,
+    in_lock: @stock.masses_in_lock(),
+    materials: @stock.materials,
+    room: @room(),
+    target: @target else fail Refusal.no_target,
+  }
+
+  trim.propose(situation) else fail Refusal.no_trim
 }
 
 // ## Pouring

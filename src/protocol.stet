@@ -8,9 +8,18 @@ import ./refusal { Refusal }
 import ./stock { Name, Portion }
 import ./target { Limits, Target }
 
+const default_seconds_to_pour = 180
+
 pub type Request = query(Query) | command(Command)
 
-pub type Query = shelf | status | balance | result(sample: Int) | estimate | ready
+pub type Query =
+  | shelf
+  | status
+  | balance
+  | result(sample: Int)
+  | estimate
+  | ready
+  | trim(seconds_to_pour: Seconds)
 
 pub type Command =
   | new_heat(seed: u32)
@@ -49,6 +58,7 @@ type Verb =
   | result
   | estimate
   | target
+  | trim
   | ready
   | pour
   | status
@@ -78,6 +88,8 @@ pub fn parse(line: [u8]) -> Request {
     (:result, [sample]) => :query(:result(valid(sample.parse_digits(10))))
     (:estimate, []) => :query(:estimate)
     (:target, [_, ..]) => :command(:target(parse_target(words[1..])))
+    (:trim, []) => :query(:trim(default_seconds_to_pour))
+    (:trim, [seconds]) => :query(:trim(parse_seconds(seconds)))
     (:ready, []) => :query(:ready)
     (:pour, []) => :command(:pour(false))
     (:pour, [word]) if word.lower_ascii() == "override" => :command(:pour(true))

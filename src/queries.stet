@@ -1,6 +1,6 @@
 // Answers the requests that only look at the furnace.
 import ./elements { Element }
-import ./furnace { Furnace }
+import ./furnace { Furnace, Seconds }
 import ./ledger { Ledger, Place }
 import ./melting
 import ./protocol { Query }
@@ -16,7 +16,20 @@ pub fn answer(furnace: Furnace, query: Query) -> Text {
     :result(sample) => lab_result(furnace, sample)
     :estimate => estimate(furnace)
     :ready => readiness(furnace)
+    :trim(seconds_to_pour) => proposal(furnace, seconds_to_pour)
   }
+}
+
+fn proposal(furnace: Furnace, seconds_to_pour: Seconds) -> Text {
+  trim = furnace.propose_trim(seconds_to_pour)
+  var additions = List<Text>()
+  for at, weight in trim.weights {
+    if weight > 0 {
+      additions.push("{furnace.stock.materials[at].name}:{number(weight)}")
+    }
+  }
+
+  "OK add={if additions.is_empty() { "none" } else { additions.join(",") }} {shares(trim.expected)}"
 }
 
 fn readiness(furnace: Furnace) -> Text {

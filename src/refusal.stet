@@ -26,3 +26,4 @@ pub type Refusal =
   | no_result  // No sample backs the estimate yet.
   | outside_limits
   | already_poured
+  | no_trim  // No additions were found that are in stock, fit, and meet the limits.

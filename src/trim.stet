@@ -1,0 +1,175 @@
+// Proposes the additions that would bring the estimated composition within its limits.
+//
+// A linear program picks them, from what a gram of each material would leave in the melt. That's
+// only approximate, so each answer is tried on the full forecast, whose error corrects the next.
+import arrays
+import ./amounts {
+  as_float, Composition, composition_of, Grams, in_grams, Masses, plus, split, weighed, Weight,
+}
+import ./elements { element_count }
+import ./estimator { Estimator }
+import ./losses { Conditions }
+import ./simplex { Constraint }
+import ./stock { Material }
+import ./target { Limits, Target }
+
+// All that a trim may be based on. The true accounts aren't part of it.
+pub data Situation {
+  estimator: read Estimator,
+  conditions: Conditions,
+  seconds_to_pour: Int,
+  in_lock: Masses,  // This is counted as if it had been dropped.
+  materials: [Material],
+  room: Grams,
+  target: Target,
+}
+
+// There's a weight for each material, which is 0 for those that aren't needed.
+pub data Trim { weights: List<Weight>, expected: Composition }
+
+const max_rounds = 20
+
+// Returns none if it finds nothing that would work.
+pub fn propose(situation: Situation) -> Trim? {
+  claim if result is some(trim) {
+    situation.can_load(trim.weights) and situation.target.allows(trim.expected)
+  }
+
+  var weights = List.filled(situation.materials.size, Weight.units(0)), yields = List<Amounts>()
+  for round in 0..max_rounds {
+    outcome = situation.forecast(situation.masses_of(weights))
+    expected = try composition_of(outcome)
+    if situation.can_load(weights) and situation.target.allows(expected) {
+      return Trim { weights, expected }
+    }
+
+    if round == 0 { yields = situation.yields(untrimmed: outcome) }
+    model = Model.through(outcome, weights, yields)
+    weights = try model.solve(situation, allowance: allowance_per_round * F64(round))
+  }
+
+  none
+}
+
+pub fn Situation.can_load(self, weights: [Weight]) -> Bool {
+  weights.size == @materials.size
+    and in_grams(weights.sum()) <= @room
+    and every i, weight in weights { 0 <= weight <= @materials[i].on_shelf }
+}
+
+fn Situation.masses_of(self, weights: [Weight]) -> Masses {
+  var masses = amounts.no_masses
+  for i, material in @materials {
+    masses = plus(masses, split(weights[i], material.composition))
+  }
+
+  masses
+}
+
+fn Situation.forecast(self, added: Masses) -> Masses {
+  @estimator.forecast(plus(@in_lock, added), @conditions, @seconds_to_pour)
+}
+
+// ## The linear model
+
+type Amounts = [F64; element_count]
+
+// What each gram of each material would leave in the melt, found by trying a little of it.
+fn Situation.yields(self, untrimmed: Masses) -> List<Amounts> {
+  probe = weighed(untrimmed.sum()).div(100, :floor) + 0.001
+  @materials.map(material => {
+    trimmed = @forecast(split(probe, material.composition))
+    arrays.filled_by(i => as_float(trimmed[i] - untrimmed[i]) / as_float(probe))
+  })
+}
+
+// The grams of each element at the pour are `start`, plus each material's weight times its yield.
+data Model { start: Amounts, yields: [Amounts] }
+
+// The model that's exactly right about what these weights lead to.
+fn Model.through(outcome: Masses, weights: [Weight], yields: [Amounts]) -> Model {
+  var start = arrays.map(outcome, grams => as_float(grams))
+  for at, yield in yields {
+    for i in 0..element_count { start[i] -= as_float(weights[at]) * yield[i] }
+  }
+
+  Model { start, yields }
+}
+
+// Weights are rounded to the milligram, which could keep an answer just outside a limit or the
+// crucible. So each round asks for this many more grams to spare.
+const allowance_per_round = 0.0002
+
+// A composition is rounded too, so a share that's this far outside a limit still meets it.
+const rounding_slack = 0.3e-6
+
+// To be a whole margin inside one limit is worth adding this share of the melt's weight.
+const margin_worth = 0.05
+
+// One end of an element's limits. `inward` is 1 for a lower end and -1 for an upper one.
+data Edge { element: Int, share: F64, inward: F64, margin: F64 }
+
+// Each edge has to be met. It also has a variable, after the materials', for how far short of its
+// margin the answer falls, in grams of additions that the shortfall is as bad as.
+fn Model.solve(self, situation: Situation, allowance: F64) -> List<Weight>? {
+  edges = edges_of(situation.target)
+  material_count = @yields.size
+  count = material_count + edges.size
+  var constraints = List<Constraint>()
+  for at, edge in edges {
+    constraints.push(@inside(edge, -rounding_slack, allowance, count))
+    if edge.margin == 0 { continue }
+    var aim = @inside(edge, edge.margin, 0, count)
+    aim.coefficients[material_count + at] = edge.margin / margin_worth
+    constraints.push(aim)
+  }
+
+  constraints.push(at_most(as_float(situation.room) - allowance, count, i => i < material_count))
+  for at, material in situation.materials {
+    constraints.push(at_most(as_float(material.on_shelf), count, i => i == at))
+  }
+
+  solution = try simplex.least_total(count, constraints)
+  solution[..material_count].map(
+    grams => Weight.from_float(grams, :half_even) else panic("it fits in the crucible")
+  )
+}
+
+// Requires an element's share to be inside an edge by `distance`, with `spare` grams left over.
+fn Model.inside(self, edge: Edge, distance: F64, spare: F64, count: Size) -> Constraint {
+  share = edge.share + edge.inward * distance
+  var coefficients = @yields.map(yield => edge.inward * excess(yield, edge.element, share))
+  coefficients.grow_to(count, 0)
+  Constraint { coefficients, at_least: spare - edge.inward * excess(@start, edge.element, share) }
+}
+
+// How many grams more of an element there are than would make up this share.
+fn excess(grams: Amounts, element: Int, share: F64) -> F64 { grams[element] - share * grams.sum() }
+
+fn at_most(limit: F64, count: Size, is_included: fn(Int) -> Bool) -> Constraint {
+  coefficients = List.filled_by(count, i => if is_included(i) { -1.0 } else { 0.0 })
+  Constraint { coefficients, at_least: -limit }
+}
+
+fn edges_of(target: Target) -> List<Edge> {
+  var edges = List<Edge>()
+  for element, limits in target.limits {
+    margin = margin_percent(limits) / 100
+    if limits.low > 0 {
+      edges.push(Edge { element, share: as_float(limits.low) / 100, inward: 1, margin })
+    }
+
+    if limits.high < 100 {
+      edges.push(Edge { element, share: as_float(limits.high) / 100, inward: -1, margin })
+    }
+  }
+
+  edges
+}
+
+// The estimate is never quite right, so a trim aims a quarter of the way into the limits, or a
+// quarter of a percent if that's less. Limits with no top count as ending at twice their bottom.
+fn margin_percent(limits: Limits) -> F64 {
+  width = limits.high - limits.low
+  min(as_float(if limits.high == 100 { min(width, limits.low) } else { width }) / 4, 0.25)
+}

@@ -1,0 +1,125 @@
+import random
+import ./amounts { Share }
+import ./elements { Element }
+import ./furnace { Furnace }
+import ./rehearsal { add, ask, furnace_after, molten, run }
+
+// A kilogram of cold metal, which loses nothing, so that trims can be worked out by hand.
+fn cold(alloy: Str, script: Str) -> Furnace {
+  var furnace = furnace_after("STOCK charge 1000 {alloy}; {script}")
+  add(edit furnace, "charge 1000")
+  furnace
+}
+
+test "a trim aims a margin inside the limits, allowing for its own weight" {
+  var furnace = cold("Ni=100", "STOCK FeCr 900 Fe=30 Cr=70; TARGET Cr=9.75..15")
+  expect ask(edit furnace, "TRIM") == "OK add=FeCr:166.667 Ni=85.7143 Fe=4.2857 Cr=10"
+}
+
+test "a melt within its limits needs nothing" {
+  var furnace = cold("Ni=90 Cr=10", "STOCK chromium 900 Cr=100; TARGET Cr=10..15")
+  expect ask(edit furnace, "TRIM") == "OK add=none Ni=90 Cr=10"
+}
+
+test "too much of an element is diluted, and what that thins out is made up" {
+  var furnace = cold("Ni=80 Cr=18 Cu=2", "STOCK nickel 9000 Ni=100; STOCK chromium 900 Cr=100")
+  run(edit furnace, "TARGET Cr=17.75..20 Cu=1..1")
+  expect ask(edit furnace, "TRIM").ends_with(" Ni=81 Cr=18 Cu=1")
+}
+
+test "a richer material is used only as far as what comes with it allows" {
+  var furnace = cold("Ni=100", "STOCK dirty 900 Cr=95 C=5; STOCK lean 900 Ni=50 Cr=50")
+  run(edit furnace, "TARGET Cr=9.75..15 C=..0.1")
+  expect ask(edit furnace, "TRIM").starts_with("OK add=dirty:18.")
+  expect ask(edit furnace, "TRIM").ends_with(" Cr=10 C=0.075")
+}
+
+test "what's in the lock isn't proposed again" {
+  var furnace = cold("Ni=100", "STOCK FeCr 900 Fe=30 Cr=70; TARGET Cr=9.75..15")
+  run(edit furnace, "OPEN OUTER; LOAD FeCr 100")
+  expect ask(edit furnace, "TRIM").starts_with("OK add=FeCr:66.667 ")
+}
+
+test "a trim gives up some margin if the shelf runs short, and fails if even that won't do" {
+  var enough = cold("Ni=100", "STOCK FeCr 163 Fe=30 Cr=70; TARGET Cr=9.75..15")
+  expect ask(edit enough, "TRIM").starts_with("OK add=FeCr:16")
+
+  var short = cold("Ni=100", "STOCK FeCr 161 Fe=30 Cr=70; TARGET Cr=9.75..15")
+  expect ask(edit short, "TRIM") == "ERR no_trim"
+}
+
+test "no trim overfills the crucible" {
+  var furnace = cold("Cu=100", "STOCK nickel 90000 Ni=100; TARGET Cu=..4")
+  expect ask(edit furnace, "TRIM").ends_with(" Ni=96 Cu=4")
+  run(edit furnace, "TARGET Cu=..3.999")
+  expect ask(edit furnace, "TRIM") == "ERR no_trim"
+}
+
+test "a trim needs a melt and a target" {
+  var furnace = Furnace()
+  expect ask(edit furnace, "TRIM") == "ERR crucible_empty"
+  furnace = cold("Ni=100", "SHELF")
+  expect ask(edit furnace, "TRIM") == "ERR no_target"
+}
+
+test "a trim makes up for what's lost since the sample, and what will be by the pour" {
+  var furnace = molten("Ni=99 Mn=1")
+  run(edit furnace, "STOCK NiMn 2000 Ni=40 Mn=60; TARGET Mn=0.9..1.3; SAMPLE; WAIT 300")
+  soon = furnace.propose_trim(60).weights[1]
+  later = furnace.propose_trim(300).weights[1]
+  expect later > soon + 30
+
+  add(edit furnace, "NiMn {later}")
+  run(edit furnace, "WAIT 300")
+  expect ask(edit furnace, "POUR").contains(" within_limits=yes ")
+}
+
+fn random_alloy(edit rng: random.Rng) -> Text {
+  var left = 1_000_000, words = ""
+  for element in Element.all[1..] {
+    if rng.below(3) > 0 { continue }
+    parts = rng.below(left / (if element.is_gas() { 1_000 } else { 3.pow(rng.below(6)) }) + 1)
+    left -= parts
+    words.add("{element.symbol}={Share.units(parts)} ")
+  }
+
+  "{words}Ni={Share.units(left)}"
+}
+
+// This makes some additions on a copy of the furnace, and sets limits around what they lead to.
+test "if some trim would work, one is found, and it can be loaded" (seed: u32, is_hot: Bool) {
+  var rng = random.new(seed)
+  var furnace = if is_hot {
+    molten("Ni=78 Cr=20 Mn=1.9 C=0.09 O=0.01")
+  } else {
+    cold(random_alloy(edit rng), "SHELF")
+  }
+
+  run(edit furnace, "OPEN OUTER")
+  var known = List<Text>()
+  for lot in 0..=rng.below(12) {
+    run(edit furnace, "STOCK lot-{lot} {200 + rng.below(900)} {random_alloy(edit rng)}")
+    if rng.below(2) == 0 { known.push("LOAD lot-{lot} {1 + rng.below(200)}") }
+  }
+
+  var trimmed = copy furnace
+  for load in known { run(edit trimmed, load) }
+
+  run(edit trimmed, "TARGET Ni=0..100")
+  reached = trimmed.propose_trim(60).expected
+  limits = Element.all.map(element => {
+    share = reached[Int(element)]
+    width = share.div(10 + rng.below(90), :floor) + 0.0002
+    "{element.symbol}={max(share - width, 0)}..{min(share + width, 100)}"
+  })
+
+  run(edit furnace, "TARGET {limits.join(" ")}")
+
+  for at, weight in furnace.propose_trim(60).weights {
+    if weight > 0 {
+      run(edit furnace, "LOAD {furnace.stock.materials[at].name} {weight}")
+    }
+  }
+
+  expect ask(edit furnace, "TRIM 60").starts_with("OK add=none ")
+}
