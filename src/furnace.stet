@@ -11,7 +11,7 @@ import ./melting
 import ./refusal { Refusal }
 import ./stock { Name, Portion, Stock }
 import ./target { Target }
-import ./trim { Situation, Trim }
+import ./trim { Situation }
 
 const capacity: Grams = 25_000
 const pouring_superheat = 50.0  // How far above its liquidus a melt has to be, to fill the mold.
@@ -101,9 +101,10 @@ fn Furnace.collect_results(edit self) {
   }
 }
 
-pub fn Furnace.propose_trim(self, seconds_to_pour: Seconds) -> Trim {
+// What the furnace knows, for working out a trim.
+pub fn Furnace.situation(self, seconds_to_pour: Seconds) -> Situation {
   if @estimate() is none { fail Refusal.crucible_empty }
-  situation = Situation {
+  Situation {
     estimator: @estimator,
     conditions: @conditions(),
     seconds_to_pour,
@@ -112,8 +113,6 @@ pub fn Furnace.propose_trim(self, seconds_to_pour: Seconds) -> Trim {
     room: @room(),
     target: @target else fail Refusal.no_target,
   }
-
-  trim.propose(situation) else fail Refusal.no_trim
 }
 
 // ## Pouring

@@ -7,6 +7,7 @@ import ./protocol { Query }
 import ./refusal { Refusal }
 import ./replies { listing, number, rounded, shares }
 import ./stock { Material }
+import ./trim { blockers, propose }
 
 pub fn answer(furnace: Furnace, query: Query) -> Text {
   match query {
@@ -21,7 +22,8 @@ pub fn answer(furnace: Furnace, query: Query) -> Text {
 }
 
 fn proposal(furnace: Furnace, seconds_to_pour: Seconds) -> Text {
-  trim = furnace.propose_trim(seconds_to_pour)
+  situation = furnace.situation(seconds_to_pour)
+  trim = propose(situation) else return "ERR no_trim{symbols("blocked_by", blockers(situation))}"
   var additions = List<Text>()
   for at, weight in trim.weights {
     if weight > 0 {

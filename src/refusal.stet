@@ -26,4 +26,3 @@ pub type Refusal =
   | no_result  // No sample backs the estimate yet.
   | outside_limits
   | already_poured
-  | no_trim  // No additions were found that are in stock, fit, and meet the limits.

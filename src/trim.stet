@@ -6,7 +6,7 @@ import arrays
 import ./amounts {
   as_float, Composition, composition_of, Grams, in_grams, Masses, plus, split, weighed, Weight,
 }
-import ./elements { element_count }
+import ./elements { Element, element_count }
 import ./estimator { Estimator }
 import ./losses { Conditions }
 import ./simplex { Constraint }
@@ -49,6 +49,22 @@ pub fn propose(situation: Situation) -> Trim? {
   }
 
   none
+}
+
+// When there's no trim, these are the elements whose limits stand in the way: without any one of
+// them, there would be. It's empty if no single element is to blame.
+pub fn blockers(situation: Situation) -> List<Element> {
+  untrimmed = situation.forecast(amounts.no_masses)
+  if untrimmed.sum() == 0 { return [] }
+  yields = situation.yields(untrimmed)
+  model = Model { start: arrays.map(untrimmed, grams => as_float(grams)), yields }
+  if model.solve(situation, allowance: 0) is not none { return [] }
+
+  Element.all.filter(element => {
+    var target = copy situation.target
+    target.limits[Int(element)] = Limits {}
+    model.solve(Situation { ..situation, target }, allowance: 0) is not none
+  })
 }
 
 pub fn Situation.can_load(self, weights: [Weight]) -> Bool {

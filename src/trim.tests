@@ -1,8 +1,12 @@
 import random
 import ./amounts { Share }
 import ./elements { Element }
-import ./furnace { Furnace }
+import ./furnace { Furnace, Seconds }
 import ./rehearsal { add, ask, furnace_after, molten, run }
+
+fn Furnace.propose_trim(self, seconds_to_pour: Seconds) -> Trim {
+  propose(@situation(seconds_to_pour)) else panic("no trim was found")
+}
 
 // A kilogram of cold metal, which loses nothing, so that trims can be worked out by hand.
 fn cold(alloy: Str, script: Str) -> Furnace {
@@ -45,14 +49,24 @@ test "a trim gives up some margin if the shelf runs short, and fails if even tha
   expect ask(edit enough, "TRIM").starts_with("OK add=FeCr:16")
 
   var short = cold("Ni=100", "STOCK FeCr 161 Fe=30 Cr=70; TARGET Cr=9.75..15")
-  expect ask(edit short, "TRIM") == "ERR no_trim"
+  expect ask(edit short, "TRIM") == "ERR no_trim blocked_by=Cr"
 }
 
 test "no trim overfills the crucible" {
   var furnace = cold("Cu=100", "STOCK nickel 90000 Ni=100; TARGET Cu=..4")
   expect ask(edit furnace, "TRIM").ends_with(" Ni=96 Cu=4")
   run(edit furnace, "TARGET Cu=..3.999")
-  expect ask(edit furnace, "TRIM") == "ERR no_trim"
+  expect ask(edit furnace, "TRIM") == "ERR no_trim blocked_by=Cu"
+}
+
+test "when there's no trim, the reply names each element that's to blame by itself" {
+  (limits, reply) = each(
+    ("Cr=10.. O=..0.01", "ERR no_trim blocked_by=O"),
+    ("Cr=10.. Fe=..1", "ERR no_trim blocked_by=Fe,Cr"),
+    ("Mo=1.. W=1..", "ERR no_trim"),
+  )
+  var furnace = cold("Ni=99.9 O=0.1", "STOCK FeCr 900 Fe=30 Cr=70; TARGET {limits}")
+  expect ask(edit furnace, "TRIM") == reply
 }
 
 test "a trim needs a melt and a target" {
