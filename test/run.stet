@@ -1,8 +1,58 @@
-// Checks the built server, on real sockets, with many callers.
+// Checks the built server, on real sockets, with many callers and the largest heat that it allows.
 import exec
 import net
 import settings
 import unix
+
+const others = [
+  "Fe", "Co", "Cr", "Mo", "W", "Nb", "Ti", "Al", "Cu", "Mn", "Si", "Mg", "C", "O", "N",
+]
+
+// Each lot has every element, and is rich in one of them.
+fn stock_line(lot: Int) -> Text {
+  shares = others.map(
+    symbol => "{symbol}={if symbol == others[lot % others.size] { 6 + lot % 40 } else { 1 }}"
+  )
+  "STOCK lot-{lot} 1000000 Ni={80 - lot % 40} {shares.join(" ")}\n"
+}
+
+// Sends a request that has a one-line reply, and checks how the reply begins.
+fn ask(client: net.Conn, request: Str, expected: Str = "OK") {
+  client.add("{request}\n".bytes)
+  var reply = List<u8>()
+  while not reply.ends_with("\n") {
+    reply.extend(client.next() else panic("no reply to {request}"))
+  }
+
+  if not reply.starts_with(expected) { panic("{request}: {reply.utf8_lossy()}") }
+}
+
+fn run_largest_heat(client: net.Conn) {
+  ask(client, "OPEN OUTER")
+  for lot in 0..100 { ask(client, "LOAD lot-{lot} 250") }
+
+  ask(client, "LOAD lot-0 0.001", "ERR overfill")
+  for request in [
+    "CLOSE OUTER", "OPEN INNER", "DROP", "PUMP CHAMBER", "POWER 13", "WAIT 3600", "WAIT 3600",
+    "ARGON 1000",
+  ] {
+    ask(client, request)
+  }
+
+  for _ in 0..200 { ask(client, "SAMPLE") }
+
+  ask(client, "WAIT 3600")
+  ask(client, "ESTIMATE", "OK sample=200 age=3600 ")
+  ask(
+    client,
+    "TARGET W=6..7 {others.filter(it => it != "W").map(it => "{it}=0.0001..9").join(" ")}",
+  )
+  ask(client, "TRIM 3600", "OK add=lot-")
+  ask(client, "TARGET W=60..70")
+  ask(client, "TRIM 3600", "ERR no_trim blocked_by=W\n")
+  ask(client, "POUR", "ERR outside_limits")
+  ask(client, "POUR OVERRIDE")
+}
 
 fn main() {
   program = Env.get("PROGRAM") else panic("PROGRAM isn't set")
@@ -14,10 +64,12 @@ fn main() {
 
   var clients = List<net.Conn>()
   for _ in 0..100 { clients.push(net.connect("127.0.0.1", port)) }
-  for lot, client in clients { client.add("STOCK lot-{lot} 1 Ni=100\n".bytes) }
+  for lot, client in clients { client.add(stock_line(lot).bytes) }
   for client in clients {
     if (client.next() else []) != "OK\n" { panic("a material was refused") }
   }
+
+  run_largest_heat(clients[0])
 
   // On Windows, :term is a kill.
   stopped = exec.stop(server, :term, 10s)
