@@ -11,7 +11,7 @@ STOCK aluminum   500 Al=100
 STOCK graphite    50 C=100
 STOCK NiMn       500 Ni=40 Mn=60
 STOCK NiMg       200 Ni=85 Mg=15
-TARGET Ni=50..55 Cr=17..21 Nb=4.75..5.5 Mo=2.8..3.3 Ti=0.65..1.15 Al=0.2..0.8 Mn=0.1..0.35 C=0.02..0.08 Mg=0.002..0.01 O=..0.004
+TARGET Ni=50..55 Cr=17..21 Nb=4.75..5.5 Mo=2.8..3.3 Ti=0.65..1.15 Al=0.2..0.8 Mn=0.1..0.35 C=0.02..0.08 Mg=0.002..0.01 O=..0.005
 
 # Charge the crucible while the chamber is still full of air.
 OPEN OUTER
@@ -50,11 +50,10 @@ TRIM
 
 # Make the additions that it proposed.
 OPEN OUTER
-LOAD titanium 151.666
-LOAD aluminum 62.315
-LOAD graphite 3.297
-LOAD NiMn 49.089
-LOAD NiMg 5.37
+LOAD titanium 151.638
+LOAD aluminum 62.308
+LOAD NiMn 49.082
+LOAD NiMg 5.373
 CLOSE OUTER
 PUMP LOCK
 WAIT 30

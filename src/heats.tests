@@ -110,6 +110,8 @@ test "whatever callers do, the rules hold" (steps: [Step; 16]) {
     }
 
     check_accounts(edit furnace)
-    expect 19.9 < furnace.temperature < 2400
+
+    // Full power holds 2,240 °C, and a melt that freezes all at once gives out 300 degrees more.
+    expect 19.9 < furnace.temperature < 2550
   }
 }

@@ -7,7 +7,7 @@ import ./protocol { Query }
 import ./refusal { Refusal }
 import ./replies { listing, number, rounded, shares }
 import ./stock { Material }
-import ./trim { blockers, propose }
+import ./trim { propose }
 
 pub fn answer(furnace: Furnace, query: Query) -> Text {
   match query {
@@ -23,7 +23,10 @@ pub fn answer(furnace: Furnace, query: Query) -> Text {
 
 fn proposal(furnace: Furnace, seconds_to_pour: Seconds) -> Text {
   situation = furnace.situation(seconds_to_pour)
-  trim = propose(situation) else return "ERR no_trim{symbols("blocked_by", blockers(situation))}"
+  trim = propose(situation) catch none_found {
+    return "ERR no_trim{symbols("blocked_by", none_found.blocked_by)}"
+  }
+
   var additions = List<Text>()
   for at, weight in trim.weights {
     if weight > 0 {

@@ -1,10 +1,10 @@
 // Proposes the additions that would bring the estimated composition within its limits.
 //
 // A linear program picks them, from what a gram of each material would leave in the melt. That's
-// only approximate, so each answer is tried on the full forecast, whose error corrects the next.
+// only approximate, so each answer is tried on the full forecast, and the next starts from there.
 import arrays
 import ./amounts {
-  as_float, Composition, composition_of, Grams, in_grams, Masses, plus, split, weighed, Weight,
+  as_float, Composition, composition_of, Grams, in_grams, Masses, plus, split, Weight,
 }
 import ./elements { Element, element_count }
 import ./estimator { Estimator }
@@ -29,42 +29,30 @@ pub data Trim { weights: List<Weight>, expected: Composition }
 
 const max_rounds = 20
 
-// Returns none if it finds nothing that would work.
-pub fn propose(situation: Situation) -> Trim? {
-  claim if result is some(trim) {
-    situation.can_load(trim.weights) and situation.target.allows(trim.expected)
+// These elements are outside their limits after the closest attempt. There are none if the whole
+// melt would have boiled away.
+pub data NoTrim { blocked_by: List<Element> }
+
+pub fn propose(situation: Situation) -> Trim {
+  claim if succeeds {
+    situation.can_load(result.weights) and situation.target.allows(result.expected)
   }
 
-  var weights = List.filled(situation.materials.size, Weight.units(0)), yields = List<Amounts>()
+  var weights = List.filled(situation.materials.size, Weight.units(0)), blocked_by = List<Element>()
   for round in 0..max_rounds {
     outcome = situation.forecast(situation.masses_of(weights))
-    expected = try composition_of(outcome)
+    expected = composition_of(outcome) else break
     if situation.can_load(weights) and situation.target.allows(expected) {
       return Trim { weights, expected }
     }
 
-    if round == 0 { yields = situation.yields(untrimmed: outcome) }
-    model = Model.through(outcome, weights, yields)
-    weights = try model.solve(situation, allowance: allowance_per_round * F64(round))
+    blocked_by = situation.target.too_low(expected) + situation.target.too_high(expected)
+    model = Model.around(situation, weights, outcome)
+    weights = model.solve(situation, :must_meet(allowance_per_round * F64(round)))
+      else (model.solve(situation, :may_miss) else panic("adding nothing is always an answer"))
   }
 
-  none
-}
-
-// When there's no trim, these are the elements whose limits stand in the way: without any one of
-// them, there would be. It's empty if no single element is to blame.
-pub fn blockers(situation: Situation) -> List<Element> {
-  untrimmed = situation.forecast(amounts.no_masses)
-  if untrimmed.sum() == 0 { return [] }
-  yields = situation.yields(untrimmed)
-  model = Model { start: arrays.map(untrimmed, grams => as_float(grams)), yields }
-  if model.solve(situation, allowance: 0) is not none { return [] }
-
-  Element.all.filter(element => {
-    var target = copy situation.target
-    target.limits[Int(element)] = Limits {}
-    model.solve(Situation { ..situation, target }, allowance: 0) is not none
-  })
+  fail NoTrim { blocked_by }
 }
 
 pub fn Situation.can_load(self, weights: [Weight]) -> Bool {
@@ -90,26 +78,42 @@ fn Situation.forecast(self, added: Masses) -> Masses {
 
 type Amounts = [F64; element_count]
 
-// What each gram of each material would leave in the melt, found by trying a little of it.
-fn Situation.yields(self, untrimmed: Masses) -> List<Amounts> {
-  probe = weighed(untrimmed.sum()).div(100, :floor) + 0.001
-  @materials.map(material => {
-    trimmed = @forecast(split(probe, material.composition))
-    arrays.filled_by(i => as_float(trimmed[i] - untrimmed[i]) / as_float(probe))
-  })
-}
-
 // The grams of each element at the pour are `start`, plus each material's weight times its yield.
-data Model { start: Amounts, yields: [Amounts] }
+data Model { start: Amounts, yields: List<Amounts> }
 
-// The model that's exactly right about what these weights lead to.
-fn Model.through(outcome: Masses, weights: [Weight], yields: [Amounts]) -> Model {
+// The model that's exactly right about the outcome of these weights, and close for weights near
+// them.
+fn Model.around(situation: Situation, weights: [Weight], outcome: Masses) -> Model {
+  effects = situation.effects(situation.masses_of(weights), outcome)
+  yields = situation.materials.map(material => yield_of(material.composition, effects))
   var start = arrays.map(outcome, grams => as_float(grams))
   for at, yield in yields {
     for i in 0..element_count { start[i] -= as_float(weights[at]) * yield[i] }
   }
 
   Model { start, yields }
+}
+
+const probe_parts = 100_000
+
+// How a gram more of each element would change the outcome, found by trying a little of it.
+fn Situation.effects(self, added: Masses, outcome: Masses) -> [Amounts; element_count] {
+  probe = outcome.sum().div(probe_parts, :ceiling)
+  arrays.filled_by(element => {
+    var more = added
+    more[element] += probe
+    changed = @forecast(more)
+    arrays.filled_by(i => as_float(changed[i] - outcome[i]) / as_float(probe))
+  })
+}
+
+fn yield_of(composition: Composition, effects: [Amounts]) -> Amounts {
+  var yield: Amounts = [0.0; element_count]
+  for element, percent in composition {
+    for i in 0..element_count { yield[i] += as_float(percent) / 100 * effects[element][i] }
+  }
+
+  yield
 }
 
 // Weights are rounded to the milligram, which could keep an answer just outside a limit or the
@@ -125,22 +129,35 @@ const margin_worth = 0.05
 // One end of an element's limits. `inward` is 1 for a lower end and -1 for an upper one.
 data Edge { element: Int, share: F64, inward: F64, margin: F64 }
 
-// Each edge has to be met. It also has a variable, after the materials', for how far short of its
-// margin the answer falls, in grams of additions that the shortfall is as bad as.
-fn Model.solve(self, situation: Situation, allowance: F64) -> List<Weight>? {
+// When the model says that the limits can't be met, it may only be too far from the answer. So the
+// next round starts from as close as it can get.
+type Demand = must_meet(allowance: F64) | may_miss
+
+const missed_gram_worth = 10_000.0  // To miss a limit by a gram is as bad as adding this many.
+
+// The variables are the materials' weights, and then how far each edge falls short of what's aimed
+// for, in grams of additions that the shortfall is as bad as.
+fn Model.solve(self, situation: Situation, demand: Demand) -> List<Weight>? {
   edges = edges_of(situation.target)
   material_count = @yields.size
   count = material_count + edges.size
-  var constraints = List<Constraint>()
+  var constraints = List<Constraint>(), room = as_float(situation.room)
   for at, edge in edges {
-    constraints.push(@inside(edge, -rounding_slack, allowance, count))
-    if edge.margin == 0 { continue }
-    var aim = @inside(edge, edge.margin, 0, count)
-    aim.coefficients[material_count + at] = edge.margin / margin_worth
+    var aim = @inside(edge, if demand is :may_miss { 0 } else { edge.margin }, 0, count)
+    match demand {
+      :may_miss => aim.coefficients[material_count + at] = 1 / missed_gram_worth
+      :must_meet(allowance) => {
+        constraints.push(@inside(edge, -rounding_slack, allowance, count))
+        if edge.margin == 0 { continue }
+        aim.coefficients[material_count + at] = edge.margin / margin_worth
+      }
+    }
+
     constraints.push(aim)
   }
 
-  constraints.push(at_most(as_float(situation.room) - allowance, count, i => i < material_count))
+  if demand is :must_meet(allowance) { room -= allowance }
+  constraints.push(at_most(room, count, i => i < material_count))
   for at, material in situation.materials {
     constraints.push(at_most(as_float(material.on_shelf), count, i => i == at))
   }

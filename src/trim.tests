@@ -5,7 +5,7 @@ import ./furnace { Furnace, Seconds }
 import ./rehearsal { add, ask, furnace_after, molten, run }
 
 fn Furnace.propose_trim(self, seconds_to_pour: Seconds) -> Trim {
-  propose(@situation(seconds_to_pour)) else panic("no trim was found")
+  propose(@situation(seconds_to_pour))
 }
 
 // A kilogram of cold metal, which loses nothing, so that trims can be worked out by hand.
@@ -59,11 +59,11 @@ test "no trim overfills the crucible" {
   expect ask(edit furnace, "TRIM") == "ERR no_trim blocked_by=Cu"
 }
 
-test "when there's no trim, the reply names each element that's to blame by itself" {
+test "when there's no trim, the reply names what the closest attempt leaves outside" {
   (limits, reply) = each(
     ("Cr=10.. O=..0.01", "ERR no_trim blocked_by=O"),
-    ("Cr=10.. Fe=..1", "ERR no_trim blocked_by=Fe,Cr"),
-    ("Mo=1.. W=1..", "ERR no_trim"),
+    ("Cr=10.. Fe=..1", "ERR no_trim blocked_by=Fe"),
+    ("Mo=1.. W=1..", "ERR no_trim blocked_by=Mo,W"),
   )
   var furnace = cold("Ni=99.9 O=0.1", "STOCK FeCr 900 Fe=30 Cr=70; TARGET {limits}")
   expect ask(edit furnace, "TRIM") == reply
@@ -86,6 +86,13 @@ test "a trim makes up for what's lost since the sample, and what will be by the 
   add(edit furnace, "NiMn {later}")
   run(edit furnace, "WAIT 300")
   expect ask(edit furnace, "POUR").contains(" within_limits=yes ")
+}
+
+test "too much oxygen is met with a deoxidizer, if there's time for it to work" {
+  var furnace = molten("Ni=99.97 O=0.03")
+  run(edit furnace, "STOCK aluminum 900 Al=100; TARGET O=..0.005")
+  expect ask(edit furnace, "TRIM 3600").starts_with("OK add=aluminum:")
+  expect ask(edit furnace, "TRIM 10") == "ERR no_trim blocked_by=O"
 }
 
 fn random_alloy(edit rng: random.Rng) -> Text {
@@ -120,7 +127,7 @@ test "if some trim would work, one is found, and it can be loaded" (seed: u32, i
   for load in known { run(edit trimmed, load) }
 
   run(edit trimmed, "TARGET Ni=0..100")
-  reached = trimmed.propose_trim(60).expected
+  reached = trimmed.propose_trim(600).expected
   limits = Element.all.map(element => {
     share = reached[Int(element)]
     width = share.div(10 + rng.below(90), :floor) + 0.0002
@@ -129,11 +136,11 @@ test "if some trim would work, one is found, and it can be loaded" (seed: u32, i
 
   run(edit furnace, "TARGET {limits.join(" ")}")
 
-  for at, weight in furnace.propose_trim(60).weights {
+  for at, weight in furnace.propose_trim(600).weights {
     if weight > 0 {
       run(edit furnace, "LOAD {furnace.stock.materials[at].name} {weight}")
     }
   }
 
-  expect ask(edit furnace, "TRIM 60").starts_with("OK add=none ")
+  expect ask(edit furnace, "TRIM 600").starts_with("OK add=none ")
 }
