@@ -82,3 +82,15 @@ test "when callers pour at once, there's one ingot" {
     expect replies.sorted()[1].ends_with(" within_limits=none Ni=100")
   })
 }
+
+test "a trim that's asked for during a load counts all of that load or none of it" {
+  with_server(() => {
+    stock = "STOCK nickel 900 Ni=100\nSTOCK chromium 900 Cr=100\nTARGET Cr=9.75..15"
+    charge = "OPEN OUTER\nLOAD nickel 900\nCLOSE OUTER\nOPEN INNER\nDROP\nCLOSE INNER\nOPEN OUTER"
+    expect not send("ann", "{stock}\n{charge}").contains("ERR")
+    replies =
+      simulate(only: [], () => tasks.map(["TRIM", "LOAD chromium 40"], line => send(line, line)))
+    expect replies[0] is "OK add=chromium:100 Ni=90 Cr=10" | "OK add=chromium:60 Ni=90 Cr=10"
+    expect send("ann", "TRIM") == "OK add=chromium:60 Ni=90 Cr=10"
+  })
+}

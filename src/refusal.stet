@@ -26,3 +26,4 @@ pub type Refusal =
   | no_result  // No sample backs the estimate yet.
   | outside_limits
   | already_poured
+  | busy  // The server is overloaded or stopping.

@@ -1,4 +1,5 @@
 // Handles one connection: it reads each line, carries it out, and sends the reply.
+import cores
 import net
 import shared_state { SharedState }
 import server/listener
@@ -6,6 +7,7 @@ import ./commands
 import ./furnace { Furnace }
 import ./protocol
 import ./queries
+import ./refusal { Refusal }
 
 // Every caller works the same furnace. A command edits a draft of it, which is dropped if the
 // command is refused.
@@ -38,6 +40,11 @@ pub fn handle_connection(edit connection: listener.Connection) {
 
 fn respond(line: [u8]) -> Text {
   match protocol.parse(line) {
+    :query(query) if query is :trim(_) => {
+      // This can take most of a second, so it works on a copy while other callers carry on.
+      snapshot = shared_state.read(SharedFurnace, furnace => copy furnace)
+      cores.compute(() => queries.answer(snapshot, query)) else fail Refusal.busy
+    }
     :query(query) => shared_state.read(SharedFurnace, furnace => queries.answer(furnace, query))
     :command(command) =>
       shared_state.change(SharedFurnace, (furnace, _) => commands.run(edit furnace, command))
