@@ -58,6 +58,14 @@ fn Furnace.check_open(self, door: Door) {
 }
 
 pub fn Furnace.load(edit self, name: Name, weight: Portion) {
+  spec total =
+    old @ledger.nanograms_in_crucible() + old @stock.nanograms_in_lock() + weight.units * 1_000_000
+
+  // An addition is refused as too large exactly when it wouldn't fit.
+  claim if old @chamber.open_door == :outer {
+    (fails :overfill) == (total > 25_000 * 1_000_000_000)
+  }
+
   @check_open(:outer)
   if in_grams(weight) > @room() { fail Refusal.overfill }
   @stock.load(name, weight)
@@ -69,6 +77,14 @@ pub fn Furnace.unload(edit self) {
 }
 
 pub fn Furnace.drop_load(edit self) {
+  // Each element's account is charged with just what was in the lock.
+  claim if succeeds {
+    every i in 0..element_count {
+      @ledger.accounts[i].charged
+        == old @ledger.accounts[i].charged + (old @stock.masses_in_lock())[i]
+    }
+  }
+
   @check_open(:inner)
   if @stock.weight_in_lock() == 0 { fail Refusal.lock_empty }
   if @ledger.at(:ingot).sum() > 0 { fail Refusal.already_poured }
