@@ -19,3 +19,23 @@
 5. The furnace knows nothing of a sample until its result has come back.
 6. A proposed trim is in stock, fits in the crucible, and brings the estimate within the limits.
 7. A refused command changes nothing.
+
+## Other rules
+- An overfill is refused at `LOAD`, counting what's already in the lock, so that a drop always fits.
+- No override pours a melt that's partly solid, or less than 50 °C above its liquidus.
+- A pour turns the power off and ends the heat. Nothing more can be dropped until `NEW`.
+- Weights are given to the milligram and percentages to four places. A composition is rounded to four
+  places before it's compared with the limits, and both of their ends are allowed.
+- Materials are exactly what they were stocked as, and the lab makes no errors. A name can't be
+  stocked twice, so more of a material is a new lot. A name has up to 32 letters, digits, `-` and `_`.
+- Commands may be in either case, but names and elements' symbols have to match exactly.
+- The accounts cover only what was charged. Metal that burns in air counts as slag, without the air's
+  oxygen, and the melt takes up no gas.
+- A trim assumes that it's dropped at once, with whatever is in the lock, and that the temperature and
+  pressure stay as they are until the pour.
+- A trim adds nothing if the melt will be within its limits anyway. Otherwise it adds as little weight
+  as it can, while aiming a quarter of the way into each limit, or 0.25% if that's less. It settles
+  for less margin where that would take over 5% of the melt's weight.
+- The search for a trim can miss one if a limit is only a few milligrams wide, as it may be in a melt
+  of 100 g, or if its two ends are the same.
+- A caller that's silent for an hour is disconnected.
