@@ -1,6 +1,5 @@
 // Weights and compositions. They're exact decimals, so that the accounts balance to the last digit.
-import arrays
-import ./elements { Element, element_count }
+import ./elements { Element, element_count, per_element }
 
 // What a caller weighs out, in grams, to the milligram.
 pub type Weight = Decimal(3)
@@ -30,24 +29,24 @@ pub fn split(weight: Weight, composition: Composition) -> Masses {
   claim every i in 0..element_count { result[i].units == weight.units * composition[i].units }
   claim result.sum().units == weight.units * composition.sum(share => share.units)
 
-  arrays.map(composition, share => Grams.units(weight.units * share.units))
+  per_element(i => Grams.units(weight.units * composition[i].units))
 }
 
 pub fn plus(a: Masses, b: Masses) -> Masses {
   claim result.sum() == a.sum() + b.sum()
 
-  arrays.filled_by(i => a[i] + b[i])
+  per_element(i => a[i] + b[i])
 }
 
 pub fn masses_by(grams_of: fn(Element) -> Grams) -> Masses {
-  arrays.filled_by(i => grams_of(Element.all[i]))
+  per_element(i => grams_of(Element.all[i]))
 }
 
 // Each share is rounded to the nearest part per million. Returns none if there's nothing there.
 pub fn composition_of(masses: Masses) -> Composition? {
   total = masses.sum()
   if total == 0 { return none }
-  arrays.map(masses, grams => percent_of(grams, total))
+  per_element(i => percent_of(masses[i], total))
 }
 
 fn percent_of(grams: Grams, total: Grams) -> Percent {

@@ -31,6 +31,14 @@ pub const element_count = 16
 
 expect Element.all.size == element_count
 
+// Makes such an array from the value at each index.
+pub fn per_element<T: Plain>(value_at: fn(Int) -> T) -> [T; element_count] {
+  var values = [value_at(0); element_count]
+  for i in 1..element_count { values[i] = value_at(i) }
+
+  values
+}
+
 pub fn Element.from_symbol(symbol: Str) -> Element? {
   Element.all.first_where(element => element.symbol == symbol)
 }

@@ -1,8 +1,7 @@
 // Where each element's grams are. Nothing else can write these accounts, and once a gram has been
 // charged, it can only be moved from one place to another.
-import arrays
 import ./amounts { as_float, Grams, Masses, part_of }
-import ./elements { element_count }
+import ./elements { element_count, per_element }
 
 pub table Place | is_in_crucible: Bool {
   solid         | true  // not yet melted, or frozen again
@@ -46,13 +45,9 @@ pub type Ledger { pub readonly accounts: [Account; element_count] = [Account {};
 
 pub fn Ledger.new() -> Ledger { Ledger {} }
 
-pub fn Ledger.at(self, place: Place) -> Masses {
-  arrays.map(@accounts, account => account.at(place))
-}
+pub fn Ledger.at(self, place: Place) -> Masses { per_element(i => @accounts[i].at(place)) }
 
-pub fn Ledger.in_crucible(self) -> Masses {
-  arrays.map(@accounts, account => account.in_crucible())
-}
+pub fn Ledger.in_crucible(self) -> Masses { per_element(i => @accounts[i].in_crucible()) }
 
 // The same as `weight`, for claims, whose arithmetic can't overflow.
 pub spec fn Ledger.nanograms_in_crucible(self) -> Int {
@@ -104,7 +99,7 @@ pub fn Ledger.take_sample(edit self, weight: Grams) {
 
   melt = @at(:melt)
   share = as_float(weight) / as_float(melt.sum())
-  @move(:melt, :samples, arrays.map(melt, grams => part_of(grams, share)))
+  @move(:melt, :samples, per_element(i => part_of(melt[i], share)))
 }
 
 pub fn Ledger.pour(edit self) {

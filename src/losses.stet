@@ -1,9 +1,8 @@
 // How the melt loses its elements, by evaporating and by reacting. Solid metal loses nothing.
-import arrays
 import math { pi }
 import random
 import ./amounts { as_float, Grams, Masses, masses_by, no_masses, part_of }
-import ./elements { Element, element_count }
+import ./elements { Element, element_count, per_element }
 import ./heat { in_kelvin }
 import ./ledger { Ledger }
 
@@ -19,7 +18,7 @@ pub const no_quirks: Quirks = [1.0; element_count]
 pub fn quirks_for(seed: u32) -> Quirks {
   if seed == 0 { return no_quirks }
   var rng = random.new(seed)
-  arrays.filled_by(_ => 0.7 + 0.6 * rng.float())
+  per_element(_ => 0.7 + 0.6 * rng.float())
 }
 
 pub fn pass_second(edit ledger: Ledger, conditions: Conditions, quirks: Quirks) {

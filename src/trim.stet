@@ -2,11 +2,10 @@
 //
 // A linear program picks them, from what a gram of each material would leave in the melt. That's
 // only approximate, so each answer is tried on the full forecast, and the next starts from there.
-import arrays
 import ./amounts {
   as_float, Composition, composition_of, Grams, in_grams, Masses, plus, split, Weight,
 }
-import ./elements { Element, element_count }
+import ./elements { Element, element_count, per_element }
 import ./estimator { Estimator }
 import ./losses { Conditions }
 import ./simplex { Constraint }
@@ -86,7 +85,7 @@ data Model { start: Amounts, yields: List<Amounts> }
 fn Model.around(situation: Situation, weights: [Weight], outcome: Masses) -> Model {
   effects = situation.effects(situation.masses_of(weights), outcome)
   yields = situation.materials.map(material => yield_of(material.composition, effects))
-  var start = arrays.map(outcome, grams => as_float(grams))
+  var start = per_element(i => as_float(outcome[i]))
   for at, yield in yields {
     for i in 0..element_count { start[i] -= as_float(weights[at]) * yield[i] }
   }
@@ -99,11 +98,11 @@ const probe_parts = 100_000
 // How a gram more of each element would change the outcome, found by trying a little of it.
 fn Situation.effects(self, added: Masses, outcome: Masses) -> [Amounts; element_count] {
   probe = outcome.sum().div(probe_parts, :ceiling)
-  arrays.filled_by(element => {
+  per_element(element => {
     var more = added
     more[element] += probe
     changed = @forecast(more)
-    arrays.filled_by(i => as_float(changed[i] - outcome[i]) / as_float(probe))
+    per_element(i => as_float(changed[i] - outcome[i]) / as_float(probe))
   })
 }
 
