@@ -1,7 +1,8 @@
 // Whole heats, checked by what a caller can see.
-import ./amounts { Grams }
+import random
 import ./furnace { Furnace }
-import ./rehearsal { ask, furnace_after }
+import ./rehearsal { ask, field }
+import ./witness { Milestone, Witness }
 
 const recipe: [u8] = embed "../examples/alloy-718.txt"
 
@@ -20,14 +21,6 @@ test "the example recipe makes the trim that's proposed, and pours a good ingot"
     expect text.contains("LOAD {addition.replace(":", " ")}\n")
   }
 }
-
-fn field(reply: Str, key: Str) -> Text {
-  value =
-    reply.words().list().first_where(word => word.starts_with("{key}=")) else panic("no {key}")
-  value[key.size + 1..]
-}
-
-fn grams(reply: Str, key: Str) -> Grams { Grams.read(field(reply, key)) else panic("not a number") }
 
 // Some of these make no sense as alloys, but a caller can stock them.
 const stock = """
@@ -79,39 +72,59 @@ fn Step.script(self) -> Text {
   }
 }
 
-// The grams that have left the shelf and the lock are all in the accounts, which add up.
-fn check_accounts(edit furnace: Furnace) {
-  var used: Grams = 160_000, charged: Grams = 0, in_crucible: Grams = 0
-  for line in ask(edit furnace, "SHELF").lines()[1..] {
-    used -= grams(line, "on_shelf") + grams(line, "in_lock")
-  }
-
-  for line in ask(edit furnace, "BALANCE").lines()[1..] {
-    places =
-      ["solid", "melt", "samples", "vapor", "gas", "slag", "ingot"].map(key => grams(line, key))
-    expect places.sum() == grams(line, "charged")
-    charged += grams(line, "charged")
-    in_crucible += places[0] + places[1]
-  }
-
-  expect charged == used and in_crucible <= 25_000
-}
-
 test "whatever callers do, the rules hold" (steps: [Step; 16]) {
   set_time_limit(120s)
-  var furnace = furnace_after(stock)
-  for step in steps {
-    for line in step.script().split(';') {
-      before = copy furnace
-      was_ready = line == "POUR" and ask(edit furnace, "READY") == "OK ready=yes"
-      is_accepted = ask(edit furnace, line).starts_with("OK")
-      if not is_accepted { expect furnace == before }
-      if line == "POUR" { expect is_accepted == was_ready }
+  var witness = Witness {}
+  witness.send(stock)
+  for step in steps { witness.send(step.script()) }
+}
+
+// Steps from a cold start hardly ever reach a lab result, so these heats begin with a melt.
+const melt_down = """
+  STOCK NiMn 2000 Ni=40 Mn=60; STOCK chromium 600 Cr=100; OPEN OUTER; LOAD a 12000; CLOSE OUTER;
+  OPEN INNER; DROP; CLOSE INNER; PUMP CHAMBER; WAIT 300; POWER 40; WAIT 850; POWER 13; WAIT 300
+  """
+
+const refining_routines: List<Text> = [
+  "SAMPLE",
+  "SAMPLE; WAIT 299",
+  "SAMPLE; WAIT 300",
+  "WAIT 1",
+  "WAIT 120",
+  "ARGON 50",
+  "PUMP CHAMBER",
+  "TARGET Ni=70..80 Mn=0.5..1 Mg=..1",
+  "TARGET Cr=20.5..22 Mn=0.8..0.9",
+  "POUR",
+]
+
+// Most steps are ones that a melter would take, and the rest are any at all.
+fn refine_at_random(seed: u32) -> Set<Milestone> {
+  var rng = random.new(seed), witness = Witness {}
+  witness.send("NEW {seed}; {stock}; {melt_down}")
+  for _ in 0..24 {
+    match rng.below(20) {
+      0 => {
+        material = Material.all[rng.below(Material.all.size)]
+        witness.send(Step.add(material, Amount.all[rng.below(Amount.all.size)]).script())
+      }
+      1..=3 => witness.send(routines[rng.below(routines.size)])
+      4..=6 => witness.make_trim()
+      else => witness.send(refining_routines[rng.below(refining_routines.size)])
     }
-
-    check_accounts(edit furnace)
-
-    // Full power holds 2,240 °C, and a melt that freezes all at once gives out 300 degrees more.
-    expect 19.9 < furnace.temperature < 2550
   }
+
+  witness.reached
+}
+
+test "however callers refine a melt, the rules hold" (seed: u32) {
+  set_time_limit(120s)
+  _ = refine_at_random(seed)
+}
+
+// Without this, a change could keep those heats from getting anywhere, and they'd still pass.
+test "random heats often reach each stage that a rule is about" {
+  set_time_limit(120s)
+  heats = List.filled_by(40, seed => refine_at_random(u32(seed)))
+  for milestone in Milestone.all { expect heats.count(reached => reached.has(milestone)) >= 8 }
 }

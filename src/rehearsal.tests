@@ -48,3 +48,11 @@ pub fn molten(alloy: Str, seed: u32 = default_seed) -> Furnace {
 
   furnace
 }
+
+// The value of a reply's `key=value`, or none if it has no such field.
+pub fn find_field(reply: Str, key: Str) -> Text? {
+  word = try reply.words().first_where(word => word.starts_with("{key}="))
+  word[key.size + 1..]
+}
+
+pub fn field(reply: Str, key: Str) -> Text { find_field(reply, key) else panic("no {key}") }

@@ -1,0 +1,134 @@
+// A caller who keeps a record of a heat, and holds each reply to the rules in NOTES.md. It works
+// from the text of the protocol, so it shares no helpers with the code that it checks.
+import ./amounts { Grams, Share, Weight }
+import ./elements { Element }
+import ./furnace { Furnace }
+import ./rehearsal { ask, field, find_field }
+
+pub type Milestone = lab_result | trim_made | pour_refused | plain_pour | refused_overfill
+
+pub type Witness {
+  pub furnace: Furnace = Furnace(),
+  pub reached: Set<Milestone> = Set(),
+  pub stocked: Map<Text, Weight> = Map(),
+  pub target: Text = "",
+  pub open_doors: Set<Text> = Set(),
+  pub time: Int = 0,
+  pub sample_times: List<Int> = [],
+}
+
+// Sends requests that are separated by semicolons. Any of them may be refused.
+pub fn Witness.send(edit self, script: Str) {
+  for line in script.split(';') { _ = @request(line.trim()) }
+
+  @check_accounts()
+  @check_results()
+  expect @open_doors.size <= 1
+
+  // Full power holds 2,240 °C, and a melt that freezes all at once gives out 300 degrees more.
+  expect 19.9 < @furnace.temperature < 2550
+}
+
+// Asks for a trim and makes it, if there is one.
+pub fn Witness.make_trim(edit self) {
+  proposal = @request("TRIM 120")
+  if not proposal.starts_with("OK") { return }
+  expect @is_within_target(proposal)
+  if field(proposal, "add") == "none" { return }
+
+  @send("CLOSE INNER; OPEN OUTER")
+  for addition in field(proposal, "add").split(',') {
+    expect @request("LOAD {addition.replace(":", " ")}") == "OK"
+  }
+
+  @send("CLOSE OUTER; PUMP LOCK; WAIT 30; OPEN INNER")
+  expect @request("DROP") == "OK"
+  @send("CLOSE INNER; WAIT 90")
+  @reached.add(:trim_made)
+}
+
+fn Witness.request(edit self, line: Str) -> Text {
+  var before = copy @furnace
+  reply = ask(edit @furnace, line)
+  is_accepted = reply.starts_with("OK")
+  if line == "POUR" {
+    expect is_accepted == (ask(edit before, "READY") == "OK ready=yes")
+  }
+
+  if not is_accepted {
+    expect @furnace == before
+    if reply == "ERR outside_limits" { @reached.add(:pour_refused) }
+    if reply == "ERR overfill" { @reached.add(:refused_overfill) }
+    return reply
+  }
+
+  match line.words().list() {
+    ["STOCK", name, weight, ..] => @stocked[name] = read<Weight>(weight)
+    ["TARGET", ..] => @target = line
+    ["OPEN", door] => _ = @open_doors.add(door)
+    ["CLOSE", door] => _ = @open_doors.swap_remove(door)
+    ["LOAD", ..] | ["UNLOAD"] => expect @open_doors.has("OUTER")
+    ["DROP"] => expect @open_doors.has("INNER")
+    ["WAIT", seconds] => @time += seconds.to_int() else panic("not a number")
+    ["SAMPLE"] => @sample_times.push(@time)
+    ["POUR"] => {
+      expect @reached.has(:lab_result) and @is_within_target(ask(edit before, "ESTIMATE"))
+      @reached.add(:plain_pour)
+    }
+    else => {}
+  }
+
+  reply
+}
+
+// Each element's grams that have left the shelf and the lock are in its account, which adds up.
+fn Witness.check_accounts(edit self) {
+  shelf = ask(edit @furnace, "SHELF")
+  balance = ask(edit @furnace, "BALANCE")
+  var in_crucible: Grams = 0
+  for element in Element.all {
+    used = Grams.units(shelf.lines()[1..].sum(line => {
+      left = read<Weight>(field(line, "on_shelf")) + read<Weight>(field(line, "in_lock"))
+      stocked = @stocked.get(line.cut(' ').0) else panic("it was never stocked")
+      (stocked - left).units * share(line, element.symbol).units
+    }))
+
+    account = balance.lines().first_where(line => line.starts_with("{element.symbol} ")) else ""
+    places = ["solid", "melt", "samples", "vapor", "gas", "slag", "ingot"].map(
+      place => grams(account, place)
+    )
+    expect grams(account, "charged") == used and places.sum() == used
+    in_crucible += places[0] + places[1]
+  }
+
+  expect in_crucible <= 25_000
+}
+
+// Just the samples that are five minutes old have results, and the estimate rests on the latest.
+fn Witness.check_results(edit self) {
+  due = @sample_times.count(taken_at => @time - taken_at >= 300)
+  for number in 1..=@sample_times.size {
+    expect (ask(edit @furnace, "RESULT {number}") == "ERR result_pending") == (number > due)
+  }
+
+  if find_field(ask(edit @furnace, "ESTIMATE"), "sample") is some(basis) {
+    expect basis == if due == 0 { "none" } else { "{due}" }
+  }
+
+  if due > 0 { @reached.add(:lab_result) }
+}
+
+fn Witness.is_within_target(self, reply: Str) -> Bool {
+  not @target.is_empty() and @target.words().list()[1..].all(limit => {
+    (symbol, some(range)) = limit.cut('=') else panic("not a limit")
+    (low, some(high)) = range.cut_text("..") else panic("not a range")
+    (low.is_empty() or read<Share>(low) <= share(reply, symbol))
+      and (high.is_empty() or share(reply, symbol) <= read<Share>(high))
+  })
+}
+
+// Replies leave out the elements that aren't there.
+fn share(reply: Str, symbol: Str) -> Share { read<Share>(find_field(reply, symbol) else "0") }
+fn grams(reply: Str, key: Str) -> Grams { read<Grams>(find_field(reply, key) else "0") }
+
+fn read<D: Decimal>(number: Str) -> D { D.read(number) else panic("not a number") }
