@@ -28,6 +28,7 @@ pub table Element | symbol: Str | molar_mass: F64 | melts_at: F64 | melting_spee
 
 // Whatever has a value for each element is an array of this size, indexed by `Int(element)`.
 pub const element_count = 16
+pub type ElementIndex = Int where 0 <= it < element_count
 
 expect Element.all.size == element_count
 

@@ -2,7 +2,7 @@
 import ./amounts { as_float, Composition, composition_of, Grams, in_grams, weighed }
 import ./chamber { Chamber, Door }
 import ./estimator { Estimator }
-import ./elements { element_count }
+import ./elements { element_count, ElementIndex }
 import ./heat { Power }
 import ./lab { Lab, Sample, sample_weight }
 import ./ledger { Ledger }
@@ -38,6 +38,20 @@ pub type Furnace {
   claim every method except [drop_load] { @ledger.has_charge_of(old @ledger) }
   claim every method except [pour] { @ledger.has_ingot_of(old @ledger) }
 
+  // What leaves the stock is what's charged, element by element.
+  claim every method except [add_stock] {
+    every i in 0..element_count {
+      nanograms_of(i, @stock, @ledger) == nanograms_of(i, old @stock, old @ledger)
+    }
+  }
+
+  claim every method except [add_stock, load, unload, drop_load] { @stock == old @stock }
+
+// All that there is of an element: on the shelf, in the lock and in its account.
+pub spec fn nanograms_of(element: ElementIndex, stock: Stock, ledger: Ledger) -> Int {
+  stock.element_unused(element) + ledger.accounts[element].charged.units
+}
+
 pub const default_seed: u32 = 1
 
 pub fn Furnace.new(seed: u32 = default_seed) -> Furnace {
@@ -45,6 +59,10 @@ pub fn Furnace.new(seed: u32 = default_seed) -> Furnace {
 }
 
 pub fn Furnace.add_stock(edit self, name: Name, composition: Composition, weight: Portion) {
+  claim if succeeds {
+    @stock.is_after_adding(old @stock, name, composition, weight)
+  }
+
   @stock.add(name, composition, weight)
 }
 
@@ -66,12 +84,18 @@ pub fn Furnace.load(edit self, name: Name, weight: Portion) {
     (fails :overfill) == (total > 25_000 * 1_000_000_000)
   }
 
+  claim if succeeds { @chamber.open_door == :outer }
+  claim if succeeds { @stock.is_after_loading(old @stock, name, weight) }
+
   @check_open(:outer)
   if in_grams(weight) > @room() { fail Refusal.overfill }
   @stock.load(name, weight)
 }
 
 pub fn Furnace.unload(edit self) {
+  claim succeeds == (old @chamber.open_door == :outer)
+  claim if succeeds { @stock.is_after_unloading(old @stock) }
+
   @check_open(:outer)
   @stock.unload()
 }
@@ -80,9 +104,13 @@ pub fn Furnace.drop_load(edit self) {
   // Each element's account is charged with just what was in the lock.
   claim if succeeds {
     every i in 0..element_count {
-      @ledger.accounts[i].charged
-        == old @ledger.accounts[i].charged + (old @stock.masses_in_lock())[i]
+      @ledger.accounts[i].charged.units
+        == old @ledger.accounts[i].charged.units + old @stock.element_in_lock(i)
     }
+  }
+
+  claim if succeeds {
+    @chamber.open_door == :inner and @stock.is_after_dropping(old @stock)
   }
 
   @check_open(:inner)

@@ -1,5 +1,6 @@
 // The materials that can be added to the melt.
 import ./amounts { Composition, Grams, in_grams, Masses, no_masses, plus, split, Weight }
+import ./elements { element_count, ElementIndex }
 import ./refusal { Refusal }
 
 // These quotas bound the server's memory, and every total in the accounts.
@@ -22,11 +23,16 @@ pub type Material {
   claim @composition.sum(share => share.units) == 1_000_000
 
 pub type Stock { pub readonly materials: List<Material> = [] }
+  // A name picks out one material.
+  claim every i, material in @materials {
+    every j in 0..i { @materials[j].name != material.name }
+  }
 
 pub fn Stock.new() -> Stock { Stock {} }
 
 pub fn Stock.add(edit self, name: Name, composition: Composition, weight: Portion) {
   claim @nanograms_in_lock() == old @nanograms_in_lock()
+  claim if succeeds { @is_after_adding(old self, name, composition, weight) }
 
   if composition.sum(share => share.units) != 1_000_000 { fail Refusal.not_100_percent }
   if @materials.any(material => material.name == name) { fail Refusal.name_taken }
@@ -49,10 +55,14 @@ pub fn Stock.weight_in_lock(self) -> Grams {
 
 pub fn Stock.masses_in_lock(self) -> Masses {
   claim result.sum().units == @nanograms_in_lock()
+  claim every i in 0..element_count { result[i].units == @element_in_lock(i) }
 
   var masses = no_masses
   for at, material in @materials {
     invariant masses.sum().units == @materials[..at].sum(each => each.in_lock.units) * 1_000_000
+    invariant every i in 0..element_count {
+      masses[i].units == @materials[..at].sum(each => each.nanograms_in_lock(i))
+    }
 
     masses = plus(masses, split(material.in_lock, material.composition))
   }
@@ -66,6 +76,7 @@ pub fn Stock.load(edit self, name: Name, weight: Portion) {
     @nanograms_in_lock() == old @nanograms_in_lock() + weight.units * 1_000_000
   }
 
+  claim if succeeds { @is_after_loading(old self, name, weight) }
   claim if fails { self == old self }
 
   at = @materials.find_where(material => material.name == name) else fail Refusal.unknown_material
@@ -76,6 +87,7 @@ pub fn Stock.load(edit self, name: Name, weight: Portion) {
 
 pub fn Stock.unload(edit self) {
   claim @nanograms_in_lock() == 0
+  claim @is_after_unloading(old self)
 
   for edit material in @materials {
     material.on_shelf += material.in_lock
@@ -87,9 +99,75 @@ pub fn Stock.unload(edit self) {
 pub fn Stock.use_load(edit self) -> Masses {
   claim result == old @masses_in_lock() and @nanograms_in_lock() == 0
   claim result.sum().units == old @nanograms_in_lock()
+  claim @is_after_dropping(old self)
 
   masses = @masses_in_lock()
   for edit material in @materials { material.in_lock = 0 }
 
   masses
+}
+
+// ## For claims: what each change does, material by material
+
+// A milligram of a material times an element's parts per million is a nanogram of that element.
+pub spec fn Material.nanograms_in_lock(self, element: ElementIndex) -> Int {
+  @in_lock.units * @composition[element].units
+}
+
+pub spec fn Material.nanograms_unused(self, element: ElementIndex) -> Int {
+  (@on_shelf.units + @in_lock.units) * @composition[element].units
+}
+
+// The nanograms of one element that are on the shelf or in the lock.
+pub spec fn Stock.element_unused(self, element: ElementIndex) -> Int {
+  @materials.sum(material => material.nanograms_unused(element))
+}
+
+// The nanograms of one element that are in the lock.
+pub spec fn Stock.element_in_lock(self, element: ElementIndex) -> Int {
+  @materials.sum(material => material.nanograms_in_lock(element))
+}
+
+// Whether this is that earlier material, with so many milligrams on the shelf and in the lock.
+pub spec fn Material.is_now(self, earlier: Material, on_shelf: Int, in_lock: Int) -> Bool {
+  @name == earlier.name
+    and @composition == earlier.composition
+    and @on_shelf.units == on_shelf
+    and @in_lock.units == in_lock
+}
+
+pub spec fn Stock.is_after_adding(
+  self,
+  earlier: Stock,
+  name: Name,
+  composition: Composition,
+  weight: Portion,
+) -> Bool {
+  @materials.size == earlier.materials.size + 1
+    and earlier.materials.is_prefix_of(@materials)
+    and @materials.last() is some(added)
+    and added.name == name
+    and added.composition == composition
+    and added.on_shelf == weight
+    and added.in_lock == 0
+}
+
+pub spec fn Stock.is_after_loading(self, earlier: Stock, name: Name, weight: Portion) -> Bool {
+  @materials.size == earlier.materials.size
+    and earlier.materials.any(was => was.name == name)
+    and every at, was in earlier.materials {
+      moved = if was.name == name { weight.units } else { 0 }
+      @materials[at].is_now(was, was.on_shelf.units - moved, was.in_lock.units + moved)
+    }
+}
+
+pub spec fn Stock.is_after_unloading(self, earlier: Stock) -> Bool {
+  @materials.size == earlier.materials.size and every at, was in earlier.materials {
+    @materials[at].is_now(was, was.on_shelf.units + was.in_lock.units, 0)
+  }
+}
+
+pub spec fn Stock.is_after_dropping(self, earlier: Stock) -> Bool {
+  @materials.size == earlier.materials.size
+    and every at, was in earlier.materials { @materials[at].is_now(was, was.on_shelf.units, 0) }
 }
