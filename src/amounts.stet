@@ -42,6 +42,25 @@ pub fn masses_by(grams_of: fn(Element) -> Grams) -> Masses {
   per_element(i => grams_of(Element.all[i]))
 }
 
+// Exactly this weight of a mixture, or all of it if there's less.
+pub fn portion_of(masses: Masses, weight: Grams) -> Masses {
+  require weight >= 0 and masses.all(grams => grams >= 0)
+  spec whole = masses.sum().units
+  spec taken = min(weight.units, whole)
+
+  claim result.sum().units == taken
+
+  // Each element is within a nanogram of its share.
+  claim whole == 0 or every i in 0..element_count {
+    (result[i].units * whole - taken * masses[i].units).abs() < whole
+  }
+
+  if masses.sum() <= weight { return masses }
+  shares = weight.split_by_weights(per_element(i => masses[i].units))
+    else panic("there's more than that weight")
+  per_element(i => shares[i])
+}
+
 // Each share is rounded to the nearest part per million. Returns none if there's nothing there.
 pub fn composition_of(masses: Masses) -> Composition? {
   total = masses.sum()

@@ -36,7 +36,13 @@ pub type Furnace {
 
   // Metal comes in only by a drop, and reaches the ingot only by a pour.
   claim every method except [drop_load] { @ledger.has_charge_of(old @ledger) }
-  claim every method except [pour] { @ledger.has_ingot_of(old @ledger) }
+  claim every method except [pour] { @ledger.has_same(:ingot, old @ledger) }
+
+  // Each sample is exactly 50 g, and nothing else counts as one.
+  claim @ledger.nanograms_at(:samples) == @lab.samples.size * 50 * 1_000_000_000
+
+  // A pour leaves nothing behind, and ends the heat.
+  claim @ledger.nanograms_at(:ingot) == 0 or @ledger.nanograms_in_crucible() == 0
 
   // What leaves the stock is what's charged, element by element.
   claim every method except [add_stock] {
@@ -125,6 +131,12 @@ pub fn Furnace.drop_load(edit self) {
 // ## Samples and trims
 
 pub fn Furnace.take_sample(edit self) -> Sample {
+  claim if succeeds {
+    @lab.samples == old @lab.samples + [result] and result.taken_at == @time
+  }
+
+  claim if succeeds { @ledger.differs_only_in(:melt, :samples, old @ledger) }
+
   analysis = composition_of(@ledger.in_crucible()) else fail Refusal.crucible_empty
   if @ledger.at(:solid).sum() > 0 { fail Refusal.not_molten }
   if @ledger.weight() <= sample_weight { fail Refusal.too_little_melt }
@@ -163,6 +175,11 @@ pub fn Furnace.situation(self, seconds_to_pour: Seconds) -> Situation {
 
 // Why the metal can't be poured at all.
 pub fn Furnace.obstacle(self) -> Refusal? {
+  claim if result is none { @ledger.nanograms_in_crucible() > 0 }
+  claim if result is none {
+    every account in @ledger.accounts { account.at(:solid) == 0 }
+  }
+
   liquidus = melting.liquidus(@ledger.in_crucible()) else return :crucible_empty
   if @ledger.at(:solid).sum() > 0 { return :not_molten }
   if @temperature < liquidus + pouring_superheat { :too_cold } else { none }
@@ -188,8 +205,19 @@ pub fn Furnace.pour(edit self, is_overridden: Bool) {
 
   claim succeeds == (old @obstacle() is none and (is_vouched_for or is_overridden))
 
+  // All that was in the crucible is in the ingot, and nothing else is.
+  claim if succeeds {
+    every i in 0..element_count {
+      @ledger.accounts[i].at(:ingot) == old @ledger.accounts[i].in_crucible()
+        and @ledger.accounts[i].in_crucible() == 0
+    }
+  }
+
   if @obstacle() is some(obstacle) { fail obstacle }
   if not is_overridden and @doubts().first() is some(doubt) { fail doubt }
+  prove @ledger.nanograms_in_crucible() > 0
+  prove @ledger.nanograms_at(:ingot) == 0
+  prove every account in @ledger.accounts { account.at(:ingot) == 0 }
   @ledger.pour()
   @power = 0
 }

@@ -28,7 +28,7 @@ test "a sample takes 50 g out of the melt" {
   var furnace = molten("Ni=80 Cr=20")
   before = furnace.ledger.weight()
   run(edit furnace, "SAMPLE")
-  expect 49.999_999 < before - furnace.ledger.weight() <= 50
+  expect before - furnace.ledger.weight() == 50
   expect before - furnace.ledger.weight() == furnace.ledger.at(:samples).sum()
 }
 

@@ -85,7 +85,7 @@ fn Witness.request(edit self, line: Str) -> Text {
 fn Witness.check_accounts(edit self) {
   shelf = ask(edit @furnace, "SHELF")
   balance = ask(edit @furnace, "BALANCE")
-  var in_crucible: Grams = 0
+  var in_crucible: Grams = 0, in_samples: Grams = 0
   for element in Element.all {
     used = Grams.units(shelf.lines()[1..].sum(line => {
       left = read<Weight>(field(line, "on_shelf")) + read<Weight>(field(line, "in_lock"))
@@ -99,9 +99,10 @@ fn Witness.check_accounts(edit self) {
     )
     expect grams(account, "charged") == used and places.sum() == used
     in_crucible += places[0] + places[1]
+    in_samples += places[2]
   }
 
-  expect in_crucible <= 25_000
+  expect in_crucible <= 25_000 and in_samples == Grams.units(@sample_times.size * 50_000_000_000)
 }
 
 // Just the samples that are five minutes old have results, and the estimate rests on the latest.
