@@ -6,6 +6,9 @@ import ./replies { rounded, shares }
 
 // Returns the reply.
 pub fn run(edit furnace: Furnace, command: Command) -> Text {
+  // A refused command changes nothing.
+  claim if fails { identical(furnace, old furnace) }
+
   match command {
     :new_heat(seed) => furnace = Furnace(seed)
     :stock(name, composition, weight) => furnace.add_stock(name, composition, weight)

@@ -90,7 +90,10 @@ pub fn Furnace.load(edit self, name: Name, weight: Portion) {
     (fails :overfill) == (total > 25_000 * 1_000_000_000)
   }
 
-  claim if succeeds { @chamber.open_door == :outer }
+  spec is_on_shelf = (old @stock.materials).any(it => it.name == name and weight <= it.on_shelf)
+
+  claim succeeds
+    == (old @chamber.open_door == :outer and total <= 25_000 * 1_000_000_000 and is_on_shelf)
   claim if succeeds { @stock.is_after_loading(old @stock, name, weight) }
 
   @check_open(:outer)
@@ -115,9 +118,11 @@ pub fn Furnace.drop_load(edit self) {
     }
   }
 
-  claim if succeeds {
-    @chamber.open_door == :inner and @stock.is_after_dropping(old @stock)
-  }
+  claim if succeeds { @stock.is_after_dropping(old @stock) }
+  claim succeeds
+    == (old @chamber.open_door == :inner
+      and old @stock.nanograms_in_lock() > 0
+      and old @ledger.nanograms_at(:ingot) == 0)
 
   @check_open(:inner)
   if @stock.weight_in_lock() == 0 { fail Refusal.lock_empty }
