@@ -9,6 +9,11 @@ pub fn run(edit furnace: Furnace, command: Command) -> Text {
   // A refused command changes nothing.
   claim if fails { identical(furnace, old furnace) }
 
+  // Nothing reaches the ingot outside the estimated limits, unless the command has the override.
+  claim if furnace.ledger.nanograms_at(:ingot) > old furnace.ledger.nanograms_at(:ingot) {
+    command is :pour(is_overridden) and (is_overridden or old furnace.is_vouched_for())
+  }
+
   match command {
     :new_heat(seed) => furnace = Furnace(seed)
     :stock(name, composition, weight) => furnace.add_stock(name, composition, weight)

@@ -202,13 +202,16 @@ pub fn Furnace.doubts(self) -> List<Refusal> {
   doubts
 }
 
-pub fn Furnace.pour(edit self, is_overridden: Bool) {
-  spec is_within_limits = old @target is some(target)
-    and old @estimate() is some(estimate)
+// Whether there's a target, and an estimate within it that rests on a lab result.
+pub spec fn Furnace.is_vouched_for(self) -> Bool {
+  @estimator.basis != 0
+    and @target is some(target)
+    and @estimate() is some(estimate)
     and every i in 0..element_count { target.limits[i].low <= estimate[i] <= target.limits[i].high }
-  spec is_vouched_for = is_within_limits and old @estimator.basis != 0
+}
 
-  claim succeeds == (old @obstacle() is none and (is_vouched_for or is_overridden))
+pub fn Furnace.pour(edit self, is_overridden: Bool) {
+  claim succeeds == (old @obstacle() is none and (old @is_vouched_for() or is_overridden))
 
   // All that was in the crucible is in the ingot, and nothing else is.
   claim if succeeds {

@@ -6,8 +6,15 @@ import net
 import shared_state
 import tasks
 import server/listener
+import ./commands
 import ./furnace { Furnace }
+import ./ledger { Ledger }
 import ./talk { SharedFurnace }
+
+// There's no way to pour but by a command that a connection's handler runs.
+claim never uses Furnace.pour except [commands.run]
+claim never uses commands.run except [talk.handle_connection]
+claim never uses Ledger.pour except [Furnace.pour]
 
 data Options is cli.Cli {
   listen: net.Address,  // where callers connect

@@ -73,10 +73,23 @@ test "when callers load at once, they can't overfill the crucible between them" 
   })
 }
 
+fn melt_nickel() {
+  charge = "STOCK nickel 900 Ni=100\nOPEN OUTER\nLOAD nickel 900\nCLOSE OUTER\nOPEN INNER\nDROP"
+  expect send("ann", "{charge}\nPOWER 40\nWAIT 500").ends_with("OK time=500")
+}
+
+test "an override has to be spelled out, and not in a comment" {
+  with_server(() => {
+    melt_nickel()
+    expect send("ann", "POUR # OVERRIDE") == "ERR no_target"
+    expect send("ann", "POUR OVER\nPOUR OVERRIDE now") == "ERR bad_arguments\nERR bad_arguments"
+    expect send("ann", " pour\tOverride  # I'm sure").starts_with("OK weight=")
+  })
+}
+
 test "when callers pour at once, there's one ingot" {
   with_server(() => {
-    charge = "STOCK nickel 900 Ni=100\nOPEN OUTER\nLOAD nickel 900\nCLOSE OUTER\nOPEN INNER\nDROP"
-    expect send("ann", "{charge}\nPOWER 40\nWAIT 500").ends_with("OK time=500")
+    melt_nickel()
     replies = simulate(only: [], () => tasks.map_index(2, i => send("{i}", "POUR OVERRIDE")))
     expect replies.sorted()[0] == "ERR crucible_empty"
     expect replies.sorted()[1].ends_with(" within_limits=none Ni=100")

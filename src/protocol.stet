@@ -64,7 +64,18 @@ type Verb =
   | status
   | balance
 
+// Whether a line is just the words POUR OVERRIDE, in either case.
+pub spec fn says_pour_override(line: [u8]) -> Bool {
+  line.word_list() is [first, second]
+    and first.map(c => c.lower_ascii()) == "pour".bytes
+    and second.map(c => c.lower_ascii()) == "override".bytes
+}
+
 pub fn parse(line: [u8]) -> Request {
+  claim if succeeds {
+    (result is :command(:pour(true))) == says_pour_override(line)
+  }
+
   words = (line.utf8() else fail Refusal.unknown_command).words().list()
   [first, ..] = words else fail Refusal.unknown_command
   verb = Verb.from_name(first.lower_ascii()) else fail Refusal.unknown_command

@@ -38,6 +38,9 @@ fn proposal(furnace: Furnace, seconds_to_pour: Seconds) -> Text {
 }
 
 fn readiness(furnace: Furnace) -> Text {
+  // It says yes exactly when a pour without the override would work.
+  claim (result == "OK ready=yes") == (furnace.obstacle() is none and furnace.is_vouched_for())
+
   var reasons = furnace.doubts()
   if furnace.obstacle() is some(obstacle) { reasons.insert(0, obstacle) }
   if reasons.is_empty() { return "OK ready=yes" }

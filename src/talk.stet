@@ -22,6 +22,14 @@ pub const options: listener.Options = listener.Options {
 }
 
 pub fn handle_connection(edit connection: listener.Connection) {
+  // A pour is overridden only if the line just read says so, ahead of any comment.
+  claim before commands.run(_, command) {
+    if command is :pour(true) {
+      last listener.Connection.read_line returned line
+        and protocol.says_pour_override(line.cut('#').0)
+    }
+  }
+
   loop {
     connection.mark_idle()  // A shutdown doesn't wait for a connection that is between requests.
     line = connection.read_line(max_line_size)
@@ -39,6 +47,10 @@ pub fn handle_connection(edit connection: listener.Connection) {
 }
 
 fn respond(line: [u8]) -> Text {
+  claim before commands.run(_, command) {
+    protocol.parse(line) returns :command(parsed) and parsed == command
+  }
+
   match protocol.parse(line) {
     :query(query) if query is :trim(_) => {
       // This can take most of a second, so it works on a copy while other callers carry on.
