@@ -12,7 +12,7 @@ pub type Estimator {
   believed: Ledger = Ledger(),
 
   // The number of the sample that the estimate rests on, or 0 if it rests only on what was added.
-  pub readonly basis: Int = 0,
+  pub readonly basis: Size = 0,
 
   // What has happened from the oldest sample that's still at the lab, starting with that sample.
   journal: Deque<Event> = Deque(),
@@ -31,7 +31,14 @@ pub fn Estimator.forecast(self, added: Masses, conditions: Conditions, seconds: 
   ledger.in_crucible()
 }
 
-pub fn Estimator.note_second(edit self, conditions: Conditions) { @note(:second(conditions)) }
+// `results` are those that came back in this second.
+pub fn Estimator.note_second(edit self, conditions: Conditions, results: [Composition]) {
+  claim @basis == old @basis + results.size
+
+  @note(:second(conditions))
+  for analysis in results { @learn(analysis) }
+}
+
 pub fn Estimator.note_addition(edit self, masses: Masses) { @note(:added(masses)) }
 pub fn Estimator.note_sample(edit self, weight_left: Weight) { @note(:sampled(weight_left)) }
 
@@ -48,7 +55,7 @@ fn Estimator.note(edit self, event: Event) {
 }
 
 // Takes in the result of the oldest sample that was still at the lab.
-pub fn Estimator.learn(edit self, analysis: Composition) {
+fn Estimator.learn(edit self, analysis: Composition) {
   some(:sampled(weight_left)) = @journal.pop_front() else panic("the journal starts with a sample")
   melt = split(weight_left, analysis)
   @believed = Ledger()

@@ -53,6 +53,18 @@ pub type Furnace {
 
   claim every method except [add_stock, load, unload, drop_load] { @stock == old @stock }
 
+  // The estimator has been given the samples that are five minutes old, and no others.
+  claim @estimator.basis <= @lab.samples.size
+  claim every at, sample in @lab.samples {
+    (at < @estimator.basis) == (@time - sample.taken_at >= 5 * 60)
+  }
+
+  // Samples are in the order that they were taken.
+  claim every at, sample in @lab.samples {
+    sample.taken_at <= @time
+      and every earlier in 0..at { @lab.samples[earlier].taken_at <= sample.taken_at }
+  }
+
 // All that there is of an element: on the shelf, in the lock and in its account.
 pub spec fn nanograms_of(element: ElementIndex, stock: Stock, ledger: Ledger) -> Int {
   stock.element_unused(element) + ledger.accounts[element].charged.units
@@ -156,12 +168,6 @@ pub fn Furnace.estimate(self) -> Composition? {
   if @ledger.weight() == 0 { none } else { composition_of(@estimator.masses()) }
 }
 
-fn Furnace.collect_results(edit self) {
-  while @lab.samples.get(@estimator.basis)?.result_at(@time) is some(analysis) {
-    @estimator.learn(analysis)
-  }
-}
-
 // What the furnace knows, for working out a trim.
 pub fn Furnace.situation(self, seconds_to_pour: Seconds) -> Situation {
   if @estimate() is none { fail Refusal.crucible_empty }
@@ -237,7 +243,6 @@ pub fn Furnace.wait(edit self, seconds: Seconds) {
 }
 
 fn Furnace.pass_second(edit self) {
-  @time += 1
   @chamber.pass_second()
 
   conditions = @conditions()
@@ -247,8 +252,8 @@ fn Furnace.pass_second(edit self) {
   melted = solid_before - @ledger.at(:solid).sum()
   @temperature = heat.after_second(@temperature, @power, @ledger.weight(), melted)
 
-  @estimator.note_second(conditions)
-  @collect_results()
+  @time += 1
+  @estimator.note_second(conditions, @lab.results_after(@estimator.basis, @time))
 }
 
 fn Furnace.conditions(self) -> Conditions {

@@ -28,3 +28,19 @@ pub fn Lab.send(edit self, analysis: Composition, now: Int) -> Sample {
   @samples.push(sample)
   sample
 }
+
+// The results that have come back, leaving out the first few, which the caller already has.
+pub fn Lab.results_after(self, known: Size, now: Int) -> List<Composition> {
+  claim every i, analysis in result {
+    @samples.get(known + i) is some(sample) and sample.result_at(now) == analysis
+  }
+
+  claim if @samples.get(known + result.size) is some(next) { now - next.taken_at < 5 * 60 }
+
+  var results = List<Composition>()
+  while @samples.get(known + results.size)?.result_at(now) is some(analysis) {
+    results.push(analysis)
+  }
+
+  results
+}
