@@ -239,7 +239,24 @@ pub fn Furnace.pour(edit self, is_overridden: Bool) {
 // ## Time
 
 pub fn Furnace.wait(edit self, seconds: Seconds) {
-  for _ in 0..seconds { @pass_second() }
+  claim (old self).later(seconds) is some(expected) and identical(self, expected)
+
+  for passed in 0..seconds {
+    invariant (old self).later(passed) is some(expected) and identical(self, expected)
+
+    @pass_second()
+  }
+}
+
+// For claims: the furnace after so many seconds, or none if simulating them would panic.
+pub spec fn Furnace.later(self, seconds: Int) -> Furnace? {
+  if seconds <= 0 { self } else { (try @later(seconds - 1)).a_second_later() }
+}
+
+pub fn Furnace.a_second_later(self) -> Furnace? {
+  var furnace = copy self
+  furnace.pass_second()
+  furnace
 }
 
 fn Furnace.pass_second(edit self) {

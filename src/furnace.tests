@@ -1,4 +1,5 @@
-import ./rehearsal { add, ask, furnace_after, run }
+import ./elements { Element }
+import ./rehearsal { add, ask, furnace_after, molten, run }
 
 test "an addition is split into its elements with nothing rounded away" {
   var furnace = furnace_after("STOCK FeCr 10 Cr=70.0001 Fe=29.9999")
@@ -35,4 +36,24 @@ test "nothing passes through a closed door" {
   expect ask(edit furnace, each("LOAD nickel 1", "UNLOAD")) == "ERR door_closed"
   run(edit furnace, "DROP")
   expect ask(edit furnace, "DROP") == "ERR lock_empty"
+}
+
+test "a result that's still at the lab makes no difference to any reply" {
+  var honest = molten("Ni=99 Mn=1")
+  run(edit honest, "STOCK NiMn 2000 Ni=40 Mn=60; TARGET Mn=0.9..1.3; SAMPLE")
+
+  var forged = copy honest, analysis: Composition = [0; element_count]
+  analysis[Int(Element.nickel)] = 100
+  forged.lab = Lab()
+  _ = forged.lab.send(analysis, forged.time)
+
+  queries = ["ESTIMATE", "TRIM", "READY", "RESULT 1"]
+  for line in ["STATUS", "ARGON 5", "WAIT 150", "POUR", "WAIT 149"] {
+    expect ask(edit forged, line) == ask(edit honest, line)
+    for query in queries { expect ask(edit forged, query) == ask(edit honest, query) }
+  }
+
+  run(edit honest, "WAIT 1")
+  run(edit forged, "WAIT 1")
+  expect ask(edit forged, "ESTIMATE") == "OK sample=1 age=300 Ni=100"
 }

@@ -8,6 +8,7 @@ import tasks
 import server/listener
 import ./commands
 import ./furnace { Furnace }
+import ./knowledge
 import ./ledger { Ledger }
 import ./talk { SharedFurnace }
 

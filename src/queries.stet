@@ -1,13 +1,13 @@
 // Answers the requests that only look at the furnace.
 import ./elements { Element }
-import ./furnace { Furnace, Seconds }
+import ./furnace { Furnace }
 import ./ledger { Ledger, Place }
 import ./melting
 import ./protocol { Query }
 import ./refusal { Refusal }
 import ./replies { listing, number, rounded, shares }
 import ./stock { Material }
-import ./trim { propose }
+import ./trim { propose, Situation }
 
 pub fn answer(furnace: Furnace, query: Query) -> Text {
   match query {
@@ -17,12 +17,11 @@ pub fn answer(furnace: Furnace, query: Query) -> Text {
     :result(sample) => lab_result(furnace, sample)
     :estimate => estimate(furnace)
     :ready => readiness(furnace)
-    :trim(seconds_to_pour) => proposal(furnace, seconds_to_pour)
+    :trim(seconds_to_pour) => proposal(furnace.situation(seconds_to_pour))
   }
 }
 
-fn proposal(furnace: Furnace, seconds_to_pour: Seconds) -> Text {
-  situation = furnace.situation(seconds_to_pour)
+fn proposal(situation: Situation) -> Text {
   trim = propose(situation) catch none_found {
     return "ERR no_trim{symbols("blocked_by", none_found.blocked_by)}"
   }
@@ -30,7 +29,7 @@ fn proposal(furnace: Furnace, seconds_to_pour: Seconds) -> Text {
   var additions = List<Text>()
   for at, weight in trim.weights {
     if weight > 0 {
-      additions.push("{furnace.stock.materials[at].name}:{number(weight)}")
+      additions.push("{situation.materials[at].name}:{number(weight)}")
     }
   }
 

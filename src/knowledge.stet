@@ -1,0 +1,138 @@
+// Proves that the estimate and the trims come only from what a real furnace would know. Each proof
+// takes two furnaces that look alike, and shows that they behave alike. The two may differ in their
+// seeds, in what their melts are really made of, and in the results that are still at the lab.
+//
+// Nothing calls this code.
+import ./commands
+import ./furnace { Furnace, Seconds }
+import ./protocol { Command, Query }
+import ./queries
+import ./refusal { Refusal }
+
+// They have the same settings, stock, beliefs and gauges, of which one weighs the crucible. Their
+// samples were taken at the same times.
+pub spec fn look_alike(a: Furnace, b: Furnace) -> Bool {
+  a.time == b.time
+    and a.target == b.target
+    and a.stock == b.stock
+    and identical(a.estimator, b.estimator)
+    and a.chamber == b.chamber
+    and identical(a.temperature, b.temperature)
+    and a.ledger.nanograms_in_crucible() == b.ledger.nanograms_in_crucible()
+    and a.lab.samples.size == b.lab.samples.size
+    and every at, sample in a.lab.samples { sample.taken_at == b.lab.samples[at].taken_at }
+}
+
+// Their samples that are five minutes old by `now` have the same results.
+pub spec fn have_same_results(a: Furnace, b: Furnace, now: Int) -> Bool {
+  every at, sample in a.lab.samples {
+    now - sample.taken_at < 5 * 60 or b.lab.samples.get(at) == sample
+  }
+}
+
+// Their thermometers read the same for so many seconds.
+pub spec fn have_same_temperatures(a: Furnace, b: Furnace, seconds: Int) -> Bool {
+  every passed in 0..seconds {
+    if a.later(passed) is some(x) and b.later(passed) is some(y) {
+      identical(x.temperature, y.temperature)
+    }
+  }
+}
+
+// A refusal could give something away too, so it's compared like any other reply.
+type Outcome = replied(Text) | refused(Refusal)
+
+fn outcome_of(furnace: Furnace, query: Query) -> Outcome {
+  reply = queries.answer(furnace, query) catch refusal { return :refused(refusal) }
+  :replied(reply)
+}
+
+pub fn estimates_agree(a: Furnace, b: Furnace) -> Bool {
+  proved require look_alike(a, b)
+  claim result
+
+  outcome_of(a, :estimate) == outcome_of(b, :estimate)
+}
+
+pub fn trims_agree(a: Furnace, b: Furnace, seconds_to_pour: Seconds) -> Bool {
+  proved require look_alike(a, b)
+  claim result
+
+  prove identical(a.stock, b.stock)
+  prove identical(a.target, b.target)
+  prove a.room() == b.room()
+  prove if a.situation(seconds_to_pour) returns x and b.situation(seconds_to_pour) returns y {
+    identical(x, y)
+  }
+
+  outcome_of(a, :trim(seconds_to_pour)) == outcome_of(b, :trim(seconds_to_pour))
+}
+
+pub fn results_agree(a: Furnace, b: Furnace, sample_number: Int) -> Bool {
+  proved require look_alike(a, b) and have_same_results(a, b, a.time)
+  claim result
+
+  outcome_of(a, :result(sample_number)) == outcome_of(b, :result(sample_number))
+}
+
+// Nothing hidden gets into their beliefs either, by any command that both accept.
+pub fn beliefs_stay_alike(edit a: Furnace, edit b: Furnace, command: Command) -> ProofOnly<Bool>
+    fails nothing {
+  proved require look_alike(a, b)
+  proved require if command is :wait(seconds) {
+    have_same_temperatures(a, b, seconds) and have_same_results(a, b, a.time + seconds)
+  }
+
+  claim result
+
+  proof if command is :wait(seconds) { beliefs_agree_later(a, b, seconds) }
+
+  // A refused command changes nothing, as `run` claims.
+  _ = commands.run(edit a, command) catch _ { return proof_only(true) }
+  _ = commands.run(edit b, command) catch _ { return proof_only(true) }
+  proof_only(identical(a.estimator, b.estimator))
+}
+
+// ## Lemmas for a wait, a second at a time
+
+proof fn beliefs_agree_later(a: Furnace, b: Furnace, seconds: Int) {
+  require seconds >= 0 and look_alike(a, b)
+  require have_same_temperatures(a, b, seconds) and have_same_results(a, b, a.time + seconds)
+  decreases seconds
+
+  claim if a.later(seconds) is some(x) and b.later(seconds) is some(y) {
+    identical(x.estimator, y.estimator)
+      and x.chamber == y.chamber
+      and x.lab == a.lab
+      and y.lab == b.lab
+      and x.time == a.time + seconds
+      and y.time == x.time
+  }
+
+  if seconds > 0 and a.later(seconds - 1) is some(x) and b.later(seconds - 1) is some(y) {
+    beliefs_agree_later(a, b, seconds - 1)
+    beliefs_agree_a_second_later(x, y)
+  }
+}
+
+proof fn beliefs_agree_a_second_later(a: Furnace, b: Furnace) {
+  require identical(a.estimator, b.estimator) and a.chamber == b.chamber and a.time == b.time
+  require identical(a.temperature, b.temperature)
+  require a.lab.samples.size == b.lab.samples.size and have_same_results(a, b, a.time + 1)
+  require every at, sample in a.lab.samples { sample.taken_at == b.lab.samples[at].taken_at }
+
+  claim if a.a_second_later() is some(x) and b.a_second_later() is some(y) {
+    identical(x.estimator, y.estimator)
+      and x.chamber == y.chamber
+      and x.lab == a.lab
+      and y.lab == b.lab
+      and x.time == a.time + 1
+      and y.time == x.time
+  }
+
+  prove if a.time < Int.max_value()
+      and a.lab.results_after(a.estimator.basis, a.time + 1) returns x
+      and b.lab.results_after(a.estimator.basis, a.time + 1) returns y {
+    x == y
+  }
+}
