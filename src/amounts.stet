@@ -33,6 +33,7 @@ pub fn split(weight: Weight, composition: Composition) -> Masses {
 }
 
 pub fn plus(a: Masses, b: Masses) -> Masses {
+  claim every i in 0..element_count { result[i] == a[i] + b[i] }
   claim result.sum() == a.sum() + b.sum()
 
   per_element(i => a[i] + b[i])
@@ -63,6 +64,15 @@ pub fn portion_of(masses: Masses, weight: Grams) -> Masses {
 
 // Each share is rounded to the nearest part per million. Returns none if there's nothing there.
 pub fn composition_of(masses: Masses) -> Composition? {
+  spec whole = masses.sum().units
+
+  claim (result is none) == (whole == 0)
+  claim if result is some(shares) {
+    every i in 0..element_count {
+      2 * (shares[i].units * whole - 1_000_000 * masses[i].units).abs() <= whole
+    }
+  }
+
   total = masses.sum()
   if total == 0 { return none }
   per_element(i => percent_of(masses[i], total))

@@ -24,11 +24,26 @@ pub fn Estimator.masses(self) -> Masses { @believed.in_crucible() }
 
 // What the crucible would hold after an addition, if these conditions lasted for so long.
 pub fn Estimator.forecast(self, added: Masses, conditions: Conditions, seconds: Int) -> Masses {
+  claim same as Estimator.live_through
+
   var ledger = copy @believed
   ledger.charge(added)
-  for _ in 0..seconds { apply(edit ledger, :second(conditions)) }
+  for passed in 0..seconds {
+    invariant identical(ledger, Estimator.live_through.after(passed).estimator.believed)
+
+    apply(edit ledger, :second(conditions))
+  }
 
   ledger.in_crucible()
+}
+
+// For claims: what the estimate comes to if just that happens, and no result comes back meanwhile.
+pub fn Estimator.live_through(self, added: Masses, conditions: Conditions, seconds: Int) -> Masses {
+  var estimator = copy self
+  estimator.note_addition(added)
+  for _ in 0..seconds { estimator.note_second(conditions, []) }
+
+  estimator.masses()
 }
 
 // `results` are those that came back in this second.

@@ -170,6 +170,18 @@ pub fn Furnace.estimate(self) -> Composition? {
 
 // What the furnace knows, for working out a trim.
 pub fn Furnace.situation(self, seconds_to_pour: Seconds) -> Situation {
+  claim succeeds == (@estimate() is not none and @target is not none)
+  claim if succeeds {
+    identical(result.estimator, @estimator)
+      and identical(result.conditions, @conditions())
+      and result.seconds_to_pour == seconds_to_pour
+      and result.materials == @stock.materials
+      and result.target == @target
+      and result.room.units + @ledger.nanograms_in_crucible() + @stock.nanograms_in_lock()
+        == 25_000 * 1_000_000_000
+      and every i in 0..element_count { result.in_lock[i].units == @stock.element_in_lock(i) }
+  }
+
   if @estimate() is none { fail Refusal.crucible_empty }
   Situation {
     estimator: @estimator,
@@ -273,7 +285,7 @@ fn Furnace.pass_second(edit self) {
   @estimator.note_second(conditions, @lab.results_after(@estimator.basis, @time))
 }
 
-fn Furnace.conditions(self) -> Conditions {
+pub fn Furnace.conditions(self) -> Conditions {
   Conditions {
     temperature: @temperature,
     pressure: as_float(@chamber.pressure()),

@@ -33,8 +33,26 @@ const max_rounds = 20
 pub data NoTrim { blocked_by: List<Element> }
 
 pub fn propose(situation: Situation) -> Trim {
+  // It's in stock, and it fits.
   claim if succeeds {
-    situation.can_load(result.weights) and situation.target.allows(result.expected)
+    result.weights.size == situation.materials.size
+      and result.weights.sum(weight => weight.units) * 1_000_000 <= situation.room.units
+      and every at, weight in result.weights { 0 <= weight <= situation.materials[at].on_shelf }
+  }
+
+  // What's expected is the forecast for just those weights, and is within the limits.
+  claim if succeeds {
+    result.expected == composition_of(
+      situation.estimator.forecast(
+        plus(situation.in_lock, situation.masses_of(result.weights)),
+        situation.conditions,
+        situation.seconds_to_pour,
+      )
+    )
+  }
+
+  claim if succeeds {
+    every i, limits in situation.target.limits { limits.low <= result.expected[i] <= limits.high }
   }
 
   var weights = List.filled(situation.materials.size, Weight.units(0)), blocked_by = List<Element>()
@@ -54,16 +72,28 @@ pub fn propose(situation: Situation) -> Trim {
   fail NoTrim { blocked_by }
 }
 
-pub fn Situation.can_load(self, weights: [Weight]) -> Bool {
+fn Situation.can_load(self, weights: [Weight]) -> Bool {
   weights.size == @materials.size
     and in_grams(weights.sum()) <= @room
     and every i, weight in weights { 0 <= weight <= @materials[i].on_shelf }
 }
 
-fn Situation.masses_of(self, weights: [Weight]) -> Masses {
+// The grams of each element in these weights of the materials.
+pub fn Situation.masses_of(self, weights: [Weight]) -> Masses {
+  require weights.size == @materials.size
+  claim every i in 0..element_count {
+    result[i].units == range_list(0, weights.size)
+      .sum(at => weights[at].units * @materials[at].composition[i].units)
+  }
+
   var masses = amounts.no_masses
-  for i, material in @materials {
-    masses = plus(masses, split(weights[i], material.composition))
+  for done, material in @materials {
+    invariant every i in 0..element_count {
+      masses[i].units
+        == range_list(0, done).sum(at => weights[at].units * @materials[at].composition[i].units)
+    }
+
+    masses = plus(masses, split(weights[done], material.composition))
   }
 
   masses
