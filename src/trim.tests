@@ -95,6 +95,35 @@ test "too much oxygen is met with a deoxidizer, if there's time for it to work" 
   expect ask(edit furnace, "TRIM 10") == "ERR no_trim blocked_by=O"
 }
 
+// ## Where a trim's promise stops
+
+// Makes the proposed trim through the lock, which takes 30 of the 180 seconds until the pour. The
+// limits are 3% either side of each share.
+fn at_time_for_pour(seed: u32, setting: Str) -> Furnace {
+  var furnace = molten("Ni=79 Cr=20 Mn=1", seed)
+  run(edit furnace, "STOCK NiMn 2000 Ni=40 Mn=60; STOCK NiMg 2000 Ni=85 Mg=15; SAMPLE; WAIT 300")
+  run(edit furnace, "TARGET Mn=0.97..1.03 Mg=0.0291..0.0309; {setting}")
+  weights = furnace.propose_trim(180).weights
+  run(edit furnace, "OPEN OUTER; LOAD NiMn {weights[1]}")
+  add(edit furnace, "NiMg {weights[2]}")
+  run(edit furnace, "WAIT 150")
+  furnace
+}
+
+test "under argon, a trim that goes through the lock meets narrow limits" {
+  var furnace = at_time_for_pour(u32(each(0..10)), "ARGON 100")
+  expect ask(edit furnace, "POUR").starts_with("OK ")
+}
+
+// The forecast has the magnesium boiling off for the 30 seconds that it spends in the lock.
+test "under vacuum the same trim can miss, and then the pour is refused" {
+  var furnace = at_time_for_pour(0, "PUMP CHAMBER")
+  expect ask(edit furnace, "READY") == "OK ready=no why=outside_limits high=Mg"
+  expect ask(edit furnace, "POUR") == "ERR outside_limits"
+}
+
+// ## Random trims
+
 fn random_alloy(edit rng: random.Rng) -> Text {
   var left = 1_000_000, words = ""
   for element in Element.all[1..] {
