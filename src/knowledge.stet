@@ -58,9 +58,6 @@ pub fn trims_agree(a: Furnace, b: Furnace, seconds_to_pour: Seconds) -> Bool {
   proved require look_alike(a, b)
   claim result
 
-  prove identical(a.stock, b.stock)
-  prove identical(a.target, b.target)
-  prove a.room() == b.room()
   prove if a.situation(seconds_to_pour) returns x and b.situation(seconds_to_pour) returns y {
     identical(x, y)
   }
