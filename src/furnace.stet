@@ -154,6 +154,15 @@ pub fn Furnace.take_sample(edit self) -> Sample {
 
   claim if succeeds { @ledger.differs_only_in(:melt, :samples, old @ledger) }
 
+  // Whenever its result is read, it tells of the melt as it was.
+  claim if succeeds {
+    every now: Int {
+      if result.result_at(now) returns some(found) {
+        found == composition_of(old @ledger.in_crucible())
+      }
+    }
+  }
+
   analysis = composition_of(@ledger.in_crucible()) else fail Refusal.crucible_empty
   if @ledger.at(:solid).sum() > 0 { fail Refusal.not_molten }
   if @ledger.weight() <= sample_weight { fail Refusal.too_little_melt }
