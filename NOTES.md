@@ -1,6 +1,9 @@
 # Notes
 
 ## Open questions
+- **Should a trim allow for the lock's 30 seconds, and for the chill of its additions?** It doesn't, so
+  rule 6 holds of the forecast, and under vacuum the estimate at the pour can still miss narrow limits.
+  README.md says when. To allow for them, `TRIM` would have to know when the drop will come.
 - **Should the furnace run in real time?** It doesn't: its clock moves only when a caller waits, so a
   recipe takes a moment to rehearse and gives the same result every time.
 - **Do samples also go through the air lock?** Only additions do. Samples have a port of their own.
@@ -31,8 +34,7 @@
 - Commands may be in either case, but names and elements' symbols have to match exactly.
 - The accounts cover only what was charged. Metal that burns in air counts as slag, without the air's
   oxygen, and the melt takes up no gas.
-- A trim assumes that it's dropped at once, with whatever is in the lock, and that the temperature and
-  pressure stay as they are until the pour.
+- A trim counts whatever is in the lock as dropped with it.
 - A trim adds nothing if the melt will be within its limits anyway. Otherwise it adds as little weight
   as it can, while aiming a quarter of the way into each limit, or 0.25% if that's less. It settles
   for less margin where that would take over 5% of the melt's weight.

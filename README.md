@@ -41,13 +41,41 @@ The units are grams, percent by weight, seconds, °C, millibars and kilowatts. T
 | `STATUS`, `SHELF` | Gives the gauges, or the stock. |
 | `BALANCE` | Gives the true accounts, which the estimate can't see: each element's grams charged, and how many are solid, in the melt, in samples, lost as vapor, gas or slag, and in the ingot. |
 
+## What a trim promises
+A trim is a forecast. It supposes that the additions are dropped at once, that the temperature and pressure stay as they are, and that no lab result comes back before the pour. If all of that held, the estimate at the pour would be the composition that `TRIM` gave.
+
+In a real heat it doesn't quite hold. Under vacuum the lock takes 30 seconds, and cold metal chills the melt, so less boils off than was forecast. With limits 3% either side of each share, the estimate can then have too much Mn or Mg at the time for the pour. That happened in 9 of 94 heats in one trial, and in 28 of 30 in another, where each heat needed about 0.01% to 0.06% of magnesium. Trimming under `ARGON 100`, as the example does, ended the misses in that second trial.
+
+So ask `READY` before you pour. A trim that has missed is refused at `POUR`, like any other estimate outside the limits. Neither promises anything of the true composition, which the estimate may have wrong.
+
 ## What's proved
-- Each element's grams in the crucible, the samples, the losses and the ingot add up exactly to what was charged, and none is negative. Only a drop adds to that charge, and it adds the weight that was in the lock. Which element each gram counts as is only tested.
-- The lock's doors are never open together: the furnace has no such state, and opening one is refused while the other is open.
-- The crucible and the lock never hold more than 25 kg between them, and a load is refused as an overfill exactly when it would pass that.
-- Only a pour puts metal in the ingot. Without the override, it happens only if the estimate is within the limits. Working out the estimate is only tested.
-- A sample gives out its result from five minutes after it was taken, and not before.
+The numbers are those of the rules in NOTES.md. The proofs are about requests that end in a reply. A panic isn't ruled out, and would close that connection and leave the furnace as it was.
 
-Each proposed trim is checked, on every call, to be in stock, to fit, and to have a forecast within the limits.
+1. **The accounts.**
+   - Each element's grams in the crucible, the samples, the losses and the ingot add up exactly to what was charged, and none is negative.
+   - A load moves just that weight of the named material from the shelf to the lock, and unloading puts each material back. A drop empties the lock, leaves the shelf alone, and charges each element with its share of each material. Nothing else takes from the stock or adds to the charge.
+   - Each sample takes exactly 50 g from the melt. A pour puts all that's in the crucible into the ingot, element by element.
+   - How much melts, evaporates or reacts is only tested.
+2. **The doors** are never open together: the furnace has no such state, and opening one is refused while the other is open. Loading and unloading need the outer door open, and dropping the inner one.
+3. **The crucible** and the lock never hold more than 25 kg between them. With the outer door open, a load is refused as an overfill exactly when it would pass that, and is accepted if it fits and is on the shelf.
+4. **Pouring.**
+   - Only a pour puts metal in the ingot. The server overrides one only if the line that it has just read is the two words `POUR OVERRIDE`, in either case, ahead of any comment.
+   - Without the override, a melt that's fit to pour is poured exactly when there's a target, a lab result, and an estimate within the limits. `READY` says yes in just those cases.
+   - Working out the estimate, and whether the melt is hot enough, is only tested.
+5. **What the furnace knows.**
+   - A sample gives out its result from five minutes after it was taken, and not before. The result is the melt's composition when it was sampled. The estimator has been given just the results that are that old.
+   - `ESTIMATE` and `TRIM` can't depend on a pending result, the seed's true rates or the melt's true composition, except through the gauges and the results that are back. Two furnaces that differ only in those hidden things give the same replies. They also keep the same beliefs through any command that both accept, so long as their thermometers and their returned results agree (src/knowledge.stet).
+   - The gauges are the temperature, the pressure and the weight in the crucible. The true losses do move the weight, and so the temperature and the room for a trim.
+   - This doesn't cover the other replies, some of which show the truth on purpose. `BALANCE` has it all, even what's in a pending sample. `STATUS`, `READY`, `SAMPLE` and `POUR` go by the true liquidus or by what's really molten.
+6. **Trims.** The composition that a trim says to expect is the forecast for just the proposed weights and what's in the lock, from the furnace's own estimate and gauges. That forecast is what the estimate comes to if the conditions hold and no result arrives, and the proof stops there (see above).
+7. **A refused command** changes nothing.
 
-The rest is only tested. That includes the physics, the forecast, that a trim is found when there is one, that a refused command changes nothing, and that each request is read correctly and calls the right function.
+## What's checked at run time
+Each proposed trim is checked, on every call, to be in stock, to fit, and to have a forecast within the limits. It's proved that none is proposed unless it passes.
+
+## What's only tested
+- The physics, how close the estimate is to the truth, and that a trim is found when there is one.
+- That each request's other words are read correctly and reach the right function, and that each reply shows the right values.
+- What happens when callers act at the same time.
+
+Random heats hold each reply to the rules, from a cold start and from a melt. A test fails if fewer than a fifth of a fixed set of them reach a lab result, make a trim, or are poured without the override.
