@@ -44,7 +44,7 @@ The units are grams, percent by weight, seconds, °C, millibars and kilowatts. T
 ## What a trim promises
 A trim is a forecast. It supposes that the additions are dropped at once, that the temperature and pressure stay as they are, and that no lab result comes back before the pour. If all of that held, the estimate at the pour would be the composition that `TRIM` gave.
 
-In a real heat it doesn't quite hold. Under vacuum the lock takes 30 seconds, and cold metal chills the melt, so less boils off than was forecast. With limits 3% either side of each share, the estimate can then have too much Mn or Mg at the time for the pour. That happened in 9 of 94 heats in one trial, and in 28 of 30 in another, where each heat needed about 0.01% to 0.06% of magnesium. Trimming under `ARGON 100`, as the example does, ended the misses in that second trial.
+In a real heat it doesn't quite hold. The lock takes 30 seconds, and cold metal chills the melt, so under vacuum less boils off than was forecast. With limits 3% either side of each share, the estimate can then have too much Mn or Mg at the time for the pour. That happened in 9 of 94 heats in one trial, and in 28 of 30 in another, where each heat needed about 0.01% to 0.06% of magnesium. When that second trial was run under `ARGON 100`, as the example recipe is, no proposed trim missed.
 
 So ask `READY` before you pour. A trim that has missed is refused at `POUR`, like any other estimate outside the limits. Neither promises anything of the true composition, which the estimate may have wrong.
 
