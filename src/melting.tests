@@ -45,6 +45,18 @@ test "an addition chills the melt, and tungsten dissolves more slowly than iron"
   expect furnace.ledger.at(:solid).sum() == 0
 }
 
+test "a small addition that changes which element there's most of doesn't freeze the melt" {
+  var furnace = furnace_after("STOCK alloy 20000 Ni=50.1 Cr=49.9; STOCK chromium 200 Cr=100")
+  add(edit furnace, "alloy 20000")
+  run(edit furnace, "PUMP CHAMBER; WAIT 300; ARGON 100; POWER 17; WAIT 3600; WAIT 3600")
+  expect furnace.ledger.at(:solid).sum() == 0
+
+  before = furnace.temperature
+  add(edit furnace, "chromium 200")
+  run(edit furnace, "WAIT 120")
+  expect furnace.temperature < before + 10 and furnace.ledger.at(:solid).sum() == 0
+}
+
 test "the power is from 0 to 40 kW" {
   var furnace = furnace_after("POWER 0; POWER 12.5; POWER 40")
   expect ask(edit furnace, "POWER {each("-1", "40.1", "high")}") == "ERR bad_arguments"
