@@ -1,3 +1,4 @@
+import ./amounts { Grams }
 import ./rehearsal { add, ask, furnace_after, molten, run }
 
 test "the liquidus is near that of real alloys" {
@@ -9,6 +10,19 @@ test "the liquidus is near that of real alloys" {
   )
   furnace = furnace_after("STOCK alloy 10 {alloy}; OPEN OUTER; LOAD alloy 10")
   expect liquidus(furnace.stock.masses_in_lock()) is some(found) and (found - real).abs() < 20
+}
+
+// With so few amounts to choose from, elements often tie.
+type Kilograms = Int where 0 <= it <= 3
+
+test "a milligram of anything hardly moves any liquidus" (
+  mixture: [Kilograms; 16],
+  added: Element,
+) {
+  var masses = masses_by(it => Grams.units(mixture[Int(it)] * 1_000_000_000_000))
+  before = liquidus(masses) else return
+  masses[Int(added)] += 0.001
+  expect liquidus(masses) is some(after) and (after - before).abs() < 0.1
 }
 
 test "a charge warms up, stays near its melting point while it melts, and then gets hotter" {
