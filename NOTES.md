@@ -26,6 +26,9 @@
 ## Other rules
 - An overfill is refused at `LOAD`, counting what's already in the lock, so that a drop always fits.
 - No override pours a melt that's partly solid, or less than 50 °C above its liquidus.
+- The liquidus is the main element's melting point, less 2.5 °C for each percent of the others. Where
+  another element has over two thirds of the main one's weight, their melting points are blended. It
+  knows no eutectics, so it can be hundreds of degrees out for an alloy such as `Ni=50 Cr=50`.
 - A pour turns the power off and ends the heat. Nothing more can be dropped until `NEW`.
 - Weights are given to the milligram and percentages to four places. A composition is rounded to four
   places before it's compared with the limits, and both of their ends are allowed.

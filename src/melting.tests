@@ -1,4 +1,3 @@
-import ./amounts { Grams }
 import ./rehearsal { add, ask, furnace_after, molten, run }
 
 test "the liquidus is near that of real alloys" {
