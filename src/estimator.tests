@@ -55,3 +55,14 @@ test "drops in the same second share an entry in the journal" {
   run(edit furnace, "WAIT 300")
   expect furnace.error(:iron) < 0.001
 }
+
+test "a melt that outlasts the handbook's forecast has no estimate, but isn't called empty" {
+  var furnace = furnace_after("NEW 4; STOCK manganese 5000 Mn=100; TARGET Mn=99..")
+  add(edit furnace, "manganese 5000")
+  run(edit furnace, "PUMP CHAMBER; WAIT 300; POWER 13")
+  while furnace.estimator.masses().sum() > 0 { run(edit furnace, "WAIT 1") }
+
+  expect furnace.ledger.weight() > 1_000
+  expect ask(edit furnace, each("ESTIMATE", "TRIM")) == "ERR no_estimate"
+  expect ask(edit furnace, "READY") == "OK ready=no why=no_result,no_estimate"
+}
