@@ -8,6 +8,7 @@ import ./replies { rounded, shares }
 pub fn run(edit furnace: Furnace, command: Command) -> Text {
   // A refused command changes nothing.
   claim if fails { identical(furnace, old furnace) }
+  claim if fails :crucible_empty { furnace.ledger.nanograms_in_crucible() == 0 }
 
   // Nothing reaches the ingot outside the estimated limits, unless the command has the override.
   claim if furnace.ledger.nanograms_at(:ingot) > old furnace.ledger.nanograms_at(:ingot) {

@@ -10,6 +10,8 @@ import ./stock { Material }
 import ./trim { propose, Situation }
 
 pub fn answer(furnace: Furnace, query: Query) -> Text {
+  claim if fails :crucible_empty { furnace.ledger.nanograms_in_crucible() == 0 }
+
   match query {
     :shelf => listing(furnace.stock.materials.map(material => shelf_line(material)))
     :status => status(furnace)
