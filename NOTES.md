@@ -37,6 +37,8 @@
 - Commands may be in either case, but names and elements' symbols have to match exactly.
 - The accounts cover only what was charged. Metal that burns in air counts as slag, without the air's
   oxygen, and the melt takes up no gas.
+- If all of the melt would have boiled away at the handbook's rates, but some is left, there's no
+  estimate and no trim (`ERR no_estimate`). To pour it then takes the override.
 - A trim counts whatever is in the lock as dropped with it.
 - A trim adds nothing if the melt will be within its limits anyway. Otherwise it adds as little weight
   as it can, while aiming a quarter of the way into each limit, or 0.25% if that's less. It settles

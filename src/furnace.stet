@@ -172,9 +172,14 @@ pub fn Furnace.take_sample(edit self) -> Sample {
   sample
 }
 
-// The composition that the furnace believes it has now, or none if the crucible is empty.
+// The composition that the furnace believes it has now, or none if it has no belief to give.
 pub fn Furnace.estimate(self) -> Composition? {
   if @ledger.weight() == 0 { none } else { composition_of(@estimator.masses()) }
+}
+
+// A melt that boils off more slowly than the handbook says can outlast the estimate of it.
+pub fn Furnace.why_no_estimate(self) -> Refusal {
+  if @ledger.weight() == 0 { :crucible_empty } else { :no_estimate }
 }
 
 // What the furnace knows, for working out a trim.
@@ -191,7 +196,7 @@ pub fn Furnace.situation(self, seconds_to_pour: Seconds) -> Situation {
       and every i in 0..element_count { result.in_lock[i].units == @stock.element_in_lock(i) }
   }
 
-  if @estimate() is none { fail Refusal.crucible_empty }
+  if @estimate() is none { fail @why_no_estimate() }
   Situation {
     estimator: @estimator,
     conditions: @conditions(),
@@ -222,8 +227,11 @@ pub fn Furnace.doubts(self) -> List<Refusal> {
   var doubts = List<Refusal>()
   if @target is none { doubts.push(:no_target) }
   if @estimator.basis == 0 { doubts.push(:no_result) }
-  if @target is some(target) and not (@estimate() is some(estimate) and target.allows(estimate)) {
-    doubts.push(:outside_limits)
+  if @target is some(target) {
+    match @estimate() {
+      none => doubts.push(:no_estimate)
+      some(estimate) => if not target.allows(estimate) { doubts.push(:outside_limits) }
+    }
   }
 
   doubts

@@ -60,7 +60,7 @@ fn symbols(label: Str, elements: [Element]) -> Text {
 }
 
 fn estimate(furnace: Furnace) -> Text {
-  composition = shares(furnace.estimate() else fail Refusal.crucible_empty)
+  composition = shares(furnace.estimate() else fail furnace.why_no_estimate())
   basis = furnace.estimator.basis
   if basis == 0 { return "OK sample=none age=none {composition}" }
   "OK sample={basis} age={furnace.time - furnace.lab.samples[basis - 1].taken_at} {composition}"
