@@ -95,6 +95,26 @@ test "too much oxygen is met with a deoxidizer, if there's time for it to work" 
   expect ask(edit furnace, "TRIM 10") == "ERR no_trim blocked_by=O"
 }
 
+// Traces and exact limits make the linear program so ill-conditioned that floats can't solve it.
+test "a trim that defeats the solver still gets a reply" {
+  var furnace = furnace_after("""
+    STOCK a 30000 Al=50 Co=25 O=25; STOCK b 30000 Nb=0.5436 Cu=0.8218 Ni=0.0013 Cr=49.3166 C=49.3167;
+    STOCK c 1000000 Cr=0.7896 Co=0.0048 Ni=49.6028 Mg=24.8014 O=24.8014;
+    STOCK d 1000000 Mn=13.155 Co=86.845; STOCK e 50.001 Nb=100; STOCK f 1000000 Cu=100;
+    STOCK g 1000000 Ti=0.0016 Si=0.0015 Al=99.9969; STOCK h 30000 W=0.0343 Cu=99.9657;
+    STOCK i 20000 Mg=0.015 Mo=99.985; STOCK j 51 Co=0.1654 Cu=8.3785 Mo=91.4561;
+    STOCK k 0.204 C=100; STOCK l 30000 W=100; STOCK m 30000 C=0.468 O=99.532;
+    STOCK n 1000000 Fe=4.7544 Mo=0.029 Co=95.2166; STOCK o 30000 Mo=0.1679 Si=0.3487 N=99.4834;
+    STOCK p 1000000 Ti=100; STOCK q 30000 Nb=3.8981 O=96.1019;
+    OPEN OUTER; LOAD l 20000; LOAD g 18.562; CLOSE OUTER; OPEN INNER; DROP;
+    TARGET Nb=0.0001..0.0001 C=0.0001..0.0001 Mo=0..0 Ni=0..1 O=0.7.. Al=..0.0564 Mg=0.0097..0.0103
+      Cu=0.007..0.013 W=89.9167..89.9167 Co=0..1.0001
+    """)
+
+  // The room that's left can't dilute the aluminum enough.
+  expect ask(edit furnace, "TRIM").starts_with("ERR no_trim blocked_by=")
+}
+
 // ## Where a trim's promise stops
 
 // Makes the proposed trim through the lock, which takes 30 of the 180 seconds until the pour. The
