@@ -9,7 +9,7 @@ import ./elements { Element, element_count, per_element }
 import ./estimator { Estimator }
 import ./losses { Conditions }
 import ./simplex { Constraint }
-import ./stock { Material }
+import ./stock { Material, max_materials }
 import ./target { Limits, Target }
 
 // All that a trim may be based on. The true accounts aren't part of it.
@@ -65,8 +65,7 @@ pub fn propose(situation: Situation) -> Trim {
 
     blocked_by = situation.target.too_low(expected) + situation.target.too_high(expected)
     model = Model.around(situation, weights, outcome)
-    weights = model.solve(situation, :must_meet(allowance_per_round * F64(round)))
-      else (model.solve(situation, :may_miss) else panic("adding nothing is always an answer"))
+    weights = model.best_weights(situation, allowance_per_round * F64(round))
   }
 
   fail NoTrim { blocked_by }
@@ -163,6 +162,18 @@ data Edge { element: Int, share: F64, inward: F64, margin: F64 }
 type Demand = must_meet(allowance: F64) | may_miss
 
 const missed_gram_worth = 10_000.0  // To miss a limit by a gram is as bad as adding this many.
+
+fn Model.best_weights(self, situation: Situation, allowance: F64) -> List<Weight> {
+  require @yields.size == situation.materials.size <= max_materials
+
+  // The solver works in floats, so nothing may rest on its being right.
+  claim never panics
+  claim result.size == situation.materials.size
+  claim every at, weight in result { 0 <= weight <= situation.materials[at].on_shelf }
+
+  @solve(situation, :must_meet(allowance))
+    else (@solve(situation, :may_miss) else panic("adding nothing is always an answer"))
+}
 
 // The variables are the materials' weights, and then how far each edge falls short of what's aimed
 // for, in grams of additions that the shortfall is as bad as.
