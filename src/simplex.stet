@@ -8,13 +8,17 @@ const shortfall_tolerance = 1e-7
 const smallest_pivot = 1e-9
 const max_pivots = 10_000
 
+type Quantity = Int where it >= 0
+
 // One quantity that mustn't be negative, in terms of those that are being held at zero. Quantities
 // are numbered with the variables first, and then each constraint's surplus.
-data Row { quantity: Int, value: F64, slopes: List<F64> }
+data Row { quantity: Quantity, value: F64, slopes: List<F64> }
 
-// Returns the variables with the least total that meet every constraint, or none if none do.
+// Returns the variables with the least total that meet every constraint, or none if none do. If
+// the problem is ill-conditioned, rounding errors can make it give up, or give a wrong answer.
 pub fn least_total(variable_count: Size, constraints: [Constraint]) -> List<F64>? {
   require constraints.all(constraint => constraint.coefficients.size == variable_count)
+  claim if result is some(values) { values.size == variable_count }
 
   var rows = List.filled_by(constraints.size, i => Row {
     quantity: variable_count + i,
@@ -22,8 +26,11 @@ pub fn least_total(variable_count: Size, constraints: [Constraint]) -> List<F64>
     slopes: constraints[i].coefficients,
   })
 
-  var held = List.filled_by(variable_count, i => i), costs = List.filled(variable_count, 1.0)
+  var held: List<Quantity> = List.filled_by(variable_count, i => i)
+  var costs = List.filled(variable_count, 1.0)
   for _ in 0..max_pivots {
+    invariant costs.size == variable_count and rows.all(row => row.slopes.size == variable_count)
+
     some(worst) = rows.find_min_by(row => row.value) else return List.filled(variable_count, 0.0)
     if rows[worst].value >= -shortfall_tolerance { return solution(variable_count, rows) }
 
@@ -32,17 +39,25 @@ pub fn least_total(variable_count: Size, constraints: [Constraint]) -> List<F64>
     swap(edit rows[worst].quantity, edit held[column])
   }
 
-  panic("the simplex method is going in circles")
+  none  // It's going in circles.
 }
 
 // Of equally cheap columns, the steepest adds the least rounding error.
 fn cheapest_way_up(row: Row, costs: [F64]) -> Int? {
+  require row.slopes.size == costs.size
+  claim if result is some(column) { 0 <= column < costs.size }
+
   rising = List.filled_by(costs.size, i => i).filter(i => row.slopes[i] > smallest_pivot)
   rising.min_by(i => (costs[i] / row.slopes[i], -row.slopes[i]))
 }
 
 // Solves a row for a column's quantity, and substitutes that everywhere else.
 fn pivot(edit rows: List<Row>, edit costs: List<F64>, at: Int, column: Int) {
+  require 0 <= at < rows.size and 0 <= column < costs.size
+  require rows.all(row => row.slopes.size == costs.size)
+  claim rows.size == old rows.size and costs.size == old costs.size
+  claim rows.all(row => row.slopes.size == costs.size)
+
   slope = rows[at].slopes[column]
   value = -rows[at].value / slope
   var slopes = rows[at].slopes.map(each => -each / slope)
@@ -59,6 +74,8 @@ fn pivot(edit rows: List<Row>, edit costs: List<F64>, at: Int, column: Int) {
 }
 
 fn substitute(edit slopes: List<F64>, column: Int, replacement: [F64]) {
+  require 0 <= column < slopes.size == replacement.size
+
   factor = replace(edit slopes[column], 0)
   for i, slope in replacement { slopes[i] += factor * slope }
 }

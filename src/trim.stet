@@ -5,7 +5,7 @@
 import ./amounts {
   as_float, Composition, composition_of, Grams, in_grams, Masses, plus, split, Weight,
 }
-import ./elements { Element, element_count, per_element }
+import ./elements { Element, element_count, ElementIndex, per_element }
 import ./estimator { Estimator }
 import ./losses { Conditions }
 import ./simplex { Constraint }
@@ -65,7 +65,7 @@ pub fn propose(situation: Situation) -> Trim {
 
     blocked_by = situation.target.too_low(expected) + situation.target.too_high(expected)
     model = Model.around(situation, weights, outcome)
-    weights = model.best_weights(situation, allowance_per_round * F64(round))
+    weights = model.best_weights(situation, allowance_per_round * F64(round)) else break
   }
 
   fail NoTrim { blocked_by }
@@ -155,7 +155,7 @@ const rounding_slack = 0.3e-6
 const margin_worth = 0.05
 
 // One end of an element's limits. `inward` is 1 for a lower end and -1 for an upper one.
-data Edge { element: Int, share: F64, inward: F64, margin: F64 }
+data Edge { element: ElementIndex, share: F64, inward: F64, margin: F64 }
 
 // When the model says that the limits can't be met, it may only be too far from the answer. So the
 // next round starts from as close as it can get.
@@ -163,21 +163,34 @@ type Demand = must_meet(allowance: F64) | may_miss
 
 const missed_gram_worth = 10_000.0  // To miss a limit by a gram is as bad as adding this many.
 
-fn Model.best_weights(self, situation: Situation, allowance: F64) -> List<Weight> {
+// Returns none if rounding errors defeat the solver.
+fn Model.best_weights(self, situation: Situation, allowance: F64) -> List<Weight>? {
   require @yields.size == situation.materials.size <= max_materials
 
   // The solver works in floats, so nothing may rest on its being right.
   claim never panics
-  claim result.size == situation.materials.size
-  claim every at, weight in result { 0 <= weight <= situation.materials[at].on_shelf }
+  claim if result is some(weights) {
+    weights.size == situation.materials.size
+      and every at, weight in weights { 0 <= weight <= situation.materials[at].on_shelf }
+  }
 
-  @solve(situation, :must_meet(allowance))
-    else (@solve(situation, :may_miss) else panic("adding nothing is always an answer"))
+  grams = try (@solve(situation, :must_meet(allowance)) else @solve(situation, :may_miss))
+  var weights = List<Weight>()
+  for at, material in situation.materials {
+    weight = try Weight.from_float(grams[at], :half_even)
+    if not (0 <= weight <= material.on_shelf) { return none }
+    weights.push(weight)
+  }
+
+  weights
 }
 
 // The variables are the materials' weights, and then how far each edge falls short of what's aimed
 // for, in grams of additions that the shortfall is as bad as.
-fn Model.solve(self, situation: Situation, demand: Demand) -> List<Weight>? {
+fn Model.solve(self, situation: Situation, demand: Demand) -> List<F64>? {
+  require @yields.size == situation.materials.size <= max_materials
+  claim if result is some(values) { values.size >= @yields.size }
+
   edges = edges_of(situation.target)
   material_count = @yields.size
   count = material_count + edges.size
@@ -202,10 +215,7 @@ fn Model.solve(self, situation: Situation, demand: Demand) -> List<Weight>? {
     constraints.push(at_most(as_float(material.on_shelf), count, i => i == at))
   }
 
-  solution = try simplex.least_total(count, constraints)
-  solution[..material_count].map(
-    grams => Weight.from_float(grams, :half_even) else panic("it fits in the crucible")
-  )
+  simplex.least_total(count, constraints)
 }
 
 // Requires an element's share to be inside an edge by `distance`, with `spare` grams left over.
@@ -217,7 +227,9 @@ fn Model.inside(self, edge: Edge, distance: F64, spare: F64, count: Size) -> Con
 }
 
 // How many grams more of an element there are than would make up this share.
-fn excess(grams: Amounts, element: Int, share: F64) -> F64 { grams[element] - share * grams.sum() }
+fn excess(grams: Amounts, element: ElementIndex, share: F64) -> F64 {
+  grams[element] - share * grams.sum()
+}
 
 fn at_most(limit: F64, count: Size, is_included: fn(Int) -> Bool) -> Constraint {
   coefficients = List.filled_by(count, i => if is_included(i) { -1.0 } else { 0.0 })
