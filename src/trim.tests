@@ -95,6 +95,27 @@ test "too much oxygen is met with a deoxidizer, if there's time for it to work" 
   expect ask(edit furnace, "TRIM 10") == "ERR no_trim blocked_by=O"
 }
 
+test "carbon is proposed for oxygen, though a little of it would do nothing" {
+  var furnace = molten("Ni=99.95 O=0.05")
+  run(edit furnace, "ARGON 100; STOCK graphite 900 C=100; TARGET O=..0.009")
+  expect ask(edit furnace, "TRIM 3600").starts_with("OK add=graphite:")
+}
+
+test "a second deoxidizer in stock doesn't hide the trim that the first would make" {
+  var furnace = molten("Ni=99.95 O=0.05")
+  run(edit furnace, "ARGON 100; STOCK aluminum 900 Al=100; TARGET O=..0.011")
+  expect ask(edit furnace, "TRIM 1800").starts_with("OK add=aluminum:")
+  run(edit furnace, "STOCK titanium 900 Ti=100")
+  expect ask(edit furnace, "TRIM 1800").starts_with("OK add=")
+}
+
+test "oxygen isn't diluted with kilograms of metal where a few grams of carbon would do" {
+  var furnace = molten("Ni=99.95 O=0.05")
+  run(edit furnace, "ARGON 100; STOCK graphite 900 C=100; STOCK nickel 5000 Ni=100")
+  run(edit furnace, "TARGET O=..0.042")
+  expect furnace.propose_trim(600).weights.sum() < 1_000
+}
+
 // Traces and exact limits make the linear program so ill-conditioned that floats can't solve it.
 test "a trim that defeats the solver still gets a reply" {
   var furnace = furnace_after("""
