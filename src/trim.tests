@@ -214,3 +214,27 @@ test "if some trim would work, one is found, and it can be loaded" (seed: u32, i
 
   expect ask(edit furnace, "TRIM 600").starts_with("OK add=none ")
 }
+
+const deoxidizers: List<Text> = ["C=100", "Al=100", "Ti=100", "Fe=25 Si=75", "Ni=85 Mg=15"]
+
+// The limit is set a little above what a known addition leaves. The search isn't certain to
+// succeed, so the seeds are fixed.
+test "if some deoxidizer would work, a trim is found that isn't much heavier" {
+  set_time_limit(120s)
+  var rng = random.new(u32(each(0..100)))
+  var furnace = molten("Ni=99.95 O=0.05")
+  run(edit furnace, "{["PUMP CHAMBER", "ARGON 5", "ARGON 100"][rng.below(3)]}; OPEN OUTER")
+  known = rng.below(deoxidizers.size)
+  for at, composition in deoxidizers {
+    if at == known or rng.below(2) == 0 { run(edit furnace, "STOCK lot-{at} 900 {composition}") }
+  }
+
+  grams = 5 + rng.below(300)
+  seconds = [180, 600, 1800][rng.below(3)]
+  run(edit furnace, "STOCK nickel 5000 Ni=100; TARGET Ni=0..100; LOAD lot-{known} {grams}")
+  oxygen = furnace.propose_trim(seconds).expected[Int(Element.oxygen)]
+  run(edit furnace, "UNLOAD; TARGET O=..{oxygen + oxygen.div(20, :ceiling)}")
+
+  // A margin is worth up to 5% of the melt.
+  expect as_float(furnace.propose_trim(seconds).weights.sum()) <= F64(grams + 1_000)
+}
