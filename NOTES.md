@@ -43,6 +43,7 @@
 - A trim adds nothing if the melt will be within its limits anyway. Otherwise it adds as little weight
   as it can, while aiming a quarter of the way into each limit, or 0.25% if that's less. It settles
   for less margin where that would take over 5% of the melt's weight.
-- The search for a trim can miss one if a limit is only a few milligrams wide, as it may be in a melt
-  of 100 g, or if its two ends are the same.
+- `no_trim` means that no trim was found, and not that there is none. The search often misses one if a
+  limit's two ends are the same, or it's only a few milligrams wide, as it may be in a melt of 100 g.
+  Otherwise a miss is rare, and so is a trim that's much heavier than it need be.
 - A caller that's silent for an hour is disconnected.

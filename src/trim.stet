@@ -2,6 +2,7 @@
 //
 // A linear program picks them, from what a gram of each material would leave in the melt. That's
 // only approximate, so each answer is tried on the full forecast, and the next starts from there.
+// Reactions are far from linear, so if that finds no trim, or a heavy one, other searches follow.
 import ./amounts {
   as_float, Composition, composition_of, Grams, in_grams, Masses, plus, split, Weight,
 }
@@ -27,6 +28,11 @@ pub data Situation {
 pub data Trim { weights: List<Weight>, expected: Composition }
 
 const max_rounds = 20
+
+// A probe is one of this many parts of the melt. A fine one gives the best model, but can't see
+// past a threshold, and carbon takes no oxygen until there's enough of it.
+const fine_probe_parts = 100_000
+const coarse_probe_parts = [2_000, 50]
 
 // These elements are outside their limits after the closest attempt. There are none if the whole
 // melt would have boiled away.
@@ -55,20 +61,67 @@ pub fn propose(situation: Situation) -> Trim {
     every i, limits in situation.target.limits { limits.low <= result.expected[i] <= limits.high }
   }
 
-  var weights = List.filled(situation.materials.size, Weight.units(0)), blocked_by = List<Element>()
-  for round in 0..max_rounds {
-    outcome = situation.forecast(situation.masses_of(weights))
-    expected = composition_of(outcome) else break
-    if situation.can_load(weights) and situation.target.allows(expected) {
-      return Trim { weights, expected }
-    }
-
-    blocked_by = situation.target.too_low(expected) + situation.target.too_high(expected)
-    model = Model.around(situation, weights, outcome)
-    weights = model.best_weights(situation, allowance_per_round * F64(round)) else break
+  var best = situation.search(:direct)
+  for probe_parts in coarse_probe_parts {
+    // Another answer has to save more weight than a margin is worth.
+    to_beat = best.weight() - margin_worth * as_float(situation.estimator.masses().sum())
+    if to_beat <= 0 { break }
+    other = situation.search(:cautious(probe_parts))
+    if other.weight() < to_beat { best = other }
   }
 
-  fail NoTrim { blocked_by }
+  match take best {
+    :found(trim) => trim
+    :missed(blocked_by) => fail NoTrim { blocked_by }
+  }
+}
+
+// ## The search
+
+type Finding = found(Trim) | missed(blocked_by: List<Element>)
+
+fn Finding.weight(self) -> F64 {
+  if self is :found(trim) { as_float(trim.weights.sum()) } else { F64.infinity() }
+}
+
+// A cautious search begins with coarse probes, and may go just part of the way to each answer. It
+// finds trims that the direct one misses, but misses some that the direct one finds.
+type Search = direct | cautious(first_probe_parts: Int)
+
+fn Situation.search(self, search: Search) -> Finding {
+  var weights = List.filled(@materials.size, Weight.units(0)), blocked_by = List<Element>()
+  var probe_parts = if search is :cautious(parts) { parts } else { fine_probe_parts }
+  for round in 0..max_rounds {
+    outcome = @forecast(@masses_of(weights))
+    expected = composition_of(outcome) else break
+    if @can_load(weights) and @target.allows(expected) { return :found(Trim { weights, expected }) }
+
+    blocked_by = @target.too_low(expected) + @target.too_high(expected)
+    model = Model.around(self, weights, outcome, probe_parts)
+    answer = model.best_weights(self, allowance_per_round * F64(round)) else break
+    weights = if search is :direct { answer } else { @step_toward(answer, weights) }
+    probe_parts = min(2 * probe_parts, fine_probe_parts)
+  }
+
+  :missed(blocked_by)
+}
+
+// Goes all of the way to the model's answer, unless part of the way is closer to the limits. Each
+// deoxidizer does less the more there is of it, so whole steps can go back and forth between two.
+fn Situation.step_toward(self, answer: [Weight], from: [Weight]) -> List<Weight> {
+  steps = [1, 2, 4, 8].map(
+    parts => List.filled_by(from.size, at => from[at] + (answer[at] - from[at]).div(parts, :down))
+  )
+  steps.min_by(weights => @distance_outside(weights)) else panic("there are four")
+}
+
+// How far the forecast is outside the limits, added up over the elements.
+fn Situation.distance_outside(self, weights: [Weight]) -> F64 {
+  expected = composition_of(@forecast(@masses_of(weights))) else return F64.infinity()
+  per_element(i => {
+    limits = @target.limits[i]
+    as_float(max(max(limits.low - expected[i], expected[i] - limits.high), 0))
+  }).sum()
 }
 
 fn Situation.can_load(self, weights: [Weight]) -> Bool {
@@ -111,8 +164,13 @@ data Model { start: Amounts, yields: List<Amounts> }
 
 // The model that's exactly right about the outcome of these weights, and close for weights near
 // them.
-fn Model.around(situation: Situation, weights: [Weight], outcome: Masses) -> Model {
-  effects = situation.effects(situation.masses_of(weights), outcome)
+fn Model.around(
+  situation: Situation,
+  weights: [Weight],
+  outcome: Masses,
+  probe_parts: Int,
+) -> Model {
+  effects = situation.effects(situation.masses_of(weights), outcome, probe_parts)
   yields = situation.materials.map(material => yield_of(material.composition, effects))
   var start = per_element(i => as_float(outcome[i]))
   for at, yield in yields {
@@ -122,10 +180,13 @@ fn Model.around(situation: Situation, weights: [Weight], outcome: Masses) -> Mod
   Model { start, yields }
 }
 
-const probe_parts = 100_000
-
 // How a gram more of each element would change the outcome, found by trying a little of it.
-fn Situation.effects(self, added: Masses, outcome: Masses) -> [Amounts; element_count] {
+fn Situation.effects(
+  self,
+  added: Masses,
+  outcome: Masses,
+  probe_parts: Int,
+) -> [Amounts; element_count] {
   probe = outcome.sum().div(probe_parts, :ceiling)
   per_element(element => {
     var more = added
