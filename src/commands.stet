@@ -15,6 +15,21 @@ pub fn run(edit furnace: Furnace, command: Command) -> Text {
     command is :pour(is_overridden) and (is_overridden or old furnace.is_vouched_for())
   }
 
+  // The limits that a pour is held to are the ones that were last set in this heat.
+  claim if succeeds {
+    furnace.target == match command {
+      :new_heat(_) => none
+      :target(target) => some(target)
+      else => old furnace.target
+    }
+  }
+
+  // A door that was opened counts as open until that door is closed, and bars the other till then.
+  claim if succeeds and command is :open(door) { furnace.chamber.open_door == door }
+  claim if old furnace.chamber.open_door is some(door) {
+    furnace.chamber.open_door == door or command == :close(door) or command is :new_heat(_)
+  }
+
   match command {
     :new_heat(seed) => furnace = Furnace(seed)
     :stock(name, composition, weight) => furnace.add_stock(name, composition, weight)
