@@ -58,6 +58,7 @@ pub fn trims_agree(a: Furnace, b: Furnace, seconds_to_pour: Seconds) -> Bool {
   proved require look_alike(a, b)
   claim result
 
+  // A trim sees nothing of a furnace but its situation.
   prove if a.situation(seconds_to_pour) returns x and b.situation(seconds_to_pour) returns y {
     identical(x, y)
   }

@@ -63,6 +63,8 @@ pub fn propose(situation: Situation) -> Trim {
 
   var best = situation.search(:direct)
   for probe_parts in coarse_probe_parts {
+    invariant if best is :found(trim) { situation.is_sound(trim) }
+
     // Another answer has to save more weight than a margin is worth.
     to_beat = best.weight() - margin_worth * as_float(situation.estimator.masses().sum())
     if to_beat <= 0 { break }
@@ -89,6 +91,8 @@ fn Finding.weight(self) -> F64 {
 type Search = direct | cautious(first_probe_parts: Int)
 
 fn Situation.search(self, search: Search) -> Finding {
+  claim if result is :found(trim) { @is_sound(trim) }
+
   var weights = List.filled(@materials.size, Weight.units(0)), blocked_by = List<Element>()
   var probe_parts = if search is :cautious(parts) { parts } else { fine_probe_parts }
   for round in 0..max_rounds {
@@ -104,6 +108,12 @@ fn Situation.search(self, search: Search) -> Finding {
   }
 
   :missed(blocked_by)
+}
+
+spec fn Situation.is_sound(self, trim: Trim) -> Bool {
+  @can_load(trim.weights)
+    and trim.expected == composition_of(@forecast(@masses_of(trim.weights)))
+    and @target.allows(trim.expected)
 }
 
 // Goes all of the way to the model's answer, unless part of the way is closer to the limits. Each
