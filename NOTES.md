@@ -1,9 +1,17 @@
 # Notes
 
 ## Open questions
-- **Should a trim allow for the lock's 30 seconds, and for the chill of its additions?** It doesn't, so
-  rule 6 holds of the forecast, and under vacuum the estimate at the pour can still miss narrow limits.
-  README.md says when. To allow for them, `TRIM` would have to know when the drop will come.
+- **Should a trim allow for the lock's 30 seconds, the chill of its additions, and the pump and power
+  that are set?** It doesn't, so rule 6 holds of the forecast, and the estimate at the pour can still
+  miss the limits. README.md says when. The alternative is to simulate the whole furnace, and have
+  callers drop the trim exactly 30 seconds after they ask for it.
+- **Should a lab result expire?** It doesn't, and any result in the heat lets a pour go without the
+  override. A sample from a 200 g melt vouched for the 24 kg that was added afterward, and for an ingot
+  that missed its limits 106 minutes later. The alternative is to ask for a new sample after so long,
+  or after so much is added.
+- **Should a rehearsal be able to see the truth?** It can: `BALANCE` shows just what's in a sample that's
+  still at the lab, and `STATUS` gives the true liquidus. So rule 5 holds of the furnace's estimates and
+  trims, and not of what a caller can find out. The alternative is to give `BALANCE` only after the pour.
 - **Should the furnace run in real time?** It doesn't: its clock moves only when a caller waits, so a
   recipe takes a moment to rehearse and gives the same result every time.
 - **Do samples also go through the air lock?** Only additions do. Samples have a port of their own.
@@ -34,6 +42,8 @@
   places before it's compared with the limits, and both of their ends are allowed.
 - Materials are exactly what they were stocked as, and the lab makes no errors. A name can't be
   stocked twice, so more of a material is a new lot. A name has up to 32 letters, digits, `-` and `_`.
+- A range is split at its first `..`, and a number may begin with its point. So `Ti=0...5` means up to
+  0.5%, and not 5%.
 - Commands may be in either case, but names and elements' symbols have to match exactly.
 - The accounts cover only what was charged. Metal that burns in air counts as slag, without the air's
   oxygen, and the melt takes up no gas.

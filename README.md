@@ -35,7 +35,7 @@ The units are grams, percent by weight, seconds, °C, millibars and kilowatts. T
 | `SAMPLE` | Sends 50 g to the lab, once everything is molten, up to 200 times in a heat. |
 | `RESULT 1` | Gives a sample's composition, from 300 seconds after it was taken. |
 | `ESTIMATE` | Gives the composition that the furnace believes it has now, and the age of the sample behind it. |
-| `TRIM`, `TRIM 600` | Proposes additions for a pour that many seconds from now (180 by default), as in `OK add=NiMn:49.082,NiMg:5.373`, and gives the composition to expect. `ERR no_trim blocked_by=O` names what it couldn't bring within the limits. |
+| `TRIM`, `TRIM 600` | Proposes additions for a pour that many seconds from now (180 by default), as in `OK add=NiMn:49.082,NiMg:5.373`, and gives the composition to expect. `ERR no_trim blocked_by=O` names what its search couldn't bring within the limits. |
 | `READY` | Says whether `POUR` would work, and if not why, as in `OK ready=no why=outside_limits low=Ti,Al`. |
 | `POUR`, `POUR OVERRIDE` | Pours the ingot, and gives its true composition. Without the override, it takes a target, a lab result, and an estimate within the limits. |
 | `STATUS`, `SHELF` | Gives the gauges, or the stock. |
@@ -45,6 +45,8 @@ The units are grams, percent by weight, seconds, °C, millibars and kilowatts. T
 A trim is a forecast. It supposes that the additions are dropped at once, that the temperature and pressure stay as they are, and that no lab result comes back before the pour. If all of that held, the estimate at the pour would be the composition that `TRIM` gave.
 
 In a real heat it doesn't quite hold. The lock takes 30 seconds, and cold metal chills the melt, so under vacuum less boils off than was forecast. With limits 3% either side of each share, the estimate can then have too much Mn or Mg at the time for the pour. That happened in 9 of 94 heats in one trial, and in 28 of 30 in another, where each heat needed about 0.01% to 0.06% of magnesium. When that second trial was run under `ARGON 100`, as the example recipe is, no proposed trim missed.
+
+Nor does the forecast know that the pump or the power is about to change the conditions. A trim asked for just after going from argon to `PUMP CHAMBER` left too little Mn in 30 of 30 heats, even with limits 10% either side. So let the gauges settle first. And it counts metal that hasn't melted, so a trim of a kilogram or two may need more power, or more time, before it can be poured.
 
 So ask `READY` before you pour. A trim that has missed is refused at `POUR`, like any other estimate outside the limits. Neither promises anything of the true composition, which the estimate may have wrong.
 
@@ -56,11 +58,11 @@ The numbers are those of the rules in NOTES.md. The proofs are about requests th
    - A load moves just that weight of the named material from the shelf to the lock, and unloading puts each material back. A drop empties the lock, leaves the shelf alone, and charges each element with its share of each material. Nothing else takes from the stock or adds to the charge.
    - Each sample takes exactly 50 g from the melt. A pour puts all that's in the crucible into the ingot, element by element.
    - How much melts, evaporates or reacts is only tested.
-2. **The doors** are never open together: the furnace has no such state, and opening one is refused while the other is open. Loading and unloading need the outer door open, and dropping the inner one.
+2. **The doors** are never open together: the furnace has no such state, and opening one is refused while the other is open. An open door stays open until that door is closed, or a new heat begins. Loading and unloading need the outer door open, and dropping the inner one.
 3. **The crucible** and the lock never hold more than 25 kg between them. With the outer door open, a load is refused as an overfill exactly when it would pass that, and is accepted if it fits and is on the shelf.
 4. **Pouring.**
    - Only a pour puts metal in the ingot. The server overrides one only if the line that it has just read is the two words `POUR OVERRIDE`, in either case, ahead of any comment.
-   - Without the override, a melt that's fit to pour is poured exactly when there's a target, a lab result, and an estimate within the limits. `READY` says yes in just those cases.
+   - Without the override, a melt that's fit to pour is poured exactly when there's a target, a lab result, and an estimate within the limits. `READY` says yes in just those cases. The limits are the ones that were last set in that heat.
    - Working out the estimate, and whether the melt is hot enough, is only tested.
 5. **What the furnace knows.**
    - A sample gives out its result from five minutes after it was taken, and not before. The result is the melt's composition when it was sampled. The estimator has been given just the results that are that old.
@@ -68,13 +70,13 @@ The numbers are those of the rules in NOTES.md. The proofs are about requests th
    - The gauges are the temperature, the pressure and the weight in the crucible. The true losses do move the weight, and so the temperature and the room for a trim.
    - This doesn't cover the other replies, some of which show the truth on purpose. `BALANCE` has it all, even what's in a pending sample. `STATUS`, `READY`, `SAMPLE` and `POUR` go by the true liquidus or by what's really molten.
 6. **Trims.** The composition that a trim says to expect is the forecast for just the proposed weights and what's in the lock, from the furnace's own estimate and gauges. That forecast is what the estimate comes to if the conditions hold and no result arrives, and the proof stops there (see above).
-7. **A refused command** changes nothing.
+7. **A refused command** changes nothing. A request is refused as `crucible_empty` only if the crucible is empty.
 
 ## What's checked at run time
 Each proposed trim is checked, on every call, to be in stock, to fit, and to have a forecast within the limits. It's proved that none is proposed unless it passes.
 
 ## What's only tested
-- The physics, how close the estimate is to the truth, and that a trim is found when there is one.
+- The physics, how close the estimate is to the truth, and that a light trim is found when there is one. The search does miss a few, as NOTES.md says.
 - That each request's other words are read correctly and reach the right function, and that each reply shows the right values.
 - What happens when callers act at the same time.
 
