@@ -1,10 +1,8 @@
 // Whole heats, checked by what a caller can see.
 import random
 import ./furnace { Furnace }
-import ./rehearsal { ask, field }
+import ./rehearsal { ask, field, recipe }
 import ./witness { Milestone, Witness }
-
-const recipe: [u8] = embed "../examples/alloy-718.txt"
 
 test "the example recipe makes the trim that's proposed, and pours a good ingot" {
   var furnace = Furnace(), replies = List<Text>()

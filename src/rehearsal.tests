@@ -4,6 +4,8 @@ import ./furnace { default_seed, Furnace }
 import ./protocol
 import ./queries
 
+pub const recipe: [u8] = embed "../examples/alloy-718.txt"
+
 // Returns the reply to one request. Unlike the server, this keeps whatever a refused command did.
 pub fn ask(edit furnace: Furnace, line: Str) -> Text {
   reply = match protocol.parse(line) {
@@ -30,10 +32,43 @@ pub fn furnace_after(script: Str) -> Furnace {
   furnace
 }
 
-// Takes a portion through the air lock, as in `add(edit furnace, "nickel 500")`.
-pub fn add(edit furnace: Furnace, portion: Str) {
-  run(edit furnace, "OPEN OUTER; LOAD {portion}; CLOSE OUTER; PUMP LOCK; WAIT 30")
-  run(edit furnace, "OPEN INNER; DROP; CLOSE INNER")
+// Runs the example recipe up to the first line that says this, and not that line.
+pub fn recipe_before(request: Str) -> Furnace {
+  var furnace = Furnace()
+  text = recipe.utf8_lossy()
+  for line in text.lines() {
+    if line == request { return furnace }
+    if not line.is_blank() and not line.starts_with("#") { run(edit furnace, line) }
+  }
+
+  panic("the recipe has no {request}")
+}
+
+// Takes portions through the air lock, as in `add(edit furnace, "nickel 500,iron 20")`.
+pub fn add(edit furnace: Furnace, portions: Str) {
+  run(edit furnace, "OPEN OUTER")
+  for portion in portions.split(',') { run(edit furnace, "LOAD {portion}") }
+
+  drop_through_lock(edit furnace)
+}
+
+fn drop_through_lock(edit furnace: Furnace) {
+  run(edit furnace, "CLOSE OUTER; PUMP LOCK; WAIT 30; OPEN INNER; DROP; CLOSE INNER")
+}
+
+// Makes the trim in a reply to TRIM, and waits until the pour that it was for.
+pub fn make_trim(edit furnace: Furnace, proposal: Str, seconds_to_pour: Int) {
+  pour_at = furnace.time + seconds_to_pour
+  additions = field(proposal, "add")
+  run(edit furnace, "CLOSE INNER")
+  if additions != "none" {
+    add(edit furnace, additions.replace(":", " "))
+  } else if furnace.stock.weight_in_lock() > 0 {
+    run(edit furnace, "OPEN OUTER")
+    drop_through_lock(edit furnace)
+  }
+
+  if furnace.time < pour_at { run(edit furnace, "WAIT {pour_at - furnace.time}") }
 }
 
 // A furnace with 20 kg of an alloy, which is held molten under vacuum at about 1550 °C.
