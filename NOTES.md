@@ -1,10 +1,6 @@
 # Notes
 
 ## Open questions
-- **Should a trim allow for the lock's 30 seconds, the chill of its additions, and the pump and power
-  that are set?** It doesn't, so rule 6 holds of the forecast, and the estimate at the pour can still
-  miss the limits. README.md says when. The alternative is to simulate the whole furnace, and have
-  callers drop the trim exactly 30 seconds after they ask for it.
 - **Should a lab result expire?** It doesn't, and any result in the heat lets a pour go without the
   override. A sample from a 200 g melt vouched for the 24 kg that was added afterward, and for an ingot
   that missed its limits 106 minutes later. The alternative is to ask for a new sample after so long,
@@ -28,7 +24,9 @@
 3. The crucible is never overfilled. An addition that would overfill it is refused.
 4. Nothing is poured outside the estimated composition limits without an explicit override.
 5. The furnace knows nothing of a sample until its result has come back.
-6. A proposed trim is in stock, fits in the crucible, and brings the estimate within the limits.
+6. A proposed trim is in stock, fits in the crucible, and brings the estimate within the limits. Its
+   expected composition is what the estimate comes to when it's made as README.md says, but for what
+   the furnace can't know. It rests on no pending result, true rate or true composition.
 7. A refused command changes nothing.
 
 ## Other rules
@@ -49,7 +47,9 @@
   oxygen, and the melt takes up no gas.
 - If all of the melt would have boiled away at the handbook's rates, but some is left, there's no
   estimate and no trim (`ERR no_estimate`). To pour it then takes the override.
-- A trim counts whatever is in the lock as dropped with it.
+- A trim's forecast takes the lock from `OPEN OUTER` to `CLOSE INNER`, even if it's already loaded and
+  pumped. It leaves the lock alone only if there's nothing at all to drop.
+- The slowest `TRIM 3600` answers within ten seconds.
 - A trim adds nothing if the melt will be within its limits anyway. Otherwise it adds as little weight
   as it can, while aiming a quarter of the way into each limit, or 0.25% if that's less. It settles
   for less margin where that would take over 5% of the melt's weight.

@@ -35,20 +35,22 @@ The units are grams, percent by weight, seconds, °C, millibars and kilowatts. T
 | `SAMPLE` | Sends 50 g to the lab, once everything is molten, up to 200 times in a heat. |
 | `RESULT 1` | Gives a sample's composition, from 300 seconds after it was taken. |
 | `ESTIMATE` | Gives the composition that the furnace believes it has now, and the age of the sample behind it. |
-| `TRIM`, `TRIM 600` | Proposes additions for a pour that many seconds from now (180 by default), as in `OK add=NiMn:49.082,NiMg:5.373`, and gives the composition to expect. `ERR no_trim blocked_by=O` names what its search couldn't bring within the limits. |
+| `TRIM`, `TRIM 600` | Proposes additions for a pour that many seconds from now (30 to 3600, and 180 by default), as in `OK add=NiMn:49.062,NiMg:5.345`, and gives the composition to expect. `ERR no_trim blocked_by=O` names what its search couldn't bring within the limits. |
 | `READY` | Says whether `POUR` would work, and if not why, as in `OK ready=no why=outside_limits low=Ti,Al`. |
 | `POUR`, `POUR OVERRIDE` | Pours the ingot, and gives its true composition. Without the override, it takes a target, a lab result, and an estimate within the limits. |
 | `STATUS`, `SHELF` | Gives the gauges, or the stock. |
 | `BALANCE` | Gives the true accounts, which the estimate can't see: each element's grams charged, and how many are solid, in the melt, in samples, lost as vapor, gas or slag, and in the ingot. |
 
 ## What a trim promises
-A trim is a forecast. It supposes that the additions are dropped at once, that the temperature and pressure stay as they are, and that no lab result comes back before the pour. If all of that held, the estimate at the pour would be the composition that `TRIM` gave.
+`TRIM n` forecasts the heat as a caller works it:
+- The additions, with whatever is already in the lock, are dropped 30 seconds from now, and the pour is n seconds from now. So send `OPEN OUTER`, the `LOAD`s, `CLOSE OUTER`, `PUMP LOCK`, `WAIT 30`, `OPEN INNER`, `DROP` and `CLOSE INNER`, and then wait out the rest.
+- They chill the melt, as any drop does.
+- The power and the chamber's pump stay as they're set, and the temperature and pressure move accordingly.
+- No lab result comes back meanwhile.
 
-In a real heat it doesn't quite hold. The lock takes 30 seconds, and cold metal chills the melt, so under vacuum less boils off than was forecast. With limits 3% either side of each share, the estimate can then have too much Mn or Mg at the time for the pour. That happened in 9 of 94 heats in one trial, and in 28 of 30 in another, where each heat needed about 0.01% to 0.06% of magnesium. When that second trial was run under `ARGON 100`, as the example recipe is, no proposed trim missed.
+The estimate at the pour is then the composition that `TRIM` gave, but for what the furnace can't know. The true melt may lose weight, melt or freeze at another pace than the estimate of it, which moves the temperature.
 
-Nor does the forecast know that the pump or the power is about to change the conditions. A trim asked for just after going from argon to `PUMP CHAMBER` left too little Mn in 30 of 30 heats, even with limits 10% either side. So let the gauges settle first. And it counts metal that hasn't melted, so a trim of a kilogram or two may need more power, or more time, before it can be poured.
-
-So ask `READY` before you pour. A trim that has missed is refused at `POUR`, like any other estimate outside the limits. Neither promises anything of the true composition, which the estimate may have wrong.
+The forecast counts metal that hasn't melted, so a trim of a kilogram or two may need more power, or more time, before it can be poured. So ask `READY` before you pour. Neither promises anything of the true composition, which the estimate may have wrong.
 
 ## What's proved
 The numbers are those of the rules in NOTES.md. The proofs are about requests that end in a reply. A panic isn't ruled out, and would close that connection and leave the furnace as it was.
@@ -69,7 +71,7 @@ The numbers are those of the rules in NOTES.md. The proofs are about requests th
    - `ESTIMATE` and `TRIM` can't depend on a pending result, the seed's true rates or the melt's true composition, except through the gauges and the results that are back. Two furnaces that differ only in those hidden things give the same replies. They also keep the same beliefs through any command that both accept, so long as their thermometers and their returned results agree (src/knowledge.stet).
    - The gauges are the temperature, the pressure and the weight in the crucible. The true losses do move the weight, and so the temperature and the room for a trim.
    - This doesn't cover the other replies, some of which show the truth on purpose. `BALANCE` has it all, even what's in a pending sample. `STATUS`, `READY`, `SAMPLE` and `POUR` go by the true liquidus or by what's really molten.
-6. **Trims.** The composition that a trim says to expect is the forecast for just the proposed weights and what's in the lock, from the furnace's own estimate and gauges. That forecast is what the estimate comes to if the conditions hold and no result arrives, and the proof stops there (see above).
+6. **Trims.** The composition that a trim says to expect is the forecast for just the proposed weights and what's in the lock, from the furnace's own estimate and gauges. That the estimate comes to that forecast is only tested.
 7. **A refused command** changes nothing. A request is refused as `crucible_empty` only if the crucible is empty.
 
 ## What's checked at run time

@@ -50,10 +50,10 @@ TRIM
 
 # Make the additions that it proposed.
 OPEN OUTER
-LOAD titanium 151.638
-LOAD aluminum 62.308
-LOAD NiMn 49.082
-LOAD NiMg 5.373
+LOAD titanium 151.631
+LOAD aluminum 62.305
+LOAD NiMn 49.062
+LOAD NiMg 5.345
 CLOSE OUTER
 PUMP LOCK
 WAIT 30

@@ -9,7 +9,7 @@ import ./melting
 type Event = second(Conditions) | added(Masses) | sampled(weight_left: Weight)
 
 pub type Estimator {
-  believed: Ledger = Ledger(),
+  pub readonly believed: Ledger = Ledger(),
 
   // The number of the sample that the estimate rests on, or 0 if it rests only on what was added.
   pub readonly basis: Size = 0,
@@ -21,30 +21,6 @@ pub type Estimator {
 pub fn Estimator.new() -> Estimator { Estimator {} }
 
 pub fn Estimator.masses(self) -> Masses { @believed.in_crucible() }
-
-// What the crucible would hold after an addition, if these conditions lasted for so long.
-pub fn Estimator.forecast(self, added: Masses, conditions: Conditions, seconds: Int) -> Masses {
-  claim same as Estimator.live_through
-
-  var ledger = copy @believed
-  ledger.charge(added)
-  for passed in 0..seconds {
-    invariant identical(ledger, Estimator.live_through.after(passed).estimator.believed)
-
-    apply(edit ledger, :second(conditions))
-  }
-
-  ledger.in_crucible()
-}
-
-// For claims: what the estimate comes to if just that happens, and no result comes back meanwhile.
-pub fn Estimator.live_through(self, added: Masses, conditions: Conditions, seconds: Int) -> Masses {
-  var estimator = copy self
-  estimator.note_addition(added)
-  for _ in 0..seconds { estimator.note_second(conditions, []) }
-
-  estimator.masses()
-}
 
 // `results` are those that came back in this second.
 pub fn Estimator.note_second(edit self, conditions: Conditions, results: [Composition]) {
@@ -84,11 +60,14 @@ fn Estimator.learn(edit self, analysis: Composition) {
 
 fn apply(edit ledger: Ledger, event: Event) {
   match event {
-    :second(conditions) => {
-      melting.pass_second(edit ledger, conditions.temperature)
-      losses.pass_second(edit ledger, conditions, no_quirks)
-    }
+    :second(conditions) => pass_second(edit ledger, conditions)
     :added(masses) => ledger.charge(masses)
     :sampled(_) => ledger.take_sample(sample_weight)
   }
+}
+
+// A second at the handbook's rates.
+pub fn pass_second(edit ledger: Ledger, conditions: Conditions) {
+  melting.pass_second(edit ledger, conditions.temperature)
+  losses.pass_second(edit ledger, conditions, no_quirks)
 }

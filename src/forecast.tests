@@ -3,7 +3,9 @@ import random
 import ./amounts { Share, Weight }
 import ./elements { Element }
 import ./furnace { Furnace }
-import ./rehearsal { ask, field, find_field, make_trim, molten, recipe_before, run }
+import ./rehearsal {
+  add, ask, field, find_field, furnace_after, make_trim, molten, recipe_before, run,
+}
 
 fn share(reply: Str, element: Element) -> Share {
   Share.read(find_field(reply, element.symbol) else "0") else panic("not a number")
@@ -31,6 +33,18 @@ test "a trim allows for the lock, its own chill, and a pump or power that's just
   expect additions.strip_prefix("{material}:") is some(grams)
     and Weight.read(grams) is some(weight)
     and least <= weight.units <= most
+}
+
+test "the forecast warms the weight that's on the scale, and not the weight that's believed" {
+  var furnace = furnace_after("NEW 4; STOCK charge 5000 Ni=10 Mn=90")
+  add(edit furnace, "charge 5000")
+  run(edit furnace, "PUMP CHAMBER; WAIT 300; POWER 13; WAIT 1500; POWER 0; WAIT 3600; POWER 13")
+  expect furnace.ledger.weight() > furnace.estimator.masses().sum() + 100
+
+  var outlook = furnace.outlook()
+  outlook.wait(200)
+  run(edit furnace, "WAIT 200")
+  expect outlook.temperature == furnace.temperature
 }
 
 // ## Drawn heats

@@ -1,8 +1,9 @@
 // The whole furnace, and the rules that span its parts.
-import ./amounts { as_float, Composition, composition_of, Grams, in_grams, weighed }
+import ./amounts { Composition, composition_of, Grams, in_grams, weighed }
 import ./chamber { Chamber, Door }
 import ./estimator { Estimator }
 import ./elements { element_count, ElementIndex }
+import ./forecast { Outlook, SecondsToPour }
 import ./heat { Power }
 import ./lab { Lab, Sample, sample_weight }
 import ./ledger { Ledger }
@@ -182,12 +183,21 @@ pub fn Furnace.why_no_estimate(self) -> Refusal {
   if @ledger.weight() == 0 { :crucible_empty } else { :no_estimate }
 }
 
+pub fn Furnace.outlook(self) -> Outlook {
+  Outlook {
+    believed: @estimator.believed,
+    weight: @ledger.weight(),
+    temperature: @temperature,
+    power: @power,
+    chamber: @chamber,
+  }
+}
+
 // What the furnace knows, for working out a trim.
-pub fn Furnace.situation(self, seconds_to_pour: Seconds) -> Situation {
+pub fn Furnace.situation(self, seconds_to_pour: SecondsToPour) -> Situation {
   claim succeeds == (@estimate() is not none and @target is not none)
   claim if succeeds {
-    identical(result.estimator, @estimator)
-      and identical(result.conditions, @conditions())
+    identical(result.outlook, @outlook())
       and result.seconds_to_pour == seconds_to_pour
       and result.materials == @stock.materials
       and result.target == @target
@@ -198,8 +208,7 @@ pub fn Furnace.situation(self, seconds_to_pour: Seconds) -> Situation {
 
   if @estimate() is none { fail @why_no_estimate() }
   Situation {
-    estimator: @estimator,
-    conditions: @conditions(),
+    outlook: @outlook(),
     seconds_to_pour,
     in_lock: @stock.masses_in_lock(),
     materials: @stock.materials,
@@ -290,7 +299,7 @@ pub fn Furnace.a_second_later(self) -> Furnace? {
 fn Furnace.pass_second(edit self) {
   @chamber.pass_second()
 
-  conditions = @conditions()
+  conditions = Conditions(@temperature, @chamber)
   solid_before = @ledger.at(:solid).sum()
   melting.pass_second(edit @ledger, conditions.temperature)
   losses.pass_second(edit @ledger, conditions, @quirks)
@@ -299,12 +308,4 @@ fn Furnace.pass_second(edit self) {
 
   @time += 1
   @estimator.note_second(conditions, @lab.results_after(@estimator.basis, @time))
-}
-
-pub fn Furnace.conditions(self) -> Conditions {
-  Conditions {
-    temperature: @temperature,
-    pressure: as_float(@chamber.pressure()),
-    air: as_float(@chamber.air),
-  }
 }

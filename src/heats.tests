@@ -46,7 +46,7 @@ const routines: List<Text> = [
   "SAMPLE",
   "SAMPLE; WAIT 300",
   "ESTIMATE",
-  "TRIM 20",
+  "TRIM 30",
   "POUR",
   "POUR OVERRIDE",
   "LOAD a 9000",

@@ -4,7 +4,8 @@
 //
 // Nothing calls this code.
 import ./commands
-import ./furnace { Furnace, Seconds }
+import ./forecast { SecondsToPour }
+import ./furnace { Furnace }
 import ./protocol { Command, Query }
 import ./queries
 import ./refusal { Refusal }
@@ -13,6 +14,7 @@ import ./refusal { Refusal }
 // samples were taken at the same times.
 pub spec fn look_alike(a: Furnace, b: Furnace) -> Bool {
   a.time == b.time
+    and a.power == b.power
     and a.target == b.target
     and a.stock == b.stock
     and identical(a.estimator, b.estimator)
@@ -54,7 +56,7 @@ pub fn estimates_agree(a: Furnace, b: Furnace) -> Bool {
   outcome_of(a, :estimate) == outcome_of(b, :estimate)
 }
 
-pub fn trims_agree(a: Furnace, b: Furnace, seconds_to_pour: Seconds) -> Bool {
+pub fn trims_agree(a: Furnace, b: Furnace, seconds_to_pour: SecondsToPour) -> Bool {
   proved require look_alike(a, b)
   claim result
 

@@ -2,12 +2,17 @@
 import math { pi }
 import random
 import ./amounts { as_float, Grams, Masses, masses_by, no_masses, part_of }
+import ./chamber { Chamber }
 import ./elements { Element, element_count, per_element }
 import ./heat { in_kelvin }
 import ./ledger { Ledger }
 
 // What the furnace's gauges show, in °C and millibars.
 pub data Conditions { temperature: F64, pressure: F64, air: F64 }
+
+pub fn Conditions.new(temperature: F64, chamber: Chamber) -> Conditions {
+  Conditions { temperature, pressure: as_float(chamber.pressure()), air: as_float(chamber.air) }
+}
 
 // How fast each element is lost, relative to the handbook's rates.
 pub type Quirks = [F64; element_count]

@@ -2,6 +2,7 @@
 import ./amounts { Composition, Percent, Share, Weight }
 import ./chamber { Backfill, Door, Millibars }
 import ./elements { Element, element_count }
+import ./forecast { SecondsToPour }
 import ./furnace { default_seed, Seconds }
 import ./heat { Kilowatts, Power }
 import ./refusal { Refusal }
@@ -19,7 +20,7 @@ pub type Query =
   | result(sample: Int)
   | estimate
   | ready
-  | trim(seconds_to_pour: Seconds)
+  | trim(SecondsToPour)
 
 pub type Command =
   | new_heat(seed: u32)
@@ -100,7 +101,7 @@ pub fn parse(line: [u8]) -> Request {
     (:estimate, []) => :query(:estimate)
     (:target, [_, ..]) => :command(:target(parse_target(words[1..])))
     (:trim, []) => :query(:trim(default_seconds_to_pour))
-    (:trim, [seconds]) => :query(:trim(parse_seconds(seconds)))
+    (:trim, [seconds]) => :query(:trim(valid(SecondsToPour.of(parse_seconds(seconds)))))
     (:ready, []) => :query(:ready)
     (:pour, []) => :command(:pour(false))
     (:pour, [word]) if word.lower_ascii() == "override" => :command(:pour(true))

@@ -7,18 +7,16 @@ import ./amounts {
   as_float, Composition, composition_of, Grams, in_grams, Masses, plus, split, Weight,
 }
 import ./elements { Element, element_count, ElementIndex, per_element }
-import ./estimator { Estimator }
-import ./losses { Conditions }
+import ./forecast { Outlook, SecondsToPour }
 import ./simplex { Constraint }
 import ./stock { Material, max_materials }
 import ./target { Limits, Target }
 
 // All that a trim may be based on. The true accounts aren't part of it.
 pub data Situation {
-  estimator: read Estimator,
-  conditions: Conditions,
-  seconds_to_pour: Int,
-  in_lock: Masses,  // This is counted as if it had been dropped.
+  outlook: Outlook,
+  seconds_to_pour: SecondsToPour,
+  in_lock: Masses,  // This is dropped with the additions.
   materials: [Material],
   room: Grams,
   target: Target,
@@ -49,9 +47,8 @@ pub fn propose(situation: Situation) -> Trim {
   // What's expected is the forecast for just those weights, and is within the limits.
   claim if succeeds {
     result.expected == composition_of(
-      situation.estimator.forecast(
+      situation.outlook.forecast(
         plus(situation.in_lock, situation.masses_of(result.weights)),
-        situation.conditions,
         situation.seconds_to_pour,
       )
     )
@@ -66,7 +63,7 @@ pub fn propose(situation: Situation) -> Trim {
     invariant if best is :found(trim) { situation.is_sound(trim) }
 
     // Another answer has to save more weight than a margin is worth.
-    to_beat = best.weight() - margin_worth * as_float(situation.estimator.masses().sum())
+    to_beat = best.weight() - margin_worth * as_float(situation.outlook.believed.weight())
     if to_beat <= 0 { break }
     other = situation.search(:cautious(probe_parts))
     if other.weight() < to_beat { best = other }
@@ -96,12 +93,11 @@ fn Situation.search(self, search: Search) -> Finding {
   var weights = List.filled(@materials.size, Weight.units(0)), blocked_by = List<Element>()
   var probe_parts = if search is :cautious(parts) { parts } else { fine_probe_parts }
   for round in 0..max_rounds {
-    outcome = @forecast(@masses_of(weights))
-    expected = composition_of(outcome) else break
+    expected = composition_of(@forecast(@masses_of(weights))) else break
     if @can_load(weights) and @target.allows(expected) { return :found(Trim { weights, expected }) }
 
     blocked_by = @target.too_low(expected) + @target.too_high(expected)
-    model = Model.around(self, weights, outcome, probe_parts)
+    model = Model.around(self, weights, probe_parts)
     answer = model.best_weights(self, allowance_per_round * F64(round)) else break
     weights = if search is :direct { answer } else { @step_toward(answer, weights) }
     probe_parts = min(2 * probe_parts, fine_probe_parts)
@@ -162,7 +158,11 @@ pub fn Situation.masses_of(self, weights: [Weight]) -> Masses {
 }
 
 fn Situation.forecast(self, added: Masses) -> Masses {
-  @estimator.forecast(plus(@in_lock, added), @conditions, @seconds_to_pour)
+  @outlook.forecast(plus(@in_lock, added), @seconds_to_pour)
+}
+
+fn Situation.forecast_with_drop(self, added: Masses) -> Masses {
+  @outlook.forecast_with_drop(plus(@in_lock, added), @seconds_to_pour)
 }
 
 // ## The linear model
@@ -173,14 +173,11 @@ type Amounts = [F64; element_count]
 data Model { start: Amounts, yields: List<Amounts> }
 
 // The model that's exactly right about the outcome of these weights, and close for weights near
-// them.
-fn Model.around(
-  situation: Situation,
-  weights: [Weight],
-  outcome: Masses,
-  probe_parts: Int,
-) -> Model {
-  effects = situation.effects(situation.masses_of(weights), outcome, probe_parts)
+// them. It uses the lock even for no weights, or the lock's air would count as a probe's effect.
+fn Model.around(situation: Situation, weights: [Weight], probe_parts: Int) -> Model {
+  added = situation.masses_of(weights)
+  outcome = situation.forecast_with_drop(added)
+  effects = situation.effects(added, outcome, probe_parts)
   yields = situation.materials.map(material => yield_of(material.composition, effects))
   var start = per_element(i => as_float(outcome[i]))
   for at, yield in yields {
@@ -201,7 +198,7 @@ fn Situation.effects(
   per_element(element => {
     var more = added
     more[element] += probe
-    changed = @forecast(more)
+    changed = @forecast_with_drop(more)
     per_element(i => as_float(changed[i] - outcome[i]) / as_float(probe))
   })
 }

@@ -1,10 +1,10 @@
 import random
 import ./amounts { Share }
 import ./elements { Element }
-import ./furnace { Furnace, Seconds }
-import ./rehearsal { add, ask, furnace_after, molten, run }
+import ./furnace { Furnace }
+import ./rehearsal { add, ask, furnace_after, molten, recipe_before, run }
 
-fn Furnace.propose_trim(self, seconds_to_pour: Seconds) -> Trim {
+fn Furnace.propose_trim(self, seconds_to_pour: SecondsToPour) -> Trim {
   propose(@situation(seconds_to_pour))
 }
 
@@ -76,6 +76,13 @@ test "a trim needs a melt and a target" {
   expect ask(edit furnace, "TRIM") == "ERR no_target"
 }
 
+test "a trim is for a pour from 30 seconds to an hour away" {
+  var furnace = recipe_before("ARGON 100")
+  run(edit furnace, "ARGON 100; TARGET Ni=50..60")
+  expect ask(edit furnace, "TRIM {each(0, 1, 29, 3601)}") == "ERR bad_arguments"
+  expect ask(edit furnace, "TRIM {each(30, 3600)}").starts_with("OK add=none ")
+}
+
 test "a trim makes up for what's lost since the sample, and what will be by the pour" {
   var furnace = molten("Ni=99 Mn=1")
   run(edit furnace, "STOCK NiMn 2000 Ni=40 Mn=60; TARGET Mn=0.9..1.3; SAMPLE; WAIT 300")
@@ -84,7 +91,7 @@ test "a trim makes up for what's lost since the sample, and what will be by the 
   expect later > soon + 30
 
   add(edit furnace, "NiMn {later}")
-  run(edit furnace, "WAIT 300")
+  run(edit furnace, "WAIT 270")
   expect ask(edit furnace, "POUR").contains(" within_limits=yes ")
 }
 
@@ -92,7 +99,7 @@ test "too much oxygen is met with a deoxidizer, if there's time for it to work" 
   var furnace = molten("Ni=99.97 O=0.03")
   run(edit furnace, "STOCK aluminum 900 Al=100; TARGET O=..0.005")
   expect ask(edit furnace, "TRIM 3600").starts_with("OK add=aluminum:")
-  expect ask(edit furnace, "TRIM 10") == "ERR no_trim blocked_by=O"
+  expect ask(edit furnace, "TRIM 30") == "ERR no_trim blocked_by=O"
 }
 
 test "carbon is proposed for oxygen, though a little of it would do nothing" {
@@ -104,9 +111,9 @@ test "carbon is proposed for oxygen, though a little of it would do nothing" {
 test "a second deoxidizer in stock doesn't hide the trim that the first would make" {
   var furnace = molten("Ni=99.95 O=0.05")
   run(edit furnace, "ARGON 100; STOCK aluminum 900 Al=100; TARGET O=..0.011")
-  expect ask(edit furnace, "TRIM 1800").starts_with("OK add=aluminum:")
+  expect ask(edit furnace, "TRIM 1830").starts_with("OK add=aluminum:")
   run(edit furnace, "STOCK titanium 900 Ti=100")
-  expect ask(edit furnace, "TRIM 1800").starts_with("OK add=")
+  expect ask(edit furnace, "TRIM 1830").starts_with("OK add=")
 }
 
 test "oxygen isn't diluted with kilograms of metal where a few grams of carbon would do" {
@@ -136,7 +143,7 @@ test "a trim that defeats the solver still gets a reply" {
   expect ask(edit furnace, "TRIM").starts_with("ERR no_trim blocked_by=")
 }
 
-// ## Where a trim's promise stops
+// ## Narrow limits
 
 // Makes the proposed trim through the lock, which takes 30 of the 180 seconds until the pour. The
 // limits are 3% either side of each share.
@@ -151,16 +158,9 @@ fn at_time_for_pour(seed: u32, setting: Str) -> Furnace {
   furnace
 }
 
-test "under argon, a trim that goes through the lock meets narrow limits" {
-  var furnace = at_time_for_pour(u32(each(0..10)), "ARGON 100")
+test "under argon or vacuum, a trim that goes through the lock meets narrow limits" {
+  var furnace = at_time_for_pour(u32(each(0..10)), each("ARGON 100", "PUMP CHAMBER"))
   expect ask(edit furnace, "POUR").starts_with("OK ")
-}
-
-// The forecast has the magnesium boiling off for the 30 seconds that it spends in the lock.
-test "under vacuum the same trim can miss, and then the pour is refused" {
-  var furnace = at_time_for_pour(0, "PUMP CHAMBER")
-  expect ask(edit furnace, "READY") == "OK ready=no why=outside_limits high=Mg"
-  expect ask(edit furnace, "POUR") == "ERR outside_limits"
 }
 
 // ## Random trims
