@@ -71,7 +71,9 @@ The numbers are those of the rules in NOTES.md. The proofs are about requests th
    - `ESTIMATE` and `TRIM` can't depend on a pending result, the seed's true rates or the melt's true composition, except through the gauges and the results that are back. Two furnaces that differ only in those hidden things give the same replies. They also keep the same beliefs through any command that both accept, so long as their thermometers and their returned results agree (src/knowledge.stet).
    - The gauges are the temperature, the pressure and the weight in the crucible. The true losses do move the weight, and so the temperature and the room for a trim.
    - This doesn't cover the other replies, some of which show the truth on purpose. `BALANCE` has it all, even what's in a pending sample. `STATUS`, `READY`, `SAMPLE` and `POUR` go by the true liquidus or by what's really molten.
-6. **Trims.** The composition that a trim says to expect is the forecast for just the proposed weights and what's in the lock, from the furnace's own estimate and gauges. That the estimate comes to that forecast is only tested.
+6. **Trims.** The composition that a trim says to expect is the forecast for just the proposed weights and what's in the lock, from the furnace's own estimate and gauges.
+   - If the additions are made by the commands above, or there are none and the caller just waits, the estimate at the pour is exactly that forecast. This supposes that no result comes back, and that each second the melt loses, melts and freezes as much weight as the estimate of it does (src/promise.stet).
+   - A real heat only comes close to that, and how close is only tested. In 60 drawn heats of one alloy, each share of each trim is within 0.001.
 7. **A refused command** changes nothing. A request is refused as `crucible_empty` only if the crucible is empty.
 
 ## What's checked at run time

@@ -25,6 +25,9 @@ pub fn Estimator.masses(self) -> Masses { @believed.in_crucible() }
 // `results` are those that came back in this second.
 pub fn Estimator.note_second(edit self, conditions: Conditions, results: [Composition]) {
   claim @basis == old @basis + results.size
+  claim if results.is_empty() {
+    identical(@believed, after_second(old @believed, conditions))
+  }
 
   @note(:second(conditions))
   for analysis in results { @learn(analysis) }
@@ -70,4 +73,11 @@ fn apply(edit ledger: Ledger, event: Event) {
 pub fn pass_second(edit ledger: Ledger, conditions: Conditions) {
   melting.pass_second(edit ledger, conditions.temperature)
   losses.pass_second(edit ledger, conditions, no_quirks)
+}
+
+// The same, for claims.
+pub fn after_second(ledger: Ledger, conditions: Conditions) -> Ledger {
+  var later = copy ledger
+  pass_second(edit later, conditions)
+  later
 }

@@ -22,43 +22,70 @@ pub data Outlook {
 
 // What the crucible would hold at the pour. With nothing to drop, the lock is left alone.
 pub fn Outlook.forecast(self, load: Masses, seconds: SecondsToPour) -> Masses {
-  if load != no_masses { return @forecast_with_drop(load, seconds) }
-
-  var ahead = copy self
-  ahead.wait(seconds)
-  ahead.believed.in_crucible()
+  if load == no_masses {
+    @after_waiting(seconds).believed.in_crucible()
+  } else {
+    @forecast_with_drop(load, seconds)
+  }
 }
 
 // The same, but the lock is used even for no load. Opening it changes the chamber's air a little.
 pub fn Outlook.forecast_with_drop(self, load: Masses, seconds: SecondsToPour) -> Masses {
-  var ahead = copy self
-  start_lock(edit ahead.chamber) catch _ { panic("one door is closed before the other opens") }
-  ahead.wait(seconds_in_lock)
-  ahead.chamber.open(:inner) catch _ { panic("the lock has had time to pump down") }
-  ahead.drop(load)
-  ahead.chamber.close(:inner)
-  ahead.wait(seconds - seconds_in_lock)
-  ahead.believed.in_crucible()
+  loaded = @after_loading() catch _ { panic("one door is closed before the other opens") }
+  pumped = loaded.after_waiting(seconds_in_lock)
+  dropped = pumped.after_dropping(load) catch _ { panic("the lock has had time to pump down") }
+  dropped.after_waiting(seconds - seconds_in_lock).believed.in_crucible()
 }
 
-fn start_lock(edit chamber: Chamber) {
-  chamber.close(:inner)
-  chamber.open(:outer)
-  chamber.close(:outer)
-  chamber.pump_lock()
+pub fn Outlook.after_loading(self) -> Outlook {
+  var outlook = copy self
+  outlook.chamber.close(:inner)
+  outlook.chamber.open(:outer)
+  outlook.chamber.close(:outer)
+  outlook.chamber.pump_lock()
+  outlook
 }
 
-fn Outlook.drop(edit self, load: Masses) {
-  @temperature = heat.after_adding(@temperature, @weight, load.sum())
-  @weight += load.sum()
-  @believed.charge(load)
+pub fn Outlook.after_dropping(self, load: Masses) -> Outlook {
+  var outlook = copy self
+  outlook.chamber.open(:inner)
+  outlook.temperature = heat.after_adding(@temperature, @weight, load.sum())
+  outlook.weight += load.sum()
+  outlook.believed.charge(load)
+  outlook.chamber.close(:inner)
+  outlook
 }
 
-fn Outlook.wait(edit self, seconds: Int) {
-  for _ in 0..seconds { @pass_second() }
+pub fn Outlook.after_waiting(self, seconds: Int) -> Outlook {
+  claim @later(seconds) is some(expected) and identical(result, expected)
+
+  var outlook = copy self
+  for passed in 0..seconds {
+    invariant @later(passed) is some(expected) and identical(outlook, expected)
+
+    outlook.pass_second()
+  }
+
+  outlook
+}
+
+// For claims: the outlook after so many seconds, or none if simulating them would panic.
+pub spec fn Outlook.later(self, seconds: Int) -> Outlook? {
+  if seconds <= 0 { self } else { (try @later(seconds - 1)).a_second_later() }
+}
+
+pub fn Outlook.a_second_later(self) -> Outlook? {
+  var outlook = copy self
+  outlook.pass_second()
+  outlook
 }
 
 fn Outlook.pass_second(edit self) {
+  claim identical(
+    @believed,
+    estimator.after_second(old @believed, Conditions(old @temperature, @chamber)),
+  )
+
   @chamber.pass_second()
 
   weight_before = @believed.weight()

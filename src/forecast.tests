@@ -41,8 +41,7 @@ test "the forecast warms the weight that's on the scale, and not the weight that
   run(edit furnace, "PUMP CHAMBER; WAIT 300; POWER 13; WAIT 1500; POWER 0; WAIT 3600; POWER 13")
   expect furnace.ledger.weight() > furnace.estimator.masses().sum() + 100
 
-  var outlook = furnace.outlook()
-  outlook.wait(200)
+  outlook = furnace.outlook().after_waiting(200)
   run(edit furnace, "WAIT 200")
   expect outlook.temperature == furnace.temperature
 }

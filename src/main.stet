@@ -10,6 +10,7 @@ import ./commands
 import ./furnace { Furnace }
 import ./knowledge
 import ./ledger { Ledger }
+import ./promise
 import ./talk { SharedFurnace }
 
 // There's no way to pour but by a command that a connection's handler runs.

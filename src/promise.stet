@@ -1,0 +1,149 @@
+// Proves that a trim's forecast is what the estimate comes to, but for what the furnace can't know.
+// Each proof works a furnace by a caller's commands, and compares it with its earlier forecast.
+//
+// Nothing calls this code.
+import ./amounts { no_masses }
+import ./commands { run }
+import ./forecast { Outlook, SecondsToPour }
+import ./furnace { Furnace }
+import ./stock { Name, Portion }
+
+// For so many seconds no result comes back, and the melt loses, melts and freezes as much weight as
+// the estimate of it does. Which elements make up that weight doesn't matter.
+spec fn holds_no_surprise(furnace: Furnace, seconds: Int) -> Bool {
+  every passed in 0..=seconds {
+    if furnace.later(passed) is some(later) { is_no_surprise(furnace, later) }
+  }
+}
+
+spec fn is_no_surprise(before: Furnace, after: Furnace) -> Bool {
+  after.estimator.basis == before.estimator.basis
+    and error_in_weight(after) == error_in_weight(before)
+    and error_in_solid(after) == error_in_solid(before)
+}
+
+spec fn error_in_weight(furnace: Furnace) -> Int {
+  furnace.estimator.believed.nanograms_in_crucible() - furnace.ledger.nanograms_in_crucible()
+}
+
+spec fn error_in_solid(furnace: Furnace) -> Int {
+  furnace.estimator.believed.nanograms_at(:solid) - furnace.ledger.nanograms_at(:solid)
+}
+
+pub fn forecast_holds_for_a_drop(
+  edit furnace: Furnace,
+  additions: [(Name, Portion)],
+  seconds: SecondsToPour,
+) -> ProofOnly<Bool> {
+  claim if succeeds { result }
+
+  outlook = furnace.outlook()
+  _ = run(edit furnace, :close(:inner))
+  _ = run(edit furnace, :open(:outer))
+  spec opened = furnace.outlook()
+  for (name, weight) in additions {
+    invariant describes(opened, furnace)
+
+    _ = run(edit furnace, :load(name, weight))
+  }
+
+  load = furnace.stock.masses_in_lock()
+  _ = run(edit furnace, :close(:outer))
+  _ = run(edit furnace, :pump(:lock))
+
+  loaded = outlook.after_loading()
+  prove describes(loaded, furnace)
+  spec is_as_believed_before = holds_no_surprise(furnace, 30)
+  proof outlook_keeps_up(loaded, furnace, 30)
+  _ = run(edit furnace, :wait(30))
+  pumped = loaded.after_waiting(30)
+  prove if is_as_believed_before { describes(pumped, furnace) }
+  prove furnace.stock.masses_in_lock() == load
+  _ = run(edit furnace, :open(:inner))
+  _ = run(edit furnace, :drop)
+  _ = run(edit furnace, :close(:inner))
+  prove load != no_masses
+
+  dropped = pumped.after_dropping(load)
+  prove if is_as_believed_before { describes(dropped, furnace) }
+  spec is_as_believed_after = holds_no_surprise(furnace, seconds - 30)
+  proof if is_as_believed_before { outlook_keeps_up(dropped, furnace, seconds - 30) }
+  if seconds > 30 { _ = run(edit furnace, :wait(seconds - 30)) }
+  at_pour = dropped.after_waiting(seconds - 30)
+  prove if is_as_believed_before and is_as_believed_after { describes(at_pour, furnace) }
+
+  promised = outlook.forecast(load, seconds)
+  prove promised == at_pour.believed.in_crucible()
+  proof_only(
+    if is_as_believed_before and is_as_believed_after { furnace.estimator.masses() == promised }
+  )
+}
+
+pub fn forecast_holds_for_no_drop(edit furnace: Furnace, seconds: SecondsToPour) -> Bool {
+  proved require holds_no_surprise(furnace, seconds)
+  claim succeeds and result
+
+  promised = furnace.outlook().forecast(no_masses, seconds)
+  proof outlook_keeps_up(furnace.outlook(), furnace, seconds)
+  _ = run(edit furnace, :wait(seconds))
+  furnace.estimator.masses() == promised
+}
+
+// ## Lemmas for a wait, a second at a time
+
+spec fn describes(outlook: Outlook, furnace: Furnace) -> Bool {
+  identical(outlook.believed, furnace.estimator.believed)
+    and outlook.weight.units == furnace.ledger.nanograms_in_crucible()
+    and identical(outlook.temperature, furnace.temperature)
+    and outlook.power == furnace.power
+    and outlook.chamber == furnace.chamber
+}
+
+proof fn outlook_keeps_up(outlook: Outlook, furnace: Furnace, seconds: Int) {
+  require seconds >= 0 and describes(outlook, furnace)
+  decreases seconds
+
+  claim if holds_no_surprise(furnace, seconds)
+      and outlook.later(seconds) is some(x)
+      and furnace.later(seconds) is some(y) {
+    describes(x, y)
+  }
+
+  if seconds > 0
+      and holds_no_surprise(furnace, seconds)
+      and outlook.later(seconds - 1) is some(x)
+      and furnace.later(seconds - 1) is some(y) {
+    outlook_keeps_up(outlook, furnace, seconds - 1)
+    outlook_keeps_up_for_a_second(x, y)
+  }
+}
+
+proof fn outlook_keeps_up_for_a_second(outlook: Outlook, furnace: Furnace) {
+  require describes(outlook, furnace)
+
+  claim if outlook.a_second_later() is some(x)
+      and furnace.a_second_later() is some(y)
+      and is_no_surprise(furnace, y) {
+    describes(x, y)
+  }
+
+  if outlook.a_second_later() is some(x)
+      and furnace.a_second_later() is some(y)
+      and is_no_surprise(furnace, y) {
+    prove x.chamber == y.chamber
+    prove x.power == y.power
+    prove identical(x.believed, y.estimator.believed)
+    prove y.ledger.nanograms_in_crucible() >= 0
+    prove x.believed.nanograms_in_crucible() == y.estimator.believed.nanograms_in_crucible()
+    prove outlook.believed.nanograms_in_crucible()
+      == furnace.estimator.believed.nanograms_in_crucible()
+    prove x.weight.units == max(
+      outlook.weight.units
+        - outlook.believed.nanograms_in_crucible()
+        + x.believed.nanograms_in_crucible(),
+      0,
+    )
+    prove x.weight.units == y.ledger.nanograms_in_crucible()
+    prove identical(x.temperature, y.temperature)
+  }
+}
