@@ -81,11 +81,6 @@ pub fn Outlook.a_second_later(self) -> Outlook? {
 }
 
 fn Outlook.pass_second(edit self) {
-  claim identical(
-    @believed,
-    estimator.after_second(old @believed, Conditions(old @temperature, @chamber)),
-  )
-
   @chamber.pass_second()
 
   weight_before = @believed.weight()

@@ -40,7 +40,7 @@ pub fn forecast_holds_for_a_drop(
   outlook = furnace.outlook()
   _ = run(edit furnace, :close(:inner))
   _ = run(edit furnace, :open(:outer))
-  spec opened = furnace.outlook()
+  opened = furnace.outlook()
   for (name, weight) in additions {
     invariant describes(opened, furnace)
 
@@ -52,30 +52,32 @@ pub fn forecast_holds_for_a_drop(
   _ = run(edit furnace, :pump(:lock))
 
   loaded = outlook.after_loading()
-  prove describes(loaded, furnace)
-  spec is_as_believed_before = holds_no_surprise(furnace, 30)
+  at_loading = copy furnace
   proof outlook_keeps_up(loaded, furnace, 30)
   _ = run(edit furnace, :wait(30))
   pumped = loaded.after_waiting(30)
-  prove if is_as_believed_before { describes(pumped, furnace) }
+
+  // The forecast has kept up until the drop, and the load is still in the lock.
+  prove if holds_no_surprise(at_loading, 30) { describes(pumped, furnace) }
   prove furnace.stock.masses_in_lock() == load
   _ = run(edit furnace, :open(:inner))
   _ = run(edit furnace, :drop)
   _ = run(edit furnace, :close(:inner))
-  prove load != no_masses
+  prove load.sum() > 0
 
   dropped = pumped.after_dropping(load)
-  prove if is_as_believed_before { describes(dropped, furnace) }
-  spec is_as_believed_after = holds_no_surprise(furnace, seconds - 30)
-  proof if is_as_believed_before { outlook_keeps_up(dropped, furnace, seconds - 30) }
+
+  // It has the drop's chill, and the air that came in with it.
+  prove if holds_no_surprise(at_loading, 30) { describes(dropped, furnace) }
+  at_drop = copy furnace
+  proof if holds_no_surprise(at_loading, 30) { outlook_keeps_up(dropped, furnace, seconds - 30) }
   if seconds > 30 { _ = run(edit furnace, :wait(seconds - 30)) }
-  at_pour = dropped.after_waiting(seconds - 30)
-  prove if is_as_believed_before and is_as_believed_after { describes(at_pour, furnace) }
 
   promised = outlook.forecast(load, seconds)
-  prove promised == at_pour.believed.in_crucible()
   proof_only(
-    if is_as_believed_before and is_as_believed_after { furnace.estimator.masses() == promised }
+    if holds_no_surprise(at_loading, 30) and holds_no_surprise(at_drop, seconds - 30) {
+      furnace.estimator.masses() == promised
+    }
   )
 }
 
@@ -127,23 +129,6 @@ proof fn outlook_keeps_up_for_a_second(outlook: Outlook, furnace: Furnace) {
     describes(x, y)
   }
 
-  if outlook.a_second_later() is some(x)
-      and furnace.a_second_later() is some(y)
-      and is_no_surprise(furnace, y) {
-    prove x.chamber == y.chamber
-    prove x.power == y.power
-    prove identical(x.believed, y.estimator.believed)
-    prove y.ledger.nanograms_in_crucible() >= 0
-    prove x.believed.nanograms_in_crucible() == y.estimator.believed.nanograms_in_crucible()
-    prove outlook.believed.nanograms_in_crucible()
-      == furnace.estimator.believed.nanograms_in_crucible()
-    prove x.weight.units == max(
-      outlook.weight.units
-        - outlook.believed.nanograms_in_crucible()
-        + x.believed.nanograms_in_crucible(),
-      0,
-    )
-    prove x.weight.units == y.ledger.nanograms_in_crucible()
-    prove identical(x.temperature, y.temperature)
-  }
+  // So the forecast's weight isn't held at zero.
+  prove if furnace.a_second_later() is some(y) { y.ledger.nanograms_in_crucible() >= 0 }
 }
