@@ -1,5 +1,5 @@
 import ./furnace { Furnace }
-import ./rehearsal { add, ask, furnace_after, molten, run }
+import ./rehearsal { add, ask, furnace_after, molten, recipe_before, run }
 
 // Under argon, this melt stays at its sampled composition.
 fn sampled() -> Furnace {
@@ -75,4 +75,66 @@ test "limits that make no sense are refused" {
   var furnace = Furnace()
   limits = each("", "Ni=5", "Ni=..", "Ni=6..5", "Ni=5..101", "Ni=1..2 Ni=1..2", "Ni=0.00001..")
   expect ask(edit furnace, "TARGET {limits}") == "ERR bad_arguments"
+}
+
+// ## Stale results
+
+test "a result is good for 900 seconds from its sample, and a newer one helps once it's back" {
+  var furnace = recipe_before("ARGON 100")
+  run(edit furnace, "ARGON 100; TARGET Ni=50..60; WAIT 600")
+  expect ask(edit furnace, "READY") == "OK ready=yes"
+
+  run(edit furnace, "WAIT 1")
+  expect ask(edit furnace, "READY") == "OK ready=no why=stale_result"
+  expect ask(edit furnace, "POUR") == "ERR stale_result"
+  expect ask(edit furnace, "ESTIMATE").starts_with("OK sample=1 age=901 ")
+  run(edit furnace, "RESULT 1; TRIM")
+
+  run(edit furnace, "SAMPLE; WAIT 299")
+  expect ask(edit furnace, "READY") == "OK ready=no why=stale_result"
+  run(edit furnace, "WAIT 1")
+  expect ask(edit furnace, "READY") == "OK ready=yes"
+}
+
+test "drops add up from the sample on, and only the override pours once they pass a tenth" {
+  var furnace = recipe_before("SAMPLE")
+  run(edit furnace, "SAMPLE; ARGON 100; TARGET Ni=50..60")
+  add(edit furnace, "nickel 1928")
+  run(edit furnace, "WAIT 270")
+  expect ask(edit furnace, "READY") == "OK ready=yes"
+
+  add(edit furnace, "nickel 1")
+  run(edit furnace, "WAIT 30")
+  expect ask(edit furnace, "READY") == "OK ready=no why=stale_result"
+
+  run(edit furnace, "TARGET Ni=70..80")
+  expect ask(edit furnace, "READY") == "OK ready=no why=stale_result,outside_limits low=Ni"
+  expect ask(edit furnace, "POUR") == "ERR stale_result"
+  expect ask(edit furnace, "POUR OVERRIDE").starts_with("OK weight=21217.215 within_limits=no ")
+}
+
+test "exactly a tenth is still good, and what waits in the lock doesn't count" {
+  var furnace = furnace_after("STOCK nickel 9000 Ni=100")
+  run(edit furnace, "PUMP CHAMBER; WAIT 300; ARGON 1000; TARGET Ni=99..")
+  add(edit furnace, "nickel 1050.002")
+  run(edit furnace, "POWER 40; WAIT 380; POWER 13; WAIT 60; SAMPLE")
+  expect ask(edit furnace, "STATUS").contains(" solid=0 melt=1000 ")
+
+  add(edit furnace, "nickel 100")
+  run(edit furnace, "WAIT 270; OPEN OUTER; LOAD nickel 5000")
+  expect ask(edit furnace, "READY") == "OK ready=yes"
+
+  run(edit furnace, "UNLOAD")
+  add(edit furnace, "nickel 0.001")
+  run(edit furnace, "WAIT 10")
+  expect ask(edit furnace, "READY") == "OK ready=no why=stale_result"
+}
+
+test "an old sample from a small melt doesn't vouch for a full crucible" {
+  var furnace = furnace_after("NEW 7; STOCK ni 200 Ni=100; STOCK NiMn 24000 Ni=98 Mn=2")
+  run(edit furnace, "OPEN OUTER; LOAD ni 200; CLOSE OUTER; OPEN INNER; DROP; CLOSE INNER")
+  run(edit furnace, "PUMP CHAMBER; WAIT 300; POWER 14; WAIT 3600; SAMPLE; WAIT 300")
+  add(edit furnace, "NiMn 24000")
+  run(edit furnace, "WAIT 3600; WAIT 1800; TARGET Mn=0.43..0.5")
+  expect ask(edit furnace, "POUR") == "ERR stale_result"
 }
