@@ -54,6 +54,9 @@ pub type Furnace {
 
   claim every method except [add_stock, load, unload, drop_load] { @stock == old @stock }
 
+  // A sample's record never changes.
+  claim every method except [take_sample] { @lab == old @lab }
+
   // The estimator has been given the samples that are five minutes old, and no others.
   claim @estimator.basis <= @lab.samples.size
   claim every at, sample in @lab.samples {
@@ -155,6 +158,12 @@ pub fn Furnace.take_sample(edit self) -> Sample {
 
   claim if succeeds { @ledger.differs_only_in(:melt, :samples, old @ledger) }
 
+  // It records what it left, to the nearest milligram, and what had been dropped before it.
+  claim if succeeds {
+    (result.weight_left.units * 1_000_000 - @ledger.nanograms_in_crucible()).abs() <= 500_000
+      and result.charged_before.units == @ledger.nanograms_charged()
+  }
+
   // Whenever its result is read, it tells of the melt as it was.
   claim if succeeds {
     every now: Int {
@@ -167,9 +176,10 @@ pub fn Furnace.take_sample(edit self) -> Sample {
   analysis = composition_of(@ledger.in_crucible()) else fail Refusal.crucible_empty
   if @ledger.at(:solid).sum() > 0 { fail Refusal.not_molten }
   if @ledger.weight() <= sample_weight { fail Refusal.too_little_melt }
-  sample = @lab.send(analysis, @time)
+  weight_left = weighed(@ledger.weight() - sample_weight)
+  sample = @lab.send(analysis, @time, weight_left, @ledger.weight_charged())
   @ledger.take_sample(sample_weight)
-  @estimator.note_sample(weighed(@ledger.weight()))
+  @estimator.note_sample(weight_left)
   sample
 }
 
@@ -246,9 +256,18 @@ pub fn Furnace.doubts(self) -> List<Refusal> {
   doubts
 }
 
-// Whether there's a target, and an estimate within it that rests on a lab result.
+// Whether the estimate rests on a sample that's at most 15 minutes old, and what's been dropped
+// since then is at most a tenth of what it left.
+pub spec fn Furnace.has_fresh_result(self) -> Bool {
+  @lab.samples.get(@estimator.basis - 1) is some(sample)
+    and @time - sample.taken_at <= 15 * 60
+    and 10 * (@ledger.nanograms_charged() - sample.charged_before.units)
+      <= sample.weight_left.units * 1_000_000
+}
+
+// Whether there's a target, and an estimate within it that rests on a fresh lab result.
 pub spec fn Furnace.is_vouched_for(self) -> Bool {
-  @estimator.basis != 0
+  @has_fresh_result()
     and @target is some(target)
     and @estimate() is some(estimate)
     and every i in 0..element_count { target.limits[i].low <= estimate[i] <= target.limits[i].high }

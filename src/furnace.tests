@@ -45,7 +45,8 @@ test "a result that's still at the lab makes no difference to any reply" {
   var forged = copy honest, analysis: Composition = [0; element_count]
   analysis[Int(Element.nickel)] = 100
   forged.lab = Lab()
-  _ = forged.lab.send(analysis, forged.time)
+  sample = honest.lab.samples[0]
+  _ = forged.lab.send(analysis, sample.taken_at, sample.weight_left, sample.charged_before)
 
   queries = ["ESTIMATE", "TRIM", "READY", "RESULT 1"]
   for line in ["STATUS", "ARGON 5", "WAIT 150", "POUR", "WAIT 149"] {

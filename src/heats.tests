@@ -89,10 +89,12 @@ const refining_routines: List<Text> = [
   "SAMPLE; WAIT 300",
   "WAIT 1",
   "WAIT 120",
+  "WAIT 600",
   "ARGON 50",
   "PUMP CHAMBER",
   "TARGET Ni=70..80 Mn=0.5..1 Mg=..1",
   "TARGET Cr=20.5..22 Mn=0.8..0.9",
+  "CLOSE INNER; OPEN OUTER; LOAD a 700; CLOSE OUTER; PUMP LOCK; WAIT 30; OPEN INNER; DROP; WAIT 200",
   "POUR",
 ]
 

@@ -28,7 +28,8 @@ pub spec fn look_alike(a: Furnace, b: Furnace) -> Bool {
 // Their samples that are five minutes old by `now` have the same results.
 pub spec fn have_same_results(a: Furnace, b: Furnace, now: Int) -> Bool {
   every at, sample in a.lab.samples {
-    now - sample.taken_at < 5 * 60 or b.lab.samples.get(at) == sample
+    now - sample.taken_at < 5 * 60
+      or b.lab.samples.get(at) is some(other) and other.has_same_result(sample)
   }
 }
 

@@ -1,12 +1,17 @@
 // The samples that have been sent for analysis. Only this module can see a result before it's due.
-import ./amounts { Composition, Grams }
+import ./amounts { Composition, Grams, Weight }
 import ./refusal { Refusal }
 
 pub const sample_weight: Grams = 50
 pub const max_samples = 200  // This quota bounds the server's memory.
 const delay = 300
 
-pub type Sample { pub readonly taken_at: Int, analysis: Composition }
+pub type Sample {
+  pub readonly taken_at: Int,
+  pub readonly weight_left: Weight,    // What it left in the crucible.
+  pub readonly charged_before: Grams,  // All that had been dropped in the heat by then.
+  analysis: Composition,
+}
 
 pub fn Sample.due_at(self) -> Int { @taken_at + delay }
 
@@ -17,14 +22,24 @@ pub fn Sample.result_at(self, now: Int) -> Composition? {
   if now >= @due_at() { @analysis } else { none }
 }
 
+pub spec fn Sample.has_same_result(self, other: Sample) -> Bool {
+  @taken_at == other.taken_at and @analysis == other.analysis
+}
+
 // Samples are numbered from 1.
 pub type Lab { pub readonly samples: List<Sample> = [] }
 
 pub fn Lab.new() -> Lab { Lab {} }
 
-pub fn Lab.send(edit self, analysis: Composition, now: Int) -> Sample {
+pub fn Lab.send(
+  edit self,
+  analysis: Composition,
+  now: Int,
+  weight_left: Weight,
+  charged_before: Grams,
+) -> Sample {
   if @samples.size >= max_samples { fail Refusal.lab_full }
-  sample = Sample { taken_at: now, analysis }
+  sample = Sample { taken_at: now, weight_left, charged_before, analysis }
   @samples.push(sample)
   sample
 }

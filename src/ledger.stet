@@ -78,6 +78,17 @@ pub fn Ledger.weight(self) -> Grams {
   @accounts.sum(account => account.in_crucible())
 }
 
+pub spec fn Ledger.nanograms_charged(self) -> Int {
+  @accounts.sum(account => account.charged.units)
+}
+
+// The weight of all that has gone into the crucible, wherever it is now.
+pub fn Ledger.weight_charged(self) -> Grams {
+  claim result.units == @nanograms_charged()
+
+  @accounts.sum(account => account.charged)
+}
+
 // Puts solid metal in the crucible.
 pub fn Ledger.charge(edit self, masses: Masses) {
   claim every i in 0..element_count { @accounts[i].charged == old @accounts[i].charged + masses[i] }

@@ -5,7 +5,16 @@ import ./elements { Element }
 import ./furnace { Furnace }
 import ./rehearsal { ask, field, find_field }
 
-pub type Milestone = lab_result | trim_made | pour_refused | plain_pour | refused_overfill
+pub type Milestone =
+  | lab_result
+  | trim_made
+  | pour_refused
+  | plain_pour
+  | refused_overfill
+  | stale_by_age
+  | stale_by_drops
+
+pub data Sampling { taken_at: Int, weight_left: Weight, dropped_since: Weight = 0 }
 
 pub type Witness {
   pub furnace: Furnace = Furnace(),
@@ -14,7 +23,7 @@ pub type Witness {
   pub target: Text = "",
   pub open_doors: Set<Text> = Set(),
   pub time: Int = 0,
-  pub sample_times: List<Int> = [],
+  pub samples: List<Sampling> = [],
 }
 
 // Sends requests that are separated by semicolons. Any of them may be refused.
@@ -23,6 +32,7 @@ pub fn Witness.send(edit self, script: Str) {
 
   @check_accounts()
   @check_results()
+  @check_freshness()
   expect @open_doors.size <= 1
 
   // Full power holds 2,240 °C, and a melt that freezes all at once gives out 300 degrees more.
@@ -68,11 +78,19 @@ fn Witness.request(edit self, line: Str) -> Text {
     ["OPEN", door] => _ = @open_doors.add(door)
     ["CLOSE", door] => _ = @open_doors.swap_remove(door)
     ["LOAD", ..] | ["UNLOAD"] => expect @open_doors.has("OUTER")
-    ["DROP"] => expect @open_doors.has("INNER")
+    ["DROP"] => {
+      expect @open_doors.has("INNER")
+      dropped = read<Weight>(field(ask(edit before, "STATUS"), "in_lock"))
+      for edit sample in @samples { sample.dropped_since += dropped }
+    }
     ["WAIT", seconds] => @time += seconds.to_int() else panic("not a number")
-    ["SAMPLE"] => @sample_times.push(@time)
+    ["SAMPLE"] => {
+      weight_left = read<Weight>(field(ask(edit @furnace, "STATUS"), "melt"))
+      @samples.push(Sampling { taken_at: @time, weight_left })
+    }
     ["POUR"] => {
       expect @reached.has(:lab_result) and @is_within_target(ask(edit before, "ESTIMATE"))
+      expect @staleness() is none
       @reached.add(:plain_pour)
     }
     else => {}
@@ -102,13 +120,13 @@ fn Witness.check_accounts(edit self) {
     in_samples += places[2]
   }
 
-  expect in_crucible <= 25_000 and in_samples == Grams.units(@sample_times.size * 50_000_000_000)
+  expect in_crucible <= 25_000 and in_samples == Grams.units(@samples.size * 50_000_000_000)
 }
 
 // Just the samples that are five minutes old have results, and the estimate rests on the latest.
 fn Witness.check_results(edit self) {
-  due = @sample_times.count(taken_at => @time - taken_at >= 300)
-  for number in 1..=@sample_times.size {
+  due = @samples.count(sample => @time - sample.taken_at >= 300)
+  for number in 1..=@samples.size {
     expect (ask(edit @furnace, "RESULT {number}") == "ERR result_pending") == (number > due)
   }
 
@@ -117,6 +135,18 @@ fn Witness.check_results(edit self) {
   }
 
   if due > 0 { @reached.add(:lab_result) }
+}
+
+// READY calls the latest result stale exactly when it is.
+fn Witness.check_freshness(edit self) {
+  expect ask(edit @furnace, "READY").contains("stale_result") == (@staleness() is not none)
+  if @staleness() is some(milestone) { @reached.add(milestone) }
+}
+
+fn Witness.staleness(self) -> Milestone? {
+  sample = try @samples.last_where(sample => @time - sample.taken_at >= 300)
+  if sample.dropped_since.units * 10 > sample.weight_left.units { return :stale_by_drops }
+  if @time - sample.taken_at > 900 { :stale_by_age } else { none }
 }
 
 fn Witness.is_within_target(self, reply: Str) -> Bool {
