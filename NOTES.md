@@ -1,10 +1,6 @@
 # Notes
 
 ## Open questions
-- **Should a lab result expire?** It doesn't, and any result in the heat lets a pour go without the
-  override. A sample from a 200 g melt vouched for the 24 kg that was added afterward, and for an ingot
-  that missed its limits 106 minutes later. The alternative is to ask for a new sample after so long,
-  or after so much is added.
 - **Should a rehearsal be able to see the truth?** It can: `BALANCE` shows just what's in a sample that's
   still at the lab, and `STATUS` gives the true liquidus. So rule 5 holds of the furnace's estimates and
   trims, and not of what a caller can find out. The alternative is to give `BALANCE` only after the pour.
@@ -22,7 +18,8 @@
    ingot. None appears and none vanishes.
 2. The air lock's two doors are never open together.
 3. The crucible is never overfilled. An addition that would overfill it is refused.
-4. Nothing is poured outside the estimated composition limits without an explicit override.
+4. Nothing is poured outside the estimated composition limits, or on a stale result, without an
+   explicit override. `READY` says yes exactly when `POUR` would work.
 5. The furnace knows nothing of a sample until its result has come back.
 6. A proposed trim is in stock, fits in the crucible, and brings the estimate within the limits. Its
    expected composition is what the estimate comes to when it's made as README.md says, but for what
@@ -35,6 +32,8 @@
 - The liquidus is the main element's melting point, less 2.5 °C for each percent of the others. Where
   another element has over two thirds of the main one's weight, their melting points are blended. It
   knows no eutectics, so it can be hundreds of degrees out for an alloy such as `Ni=50 Cr=50`.
+- What a sample left in the crucible is weighed to the nearest milligram, as `STATUS` shows it, before
+  later drops are compared with a tenth of it.
 - A pour turns the power off and ends the heat. Nothing more can be dropped until `NEW`.
 - Weights are given to the milligram and percentages to four places. A composition is rounded to four
   places before it's compared with the limits, and both of their ends are allowed.

@@ -37,9 +37,16 @@ The units are grams, percent by weight, seconds, °C, millibars and kilowatts. T
 | `ESTIMATE` | Gives the composition that the furnace believes it has now, and the age of the sample behind it. |
 | `TRIM`, `TRIM 600` | Proposes additions for a pour that many seconds from now (30 to 3600, and 180 by default), as in `OK add=NiMn:49.062,NiMg:5.345`, and gives the composition to expect. `ERR no_trim blocked_by=O` names what its search couldn't bring within the limits. |
 | `READY` | Says whether `POUR` would work, and if not why, as in `OK ready=no why=outside_limits low=Ti,Al`. |
-| `POUR`, `POUR OVERRIDE` | Pours the ingot, and gives its true composition. Without the override, it takes a target, a lab result, and an estimate within the limits. |
+| `POUR`, `POUR OVERRIDE` | Pours the ingot, and gives its true composition. Without the override, it takes a target, a lab result that isn't stale, and an estimate within the limits. |
 | `STATUS`, `SHELF` | Gives the gauges, or the stock. |
 | `BALANCE` | Gives the true accounts, which the estimate can't see: each element's grams charged, and how many are solid, in the melt, in samples, lost as vapor, gas or slag, and in the ingot. |
+
+## When a result is stale
+The estimate rests on the latest result that's back. That result is stale if either of these is so:
+- Its sample was taken more than 900 seconds ago.
+- All that has been dropped since its sample was taken weighs more than a tenth of what that sample left in the crucible. Drops while it was at the lab count, and what's waiting in the lock doesn't.
+
+`READY` then gives `stale_result`, and `POUR` takes the override, until a newer result is back that isn't stale. `RESULT`, `ESTIMATE` and `TRIM` go on answering.
 
 ## What a trim promises
 `TRIM n` forecasts the heat as a caller works it:
@@ -50,7 +57,7 @@ The units are grams, percent by weight, seconds, °C, millibars and kilowatts. T
 
 The estimate at the pour is then the composition that `TRIM` gave, but for what the furnace can't know. The true melt may lose weight, melt or freeze at another pace than the estimate of it, which moves the temperature.
 
-The forecast counts metal that hasn't melted, so a trim of a kilogram or two may need more power, or more time, before it can be poured. So ask `READY` before you pour. Neither promises anything of the true composition, which the estimate may have wrong.
+The forecast counts metal that hasn't melted, so a trim of a kilogram or two may need more power, or more time, before it can be poured. And a heavy trim, or a long wait, can leave the result stale by then. So ask `READY` before you pour. Neither promises anything of the true composition, which the estimate may have wrong.
 
 ## What's proved
 The numbers are those of the rules in NOTES.md. The proofs are about requests that end in a reply. A panic isn't ruled out, and would close that connection and leave the furnace as it was.
@@ -64,8 +71,8 @@ The numbers are those of the rules in NOTES.md. The proofs are about requests th
 3. **The crucible** and the lock never hold more than 25 kg between them. With the outer door open, a load is refused as an overfill exactly when it would pass that, and is accepted if it fits and is on the shelf.
 4. **Pouring.**
    - Only a pour puts metal in the ingot. The server overrides one only if the line that it has just read is the two words `POUR OVERRIDE`, in either case, ahead of any comment.
-   - Without the override, a melt that's fit to pour is poured exactly when there's a target, a lab result, and an estimate within the limits. `READY` says yes in just those cases. The limits are the ones that were last set in that heat.
-   - Working out the estimate, and whether the melt is hot enough, is only tested.
+   - Without the override, a melt that's fit to pour is poured exactly when there's a target, a lab result that isn't stale, and an estimate within the limits. `READY` says yes in just those cases. The limits are the ones that were last set in that heat.
+   - Working out the estimate, whether the melt is hot enough, and which reasons a refusal gives, is only tested.
 5. **What the furnace knows.**
    - A sample gives out its result from five minutes after it was taken, and not before. The result is the melt's composition when it was sampled. The estimator has been given just the results that are that old.
    - `ESTIMATE` and `TRIM` can't depend on a pending result, the seed's true rates or the melt's true composition, except through the gauges and the results that are back. Two furnaces that differ only in those hidden things give the same replies. They also keep the same beliefs through any command that both accept, so long as their thermometers and their returned results agree (src/knowledge.stet).
@@ -84,4 +91,4 @@ Each proposed trim is checked, on every call, to be in stock, to fit, and to hav
 - That each request's other words are read correctly and reach the right function, and that each reply shows the right values.
 - What happens when callers act at the same time.
 
-Random heats hold each reply to the rules, from a cold start and from a melt. A test fails if fewer than a fifth of a fixed set of them reach a lab result, make a trim, or are poured without the override.
+Random heats hold each reply to the rules, from a cold start and from a melt. A test fails if fewer than a fifth of a fixed set of them reach a lab result, make a trim, go stale in each of the two ways, or are poured without the override.

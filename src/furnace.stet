@@ -188,6 +188,11 @@ pub fn Furnace.estimate(self) -> Composition? {
   if @ledger.weight() == 0 { none } else { composition_of(@estimator.masses()) }
 }
 
+// The sample that the estimate rests on, which is the latest whose result is back.
+pub fn Furnace.basis(self) -> Sample? {
+  if @estimator.basis == 0 { none } else { @lab.samples[@estimator.basis - 1] }
+}
+
 // A melt that boils off more slowly than the handbook says can outlast the estimate of it.
 pub fn Furnace.why_no_estimate(self) -> Refusal {
   if @ledger.weight() == 0 { :crucible_empty } else { :no_estimate }
@@ -245,7 +250,13 @@ pub fn Furnace.obstacle(self) -> Refusal? {
 pub fn Furnace.doubts(self) -> List<Refusal> {
   var doubts = List<Refusal>()
   if @target is none { doubts.push(:no_target) }
-  if @estimator.basis == 0 { doubts.push(:no_result) }
+  match @basis() {
+    none => doubts.push(:no_result)
+    some(sample) => if sample.is_stale(@time, @ledger.weight_charged()) {
+      doubts.push(:stale_result)
+    }
+  }
+
   if @target is some(target) {
     match @estimate() {
       none => doubts.push(:no_estimate)

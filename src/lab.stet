@@ -1,10 +1,15 @@
 // The samples that have been sent for analysis. Only this module can see a result before it's due.
-import ./amounts { Composition, Grams, Weight }
+import ./amounts { Composition, Grams, in_grams, Weight }
 import ./refusal { Refusal }
 
 pub const sample_weight: Grams = 50
 pub const max_samples = 200  // This quota bounds the server's memory.
 const delay = 300
+
+// A result vouches for the melt for so many seconds from its sample, and until what's dropped after
+// that sample is more than one of this many parts of what it left.
+const max_age = 900
+const max_dropped_parts = 10
 
 pub type Sample {
   pub readonly taken_at: Int,
@@ -20,6 +25,12 @@ pub fn Sample.result_at(self, now: Int) -> Composition? {
   claim (result is none) == (now - @taken_at < 5 * 60)
 
   if now >= @due_at() { @analysis } else { none }
+}
+
+// `charged` is all that has been dropped in the heat by now.
+pub fn Sample.is_stale(self, now: Int, charged: Grams) -> Bool {
+  now - @taken_at > max_age
+    or (charged - @charged_before) * max_dropped_parts > in_grams(@weight_left)
 }
 
 pub spec fn Sample.has_same_result(self, other: Sample) -> Bool {

@@ -61,9 +61,8 @@ fn symbols(label: Str, elements: [Element]) -> Text {
 
 fn estimate(furnace: Furnace) -> Text {
   composition = shares(furnace.estimate() else fail furnace.why_no_estimate())
-  basis = furnace.estimator.basis
-  if basis == 0 { return "OK sample=none age=none {composition}" }
-  "OK sample={basis} age={furnace.time - furnace.lab.samples[basis - 1].taken_at} {composition}"
+  sample = furnace.basis() else return "OK sample=none age=none {composition}"
+  "OK sample={furnace.estimator.basis} age={furnace.time - sample.taken_at} {composition}"
 }
 
 fn lab_result(furnace: Furnace, sample_number: Int) -> Text {

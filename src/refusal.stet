@@ -23,8 +23,9 @@ pub type Refusal =
   | result_pending
   | too_cold  // The melt is too close to freezing to pour.
   | no_target
-  | no_result    // No sample backs the estimate yet.
-  | no_estimate  // By the furnace's reckoning, nothing is left of the melt.
+  | no_result     // No sample backs the estimate yet.
+  | stale_result  // That sample is too old, or too much has been dropped since.
+  | no_estimate   // By the furnace's reckoning, nothing is left of the melt.
   | outside_limits
   | already_poured
   | busy  // The server is overloaded or stopping.

@@ -50,7 +50,8 @@ fn run_largest_heat(client: net.Conn) {
   ask(client, "TRIM 3600", "OK add=lot-")
   ask(client, "TARGET W=60..70")
   ask(client, "TRIM 3600", "ERR no_trim blocked_by=W\n")
-  ask(client, "POUR", "ERR outside_limits")
+  ask(client, "READY", "OK ready=no why=stale_result,outside_limits low=W\n")
+  ask(client, "POUR", "ERR stale_result")
   ask(client, "POUR OVERRIDE")
 }
 
