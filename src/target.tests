@@ -77,6 +77,14 @@ test "limits that make no sense are refused" {
   expect ask(edit furnace, "TARGET {limits}") == "ERR bad_arguments"
 }
 
+test "a range with three dots in a row is refused, and the old limits stay" {
+  var furnace = recipe_before("ARGON 100")
+  run(edit furnace, "TARGET Ni=50..60")
+  expect ask(edit furnace, "TARGET Ti={each("0...5", "...5", ".1...5")}") == "ERR bad_arguments"
+  expect ask(edit furnace, "READY") == "OK ready=yes"
+  expect ask(edit furnace, "TARGET Ti=.1..0.5") == "OK"
+}
+
 // ## Stale results
 
 test "a result is good for 900 seconds from its sample, and a newer one helps once it's back" {
