@@ -39,8 +39,8 @@
   places before it's compared with the limits, and both of their ends are allowed.
 - Materials are exactly what they were stocked as, and the lab makes no errors. A name can't be
   stocked twice, so more of a material is a new lot. A name has up to 32 letters, digits, `-` and `_`.
-- A range is split at its first `..`, and a number may begin with its point. So `Ti=0...5` means up to
-  0.5%, and not 5%.
+- A number may begin or end with its point, but a range with three dots in a row is refused. So write
+  `Ti=.1..0.5`, and not `Ti=.1...5`.
 - Commands may be in either case, but names and elements' symbols have to match exactly.
 - The accounts cover only what was charged. Metal that burns in air counts as slag, without the air's
   oxygen, and the melt takes up no gas.

@@ -136,6 +136,8 @@ fn parse_target(words: [Str]) -> Target {
 }
 
 fn parse_limits(range: Str) -> Limits {
+  // A number may begin or end with its point, so "0...5" could be up to 0.5 or up to 5.
+  if range.contains("...") { fail Refusal.bad_arguments }
   (from, some(to)) = range.cut_text("..") else fail Refusal.bad_arguments
   low: Percent = if from.is_empty() { 0 } else { parse_percent(from) }
   high: Percent = if to.is_empty() { 100 } else { parse_percent(to) }
