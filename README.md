@@ -59,6 +59,10 @@ The estimate at the pour is then the composition that `TRIM` gave, but for what 
 
 The forecast counts metal that hasn't melted, so a trim of a kilogram or two may need more power, or more time, before it can be poured. And a heavy trim, or a long wait, can leave the result stale by then. So ask `READY` before you pour. Neither promises anything of the true composition, which the estimate may have wrong.
 
+## Known limits
+- **The liquidus is rough.** It's worked out from the main elements' melting points, and knows no eutectics. So it can be hundreds of degrees out for an alloy such as `Ni=50 Cr=50`.
+- **The search for a trim can miss one.** `no_trim` means that none was found, and not that there is none. The search often misses if a limit's two ends are the same, or it's only a few milligrams wide, as it may be in a melt of 100 g. Otherwise a miss is rare, and so is a trim that's much heavier than it need be.
+
 ## What's proved
 The numbers are those of the rules in NOTES.md. The proofs are about requests that end in a reply. A panic isn't ruled out, and would close that connection and leave the furnace as it was.
 
@@ -72,23 +76,25 @@ The numbers are those of the rules in NOTES.md. The proofs are about requests th
 4. **Pouring.**
    - Only a pour puts metal in the ingot. The server overrides one only if the line that it has just read is the two words `POUR OVERRIDE`, in either case, ahead of any comment.
    - Without the override, a melt that's fit to pour is poured exactly when there's a target, a lab result that isn't stale, and an estimate within the limits. `READY` says yes in just those cases. The limits are the ones that were last set in that heat.
-   - Working out the estimate, whether the melt is hot enough, and which reasons a refusal gives, is only tested.
+   - Working out the estimate, whether the melt is hot enough, and which reasons a refusal gives are only tested.
 5. **What the furnace knows.**
    - A sample gives out its result from five minutes after it was taken, and not before. The result is the melt's composition when it was sampled. The estimator has been given just the results that are that old.
    - `ESTIMATE` and `TRIM` can't depend on a pending result, the seed's true rates or the melt's true composition, except through the gauges and the results that are back. Two furnaces that differ only in those hidden things give the same replies. They also keep the same beliefs through any command that both accept, so long as their thermometers and their returned results agree (src/knowledge.stet).
    - The gauges are the temperature, the pressure and the weight in the crucible. The true losses do move the weight, and so the temperature and the room for a trim.
    - This doesn't cover the other replies, some of which show the truth on purpose. `BALANCE` has it all, even what's in a pending sample. `STATUS`, `READY`, `SAMPLE` and `POUR` go by the true liquidus or by what's really molten.
 6. **Trims.** The composition that a trim says to expect is the forecast for just the proposed weights and what's in the lock, from the furnace's own estimate and gauges.
-   - If the additions are made by the commands above, or there are none and the caller just waits, the estimate at the pour is exactly that forecast. This supposes that no result comes back, and that each second the melt loses, melts and freezes as much weight as the estimate of it does (src/promise.stet).
-   - A real heat only comes close to that, and how close is only tested. In 60 drawn heats of one alloy, each share of each trim is within 0.001.
+   - If a caller takes a load through the lock by the commands above, and they're accepted, the estimate at the pour is exactly the forecast for that load. The same holds for a caller who has nothing to drop, and just waits. Both suppose that no result comes back, and that each second the melt loses, melts and freezes as much weight as the estimate of it does (src/promise.stet).
+   - With a seed other than 0, a heat only comes close to that, and how close is only tested. In one trial of about 3,000 trims of a nickel alloy, all but 14 came within 0.001 in every share, and the worst was 0.019 out after an hour. Odd mixtures have been as much as 0.35 out.
 7. **A refused command** changes nothing. A request is refused as `crucible_empty` only if the crucible is empty.
 
 ## What's checked at run time
 Each proposed trim is checked, on every call, to be in stock, to fit, and to have a forecast within the limits. It's proved that none is proposed unless it passes.
 
 ## What's only tested
-- The physics, how close the estimate is to the truth, and that a light trim is found when there is one. The search does miss a few, as NOTES.md says.
+- The physics, how close the estimate is to the truth, and that a light trim is found when there is one.
 - That each request's other words are read correctly and reach the right function, and that each reply shows the right values.
 - What happens when callers act at the same time.
+
+The time that a trim takes is measured by hand, since scripts run on an unoptimized build. The slowest `TRIM 3600` that was found took 3.5 seconds.
 
 Random heats hold each reply to the rules, from a cold start and from a melt. A test fails if fewer than a fifth of a fixed set of them reach a lab result, make a trim, go stale in each of the two ways, or are poured without the override.
