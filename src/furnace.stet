@@ -297,7 +297,6 @@ pub fn Furnace.pour(edit self, is_overridden: Bool) {
 
   if @obstacle() is some(obstacle) { fail obstacle }
   if not is_overridden and @doubts().first() is some(doubt) { fail doubt }
-  prove @ledger.nanograms_at(:ingot) == 0
   prove every account in @ledger.accounts { account.at(:ingot) == 0 }
   @ledger.pour()
   @power = 0

@@ -10,11 +10,10 @@ import ./protocol { Command, Query }
 import ./queries
 import ./refusal { Refusal }
 
-// They have the same settings, stock, beliefs and gauges, of which one weighs the crucible. Their
+// They have the same target, stock, beliefs and gauges, of which one weighs the crucible. Their
 // samples were taken at the same times.
 pub spec fn look_alike(a: Furnace, b: Furnace) -> Bool {
   a.time == b.time
-    and a.power == b.power
     and a.target == b.target
     and a.stock == b.stock
     and identical(a.estimator, b.estimator)
@@ -58,7 +57,7 @@ pub fn estimates_agree(a: Furnace, b: Furnace) -> Bool {
 }
 
 pub fn trims_agree(a: Furnace, b: Furnace, seconds_to_pour: SecondsToPour) -> Bool {
-  proved require look_alike(a, b)
+  proved require look_alike(a, b) and a.power == b.power
   claim result
 
   // A trim sees nothing of a furnace but its situation.
