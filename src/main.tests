@@ -102,8 +102,8 @@ test "a trim that's asked for during a load counts all of that load or none of i
     charge = "OPEN OUTER\nLOAD nickel 900\nCLOSE OUTER\nOPEN INNER\nDROP\nCLOSE INNER\nOPEN OUTER"
     expect not send("ann", "{stock}\n{charge}").contains("ERR")
     replies =
-      simulate(only: [], () => tasks.map(["TRIM", "LOAD chromium 40"], line => send(line, line)))
+      simulate(only: [], () => tasks.map(["TRIM 30", "LOAD chromium 40"], line => send(line, line)))
     expect replies[0] is "OK add=chromium:100 Ni=90 Cr=10" | "OK add=chromium:60 Ni=90 Cr=10"
-    expect send("ann", "TRIM") == "OK add=chromium:60 Ni=90 Cr=10"
+    expect send("ann", "TRIM 30") == "OK add=chromium:60 Ni=90 Cr=10"
   })
 }
