@@ -16,6 +16,12 @@ None.
    expected composition is what the estimate comes to when it's made as README.md says, but for what
    the furnace can't know. It rests on no pending result, true rate or true composition.
 7. A refused command changes nothing.
+8. A proposed charge is priced, is on the shelf, and fits the crucible with what's in the lock. Its
+   forecast has the weight that was asked, or up to a gram more, and is within the limits, but for the
+   lower limits of late elements.
+9. A charge's expected composition is what the estimate comes to when it's made as README.md says, but
+   for what the furnace can't know. The reply is the same for every seed.
+10. No price or proposal changes what a trim proposes, or what a pour takes.
 
 ## Other rules
 - The crucible's 25 kg is judged by weight, and not by volume.
@@ -34,15 +40,23 @@ None.
   stocked twice, so more of a material is a new lot. A name has up to 32 letters, digits, `-` and `_`.
 - A number may begin or end with its point, but a range with three dots in a row is refused. So write
   `Ti=.1..0.5`, and not `Ti=.1...5`.
-- Commands may be in either case, but names and elements' symbols have to match exactly.
+- Commands may be in either case, and so may `none` and `LATE`, but names and elements' symbols have
+  to match exactly.
 - The accounts cover only what was charged. Metal that burns in air counts as slag, without the air's
   oxygen, and the melt takes up no gas.
 - If all of the melt would have boiled away at the handbook's rates, but some is left, there's no
   estimate and no trim (`ERR no_estimate`). To pour it then takes the override.
 - A trim's forecast takes the lock from `OPEN OUTER` to `CLOSE INNER`, even if it's already loaded and
   pumped. It leaves the lock alone only if there's nothing at all to drop.
-- The slowest `TRIM 3600` answers within ten seconds.
+- The slowest `TRIM 3600`, and any `CHARGE`, answers within ten seconds.
 - A trim adds nothing if the melt will be within its limits anyway. Otherwise it adds as little weight
   as it can, while aiming a quarter of the way into each limit, or 0.25% if that's less. It settles
   for less margin where that would take over 5% of the melt's weight.
+- A charge has its margin if its shares, rounded to four places, are as far inside each limit as a
+  trim aims to be. A lower limit of 0 and an upper one of 100 need none. Limits with no top count as
+  ending at twice their bottom.
+- A late element's margin is worked out as if its lower limit were 0. So with `LATE=Mn`,
+  `Mn=0.1..0.3` gives the same charge as `Mn=..0.3`.
+- A charge's forecast keeps the power as it's set for the 30 seconds in the lock.
+- A price of 0 is a price, so a charge may use that material, and `COST` doesn't list it as unpriced.
 - A caller that's silent for an hour is disconnected.
