@@ -21,6 +21,7 @@ The units are grams, percent by weight, seconds, °C, millibars and kilowatts. T
 |-|-|
 | `NEW`, `NEW 7` | Starts afresh, with no stock. The seed (1 by default) puts each element's rate of loss up to 30% away from the handbook rate that the furnace assumes. With seed 0, the handbook is right. |
 | `STOCK FeCr 2000 Cr=70 Fe=30` | Adds a material to the stock, up to 100 of them, of up to a tonne each. |
+| `PRICE FeCr 4.25`, `PRICE FeCr none` | Sets or removes a material's price per kilogram, from 0 to 1,000,000. Trims go by weight, and may use any material. |
 | `TARGET Cr=17..21 Ni=50.. O=..0.005` | Replaces the composition limits. Other elements have none. |
 | `PUMP CHAMBER` | Starts the pump, which reaches a working vacuum in five minutes. |
 | `ARGON 100` | Stops the pump and adds argon up to this pressure, which slows evaporation. |
@@ -38,7 +39,7 @@ The units are grams, percent by weight, seconds, °C, millibars and kilowatts. T
 | `TRIM`, `TRIM 600` | Proposes additions for a pour that many seconds from now (30 to 3600, and 180 by default), as in `OK add=NiMn:49.062,NiMg:5.345`, and gives the composition to expect. `ERR no_trim blocked_by=O` names what its search couldn't bring within the limits. |
 | `READY` | Says whether `POUR` would work, and if not why, as in `OK ready=no why=outside_limits low=Ti,Al`. |
 | `POUR`, `POUR OVERRIDE` | Pours the ingot, and gives its true composition. Without the override, it takes a target, a lab result that isn't stale, and an estimate within the limits. |
-| `STATUS`, `SHELF` | Gives the gauges, or the stock. |
+| `STATUS`, `SHELF` | Gives the gauges, or the stock with any prices. |
 | `BALANCE` | Gives the true accounts, which the estimate can't see: each element's grams charged, and how many are solid, in the melt, in samples, lost as vapor, gas or slag, and in the ingot. |
 
 ## When a result is stale

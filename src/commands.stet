@@ -33,6 +33,7 @@ pub fn run(edit furnace: Furnace, command: Command) -> Text {
   match command {
     :new_heat(seed) => furnace = Furnace(seed)
     :stock(name, composition, weight) => furnace.add_stock(name, composition, weight)
+    :price(name, price) => furnace.set_price(name, price)
     :pump(:chamber) => furnace.chamber.pump()
     :pump(:lock) => furnace.chamber.pump_lock()
     :argon(pressure) => furnace.chamber.backfill(pressure)

@@ -9,6 +9,7 @@ import ./lab { Lab, Sample, sample_weight }
 import ./ledger { Ledger }
 import ./losses { Conditions, Quirks }
 import ./melting
+import ./prices { Price, Prices }
 import ./refusal { Refusal }
 import ./stock { Name, Portion, Stock }
 import ./target { Target }
@@ -27,6 +28,7 @@ pub type Furnace {
   pub target: Target? = none,
   pub chamber: Chamber = Chamber(),
   pub readonly stock: Stock = Stock(),
+  pub readonly prices: Prices = Map(),
   pub readonly ledger: Ledger = Ledger(),
   pub readonly lab: Lab = Lab(),
   pub readonly estimator: Estimator = Estimator(),
@@ -86,6 +88,14 @@ pub fn Furnace.add_stock(edit self, name: Name, composition: Composition, weight
   }
 
   @stock.add(name, composition, weight)
+}
+
+pub fn Furnace.set_price(edit self, name: Name, price: Price?) {
+  if not @stock.materials.any(material => material.name == name) { fail Refusal.unknown_material }
+  match price {
+    some(amount) => @prices[name] = amount
+    none => _ = @prices.swap_remove(name)
+  }
 }
 
 // ## Additions

@@ -5,6 +5,7 @@ import ./elements { Element, element_count }
 import ./forecast { SecondsToPour }
 import ./furnace { default_seed, Seconds }
 import ./heat { Kilowatts, Power }
+import ./prices { Money, Price }
 import ./refusal { Refusal }
 import ./stock { Name, Portion }
 import ./target { Limits, Target }
@@ -25,6 +26,7 @@ pub type Query =
 pub type Command =
   | new_heat(seed: u32)
   | stock(name: Name, composition: Composition, weight: Portion)
+  | price(name: Name, price: Price?)
   | pump(Space)
   | argon(Backfill)
   | vent
@@ -44,6 +46,7 @@ pub type Space = chamber | lock
 type Verb =
   | new
   | stock
+  | price
   | shelf
   | pump
   | argon
@@ -85,6 +88,7 @@ pub fn parse(line: [u8]) -> Request {
     (:new, [seed]) => :command(:new_heat(valid(u32.of(valid(seed.parse_digits(10))))))
     (:stock, [name, weight, ..]) =>
       :command(:stock(parse_name(name), parse_composition(words[3..]), parse_portion(weight)))
+    (:price, [name, price]) => :command(:price(parse_name(name), parse_price(price)))
     (:shelf, []) => :query(:shelf)
     (:pump, [space]) => :command(:pump(valid(Space.from_name(space.lower_ascii()))))
     (:argon, [pressure]) => :command(:argon(valid(Backfill.of(valid(Millibars.read(pressure))))))
@@ -118,6 +122,10 @@ fn parse_door(word: Str) -> Door { valid(Door.from_name(word.lower_ascii())) }
 fn parse_seconds(word: Str) -> Seconds { valid(Seconds.of(valid(word.parse_digits(10)))) }
 fn parse_portion(word: Str) -> Portion { valid(Portion.of(valid(Weight.read(word)))) }
 fn parse_percent(word: Str) -> Percent { valid(Percent.of(valid(Share.read(word)))) }
+
+fn parse_price(word: Str) -> Price? {
+  if word.lower_ascii() == "none" { none } else { valid(Price.of(valid(Money.read(word)))) }
+}
 
 // Reads words such as "Fe=30 Cr=70".
 fn parse_composition(words: [Str]) -> Composition {

@@ -3,6 +3,7 @@ import ./elements { Element }
 import ./furnace { Furnace }
 import ./ledger { Ledger, Place }
 import ./melting
+import ./prices { Prices }
 import ./protocol { Query }
 import ./refusal { Refusal }
 import ./replies { listing, number, rounded, shares }
@@ -13,7 +14,7 @@ pub fn answer(furnace: Furnace, query: Query) -> Text {
   claim if fails :crucible_empty { furnace.ledger.nanograms_in_crucible() == 0 }
 
   match query {
-    :shelf => listing(furnace.stock.materials.map(material => shelf_line(material)))
+    :shelf => listing(furnace.stock.materials.map(material => shelf_line(material, furnace.prices)))
     :status => status(furnace)
     :balance => balance(furnace.ledger)
     :result(sample) => lab_result(furnace, sample)
@@ -94,9 +95,10 @@ fn on_or_off(is_on: Bool) -> Str {
   if is_on { "on" } else { "off" }
 }
 
-fn shelf_line(material: Material) -> Text {
+fn shelf_line(material: Material, prices: Prices) -> Text {
   weights = "on_shelf={number(material.on_shelf)} in_lock={number(material.in_lock)}"
-  "{material.name} {weights} {shares(material.composition)}"
+  price = if prices.get(material.name) is some(amount) { " price={number(amount)}" } else { "" }
+  "{material.name} {weights}{price} {shares(material.composition)}"
 }
 
 // Nothing is rounded here, so each line adds up exactly.

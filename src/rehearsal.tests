@@ -6,6 +6,11 @@ import ./queries
 
 pub const recipe: [u8] = embed "../examples/alloy-718.txt"
 
+pub const small_stock = """
+  STOCK ni 10000 Ni=100; STOCK cr 10000 Cr=100; STOCK scrap 3000 Ni=80 Cr=20;
+  PRICE ni 20; PRICE cr 10; PRICE scrap 8; TARGET Ni=70..80 Cr=20..30
+  """
+
 // Returns the reply to one request. Unlike the server, this keeps whatever a refused command did.
 pub fn ask(edit furnace: Furnace, line: Str) -> Text {
   reply = match protocol.parse(line) {
