@@ -40,6 +40,7 @@ The units are grams, percent by weight, seconds, °C, millibars and kilowatts. T
 | `READY` | Says whether `POUR` would work, and if not why, as in `OK ready=no why=outside_limits low=Ti,Al`. |
 | `POUR`, `POUR OVERRIDE` | Pours the ingot, and gives its true composition. Without the override, it takes a target, a lab result that isn't stale, and an estimate within the limits. |
 | `STATUS`, `SHELF` | Gives the gauges, or the stock with any prices. |
+| `COST` | Gives the cost of all that has been dropped in this heat, at the present prices, as in `OK cost=152.25 unpriced=scrap`. It lists any dropped materials that have no price. Every cost is summed exactly, and then rounded to the hundredth, half up. |
 | `BALANCE` | Gives the true accounts, which the estimate can't see: each element's grams charged, and how many are solid, in the melt, in samples, lost as vapor, gas or slag, and in the ingot. |
 
 ## When a result is stale

@@ -18,6 +18,7 @@ pub type Query =
   | shelf
   | status
   | balance
+  | cost
   | result(sample: Int)
   | estimate
   | ready
@@ -67,6 +68,7 @@ type Verb =
   | pour
   | status
   | balance
+  | cost
 
 // Whether a line is just the words POUR OVERRIDE, in either case.
 pub spec fn says_pour_override(line: [u8]) -> Bool {
@@ -111,6 +113,7 @@ pub fn parse(line: [u8]) -> Request {
     (:pour, [word]) if word.lower_ascii() == "override" => :command(:pour(true))
     (:status, []) => :query(:status)
     (:balance, []) => :query(:balance)
+    (:cost, []) => :query(:cost)
     else => fail Refusal.bad_arguments
   }
 }

@@ -3,7 +3,7 @@ import ./elements { Element }
 import ./furnace { Furnace }
 import ./ledger { Ledger, Place }
 import ./melting
-import ./prices { Prices }
+import ./prices { cost_of, Prices }
 import ./protocol { Query }
 import ./refusal { Refusal }
 import ./replies { listing, number, rounded, shares }
@@ -17,6 +17,7 @@ pub fn answer(furnace: Furnace, query: Query) -> Text {
     :shelf => listing(furnace.stock.materials.map(material => shelf_line(material, furnace.prices)))
     :status => status(furnace)
     :balance => balance(furnace.ledger)
+    :cost => cost_so_far(furnace.stock.materials, furnace.prices)
     :result(sample) => lab_result(furnace, sample)
     :estimate => estimate(furnace)
     :ready => readiness(furnace)
@@ -99,6 +100,13 @@ fn shelf_line(material: Material, prices: Prices) -> Text {
   weights = "on_shelf={number(material.on_shelf)} in_lock={number(material.in_lock)}"
   price = if prices.get(material.name) is some(amount) { " price={number(amount)}" } else { "" }
   "{material.name} {weights}{price} {shares(material.composition)}"
+}
+
+fn cost_so_far(materials: [Material], prices: Prices) -> Text {
+  cost = number(cost_of(materials.map(material => material.dropped()), materials, prices))
+  unpriced = materials.filter(material => material.dropped() > 0 and not prices.has(material.name))
+  if unpriced.is_empty() { return "OK cost={cost}" }
+  "OK cost={cost} unpriced={unpriced.map(material => material.name).join(",")}"
 }
 
 // Nothing is rounded here, so each line adds up exactly.

@@ -11,6 +11,11 @@ pub const small_stock = """
   PRICE ni 20; PRICE cr 10; PRICE scrap 8; TARGET Ni=70..80 Cr=20..30
   """
 
+pub const recipe_prices = """
+  PRICE nickel 18; PRICE iron 1.5; PRICE FeCr 4; PRICE chromium 11; PRICE NiNb 55; PRICE moly 60;
+  PRICE titanium 15; PRICE aluminum 3; PRICE graphite 2; PRICE NiMn 12; PRICE NiMg 25
+  """
+
 // Returns the reply to one request. Unlike the server, this keeps whatever a refused command did.
 pub fn ask(edit furnace: Furnace, line: Str) -> Text {
   reply = match protocol.parse(line) {

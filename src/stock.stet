@@ -16,11 +16,15 @@ fn is_name(text: Str) -> Bool {
 pub type Material {
   pub readonly name: Name,
   pub readonly composition: Composition,
+  pub readonly stocked: Portion,
   pub readonly on_shelf: Weight,
   pub readonly in_lock: Weight = 0,
 }
   claim @on_shelf >= 0 and @in_lock >= 0
   claim @composition.sum(share => share.units) == 1_000_000
+
+// How much of it has gone into the crucible in this heat.
+pub fn Material.dropped(self) -> Weight { @stocked - @on_shelf - @in_lock }
 
 pub type Stock { pub readonly materials: List<Material> = [] }
   // A name picks out one material.
@@ -37,7 +41,7 @@ pub fn Stock.add(edit self, name: Name, composition: Composition, weight: Portio
   if composition.sum(share => share.units) != 1_000_000 { fail Refusal.not_100_percent }
   if @materials.any(material => material.name == name) { fail Refusal.name_taken }
   if @materials.size >= max_materials { fail Refusal.stock_full }
-  @materials.push(Material { name, composition, on_shelf: weight })
+  @materials.push(Material { name, composition, stocked: weight, on_shelf: weight })
 }
 
 // ## The air lock's load
@@ -132,6 +136,7 @@ pub spec fn Stock.element_in_lock(self, element: ElementIndex) -> Int {
 pub spec fn Material.is_now(self, earlier: Material, on_shelf: Int, in_lock: Int) -> Bool {
   @name == earlier.name
     and @composition == earlier.composition
+    and @stocked == earlier.stocked
     and @on_shelf.units == on_shelf
     and @in_lock.units == in_lock
 }
@@ -148,6 +153,7 @@ pub spec fn Stock.is_after_adding(
     and @materials.last() is some(added)
     and added.name == name
     and added.composition == composition
+    and added.stocked == weight
     and added.on_shelf == weight
     and added.in_lock == 0
 }
