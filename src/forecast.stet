@@ -1,7 +1,8 @@
-// Runs the furnace ahead to a pour, as a caller would work it, from just what the furnace knows.
+// Runs the furnace ahead as a caller would work it, from just what the furnace knows.
 import ./amounts { Grams, Masses, no_masses }
 import ./chamber { Chamber }
 import ./estimator
+import ./furnace { Seconds }
 import ./heat { Power }
 import ./ledger { Ledger }
 import ./losses { Conditions }
@@ -10,6 +11,11 @@ const seconds_in_lock = 30
 
 // A pour can't come before the drop.
 pub type SecondsToPour = Int where seconds_in_lock <= it <= 3_600
+
+// A caller sets this power, and then waits.
+pub data Step { power: Power, seconds: Seconds }
+
+pub type MeltDown = List<Step> where 1 <= it.size <= 8 and it.sum(step => step.seconds) <= 5_400
 
 // The furnace's settings and gauges, and what it believes is in the crucible.
 pub data Outlook {
@@ -31,10 +37,24 @@ pub fn Outlook.forecast(self, load: Masses, seconds: SecondsToPour) -> Masses {
 
 // The same, but the lock is used even for no load. Opening it changes the chamber's air a little.
 pub fn Outlook.forecast_with_drop(self, load: Masses, seconds: SecondsToPour) -> Masses {
+  @after_adding(load).after_waiting(seconds - seconds_in_lock).believed.in_crucible()
+}
+
+// The accounts once a load has gone through the lock, and each of the steps has been worked.
+pub fn Outlook.forecast_melt_down(self, load: Masses, steps: [Step]) -> Ledger {
+  var outlook = @after_adding(load)
+  for step in steps {
+    outlook.power = step.power
+    outlook = outlook.after_waiting(step.seconds)
+  }
+
+  outlook.believed
+}
+
+pub fn Outlook.after_adding(self, load: Masses) -> Outlook {
   loaded = @after_loading() catch _ { panic("one door is closed before the other opens") }
   pumped = loaded.after_waiting(seconds_in_lock)
-  dropped = pumped.after_dropping(load) catch _ { panic("the lock has had time to pump down") }
-  dropped.after_waiting(seconds - seconds_in_lock).believed.in_crucible()
+  pumped.after_dropping(load) catch _ { panic("the lock has had time to pump down") }
 }
 
 pub fn Outlook.after_loading(self) -> Outlook {

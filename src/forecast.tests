@@ -46,6 +46,19 @@ test "the forecast warms the weight that's on the scale, and not the weight that
   expect outlook.temperature == furnace.temperature
 }
 
+test "a melt-down's forecast has the furnace's own accounts, however it was left" {
+  setting = each("SHELF", "PUMP CHAMBER", "POWER 40; WAIT 200", "PUMP CHAMBER; WAIT 99; ARGON 50")
+  var furnace = furnace_after("NEW 0; STOCK charge 9000 {alloy}; {setting}")
+  run(edit furnace, "OPEN OUTER; LOAD charge 4000")
+  steps = [Step { power: 0, seconds: 100 }, Step { power: 35.5, seconds: 700 }]
+  forecast = furnace.outlook().forecast_melt_down(furnace.stock.masses_in_lock(), steps)
+
+  run(edit furnace, "UNLOAD")
+  add(edit furnace, "charge 4000")
+  run(edit furnace, "POWER 0; WAIT 100; POWER 35.5; WAIT 700")
+  expect furnace.ledger == forecast and forecast.weight() < 4_000
+}
+
 // ## Drawn heats
 
 const settings: List<Text> = [
