@@ -1,5 +1,5 @@
-// Solves the linear programs that trims need, by the dual simplex method. Every variable costs the
-// same and none may be negative, so all zeros is a starting point that needs no search.
+// Solves the linear programs that trims and charges need, by the dual simplex method. No variable
+// or cost may be negative, so all zeros is a starting point that needs no search.
 
 // Requires that the variables, each times its coefficient, add up to at least this much.
 pub data Constraint { coefficients: List<F64>, at_least: F64 }
@@ -14,12 +14,13 @@ type Quantity = Int where it >= 0
 // are numbered with the variables first, and then each constraint's surplus.
 data Row { quantity: Quantity, value: F64, slopes: List<F64> }
 
-// Returns the variables with the least total that meet every constraint, or none if none do. If
+// Returns the variables with the least cost that meet every constraint, or none if none do. If
 // the problem is ill-conditioned, rounding errors can make it give up, or give a wrong answer.
-pub fn least_total(variable_count: Size, constraints: [Constraint]) -> List<F64>? {
-  require constraints.all(constraint => constraint.coefficients.size == variable_count)
-  claim if result is some(values) { values.size == variable_count }
+pub fn least_cost(unit_costs: [F64], constraints: [Constraint]) -> List<F64>? {
+  require constraints.all(constraint => constraint.coefficients.size == unit_costs.size)
+  claim if result is some(values) { values.size == unit_costs.size }
 
+  variable_count = unit_costs.size
   var rows = List.filled_by(constraints.size, i => Row {
     quantity: variable_count + i,
     value: -constraints[i].at_least,
@@ -27,7 +28,7 @@ pub fn least_total(variable_count: Size, constraints: [Constraint]) -> List<F64>
   })
 
   var held: List<Quantity> = List.filled_by(variable_count, i => i)
-  var costs = List.filled(variable_count, 1.0)
+  var costs = copy unit_costs
   for _ in 0..max_pivots {
     invariant costs.size == variable_count and rows.all(row => row.slopes.size == variable_count)
 

@@ -283,7 +283,7 @@ fn Model.solve(self, situation: Situation, demand: Demand) -> List<F64>? {
     constraints.push(at_most(as_float(material.on_shelf), count, i => i == at))
   }
 
-  simplex.least_total(count, constraints)
+  simplex.least_cost(List.filled(count, 1.0), constraints)
 }
 
 // Requires an element's share to be inside an edge by `distance`, with `spare` grams left over.
