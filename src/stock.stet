@@ -111,6 +111,35 @@ pub fn Stock.use_load(edit self) -> Masses {
   masses
 }
 
+// ## Proposals, which have a weight for each material
+
+pub fn can_load(weights: [Weight], materials: [Material], room: Grams) -> Bool {
+  weights.size == materials.size
+    and in_grams(weights.sum()) <= room
+    and every i, weight in weights { 0 <= weight <= materials[i].on_shelf }
+}
+
+// The grams of each element in these weights of the materials.
+pub fn masses_of(weights: [Weight], materials: [Material]) -> Masses {
+  require weights.size == materials.size
+  claim every i in 0..element_count {
+    result[i].units == range_list(0, weights.size)
+      .sum(at => weights[at].units * materials[at].composition[i].units)
+  }
+
+  var masses = no_masses
+  for done, material in materials {
+    invariant every i in 0..element_count {
+      masses[i].units
+        == range_list(0, done).sum(at => weights[at].units * materials[at].composition[i].units)
+    }
+
+    masses = plus(masses, split(weights[done], material.composition))
+  }
+
+  masses
+}
+
 // ## For claims: what each change does, material by material
 
 // A milligram of a material times an element's parts per million is a nanogram of that element.

@@ -8,6 +8,7 @@ import ./amounts {
 }
 import ./elements { Element, element_count, ElementIndex, per_element }
 import ./forecast { Outlook, SecondsToPour }
+import ./linear { at_most, coarse_probe_parts, edges_of, fine_probe_parts, Model }
 import ./simplex { Constraint }
 import ./stock { Material, max_materials }
 import ./target { Limits, Target }
@@ -26,11 +27,6 @@ pub data Situation {
 pub data Trim { weights: List<Weight>, expected: Composition }
 
 const max_rounds = 20
-
-// A probe is one of this many parts of the melt. A fine one gives the best model, but can't see
-// past a threshold, and carbon takes no oxygen until there's enough of it.
-const fine_probe_parts = 100_000
-const coarse_probe_parts = [2_000, 50]
 
 // These elements are outside their limits after the closest attempt. There are none if the whole
 // melt would have boiled away.
@@ -97,8 +93,8 @@ fn Situation.search(self, search: Search) -> Finding {
     if @can_load(weights) and @target.allows(expected) { return :found(Trim { weights, expected }) }
 
     blocked_by = @target.too_low(expected) + @target.too_high(expected)
-    model = Model.around(self, weights, probe_parts)
-    answer = model.best_weights(self, allowance_per_round * F64(round)) else break
+    model = @model_around(weights, probe_parts)
+    answer = @best_weights(model, allowance_per_round * F64(round)) else break
     weights = if search is :direct { answer } else { @step_toward(answer, weights) }
     probe_parts = min(2 * probe_parts, fine_probe_parts)
   }
@@ -121,41 +117,16 @@ fn Situation.step_toward(self, answer: [Weight], from: [Weight]) -> List<Weight>
   steps.min_by(weights => @distance_outside(weights)) else panic("there are four")
 }
 
-// How far the forecast is outside the limits, added up over the elements.
 fn Situation.distance_outside(self, weights: [Weight]) -> F64 {
   expected = composition_of(@forecast(@masses_of(weights))) else return F64.infinity()
-  per_element(i => {
-    limits = @target.limits[i]
-    as_float(max(max(limits.low - expected[i], expected[i] - limits.high), 0))
-  }).sum()
+  @target.distance_outside(expected)
 }
 
 fn Situation.can_load(self, weights: [Weight]) -> Bool {
-  weights.size == @materials.size
-    and in_grams(weights.sum()) <= @room
-    and every i, weight in weights { 0 <= weight <= @materials[i].on_shelf }
+  stock.can_load(weights, @materials, @room)
 }
 
-// The grams of each element in these weights of the materials.
-pub fn Situation.masses_of(self, weights: [Weight]) -> Masses {
-  require weights.size == @materials.size
-  claim every i in 0..element_count {
-    result[i].units == range_list(0, weights.size)
-      .sum(at => weights[at].units * @materials[at].composition[i].units)
-  }
-
-  var masses = amounts.no_masses
-  for done, material in @materials {
-    invariant every i in 0..element_count {
-      masses[i].units
-        == range_list(0, done).sum(at => weights[at].units * @materials[at].composition[i].units)
-    }
-
-    masses = plus(masses, split(weights[done], material.composition))
-  }
-
-  masses
-}
+fn Situation.masses_of(self, weights: [Weight]) -> Masses { stock.masses_of(weights, @materials) }
 
 fn Situation.forecast(self, added: Masses) -> Masses {
   @outlook.forecast(plus(@in_lock, added), @seconds_to_pour)
@@ -165,51 +136,12 @@ fn Situation.forecast_with_drop(self, added: Masses) -> Masses {
   @outlook.forecast_with_drop(plus(@in_lock, added), @seconds_to_pour)
 }
 
-// ## The linear model
+// ## The linear program
 
-type Amounts = [F64; element_count]
-
-// The grams of each element at the pour are `start`, plus each material's weight times its yield.
-data Model { start: Amounts, yields: List<Amounts> }
-
-// The model that's exactly right about the outcome of these weights, and close for weights near
-// them. It uses the lock even for no weights, or the lock's air would count as a probe's effect.
-fn Model.around(situation: Situation, weights: [Weight], probe_parts: Int) -> Model {
-  added = situation.masses_of(weights)
-  outcome = situation.forecast_with_drop(added)
-  effects = situation.effects(added, outcome, probe_parts)
-  yields = situation.materials.map(material => yield_of(material.composition, effects))
-  var start = per_element(i => as_float(outcome[i]))
-  for at, yield in yields {
-    for i in 0..element_count { start[i] -= as_float(weights[at]) * yield[i] }
-  }
-
-  Model { start, yields }
-}
-
-// How a gram more of each element would change the outcome, found by trying a little of it.
-fn Situation.effects(
-  self,
-  added: Masses,
-  outcome: Masses,
-  probe_parts: Int,
-) -> [Amounts; element_count] {
-  probe = outcome.sum().div(probe_parts, :ceiling)
-  per_element(element => {
-    var more = added
-    more[element] += probe
-    changed = @forecast_with_drop(more)
-    per_element(i => as_float(changed[i] - outcome[i]) / as_float(probe))
-  })
-}
-
-fn yield_of(composition: Composition, effects: [Amounts]) -> Amounts {
-  var yield: Amounts = [0.0; element_count]
-  for element, percent in composition {
-    for i in 0..element_count { yield[i] += as_float(percent) / 100 * effects[element][i] }
-  }
-
-  yield
+// It uses the lock even for no weights, or the lock's air would count as a probe's effect.
+fn Situation.model_around(self, weights: [Weight], probe_parts: Int) -> Model {
+  outcome = @forecast_with_drop(@masses_of(weights))
+  linear.around(weights, @materials, outcome, probe_parts, added => @forecast_with_drop(added))
 }
 
 // Weights are rounded to the milligram, which could keep an answer just outside a limit or the
@@ -222,9 +154,6 @@ const rounding_slack = 0.3e-6
 // To be a whole margin inside one limit is worth adding this share of the melt's weight.
 const margin_worth = 0.05
 
-// One end of an element's limits. `inward` is 1 for a lower end and -1 for an upper one.
-data Edge { element: ElementIndex, share: F64, inward: F64, margin: F64 }
-
 // When the model says that the limits can't be met, it may only be too far from the answer. So the
 // next round starts from as close as it can get.
 type Demand = must_meet(allowance: F64) | may_miss
@@ -232,19 +161,19 @@ type Demand = must_meet(allowance: F64) | may_miss
 const missed_gram_worth = 10_000.0  // To miss a limit by a gram is as bad as adding this many.
 
 // Returns none if rounding errors defeat the solver.
-fn Model.best_weights(self, situation: Situation, allowance: F64) -> List<Weight>? {
-  require @yields.size == situation.materials.size <= max_materials
+fn Situation.best_weights(self, model: Model, allowance: F64) -> List<Weight>? {
+  require model.yields.size == @materials.size <= max_materials
 
   // The solver works in floats, so nothing may rest on its being right.
   claim never panics
   claim if result is some(weights) {
-    weights.size == situation.materials.size
-      and every at, weight in weights { 0 <= weight <= situation.materials[at].on_shelf }
+    weights.size == @materials.size
+      and every at, weight in weights { 0 <= weight <= @materials[at].on_shelf }
   }
 
-  grams = try (@solve(situation, :must_meet(allowance)) else @solve(situation, :may_miss))
+  grams = try (@solve(model, :must_meet(allowance)) else @solve(model, :may_miss))
   var weights = List<Weight>()
-  for at, material in situation.materials {
+  for at, material in @materials {
     weight = try Weight.from_float(grams[at], :half_even)
     if not (0 <= weight <= material.on_shelf) { return none }
     weights.push(weight)
@@ -255,20 +184,20 @@ fn Model.best_weights(self, situation: Situation, allowance: F64) -> List<Weight
 
 // The variables are the materials' weights, and then how far each edge falls short of what's aimed
 // for, in grams of additions that the shortfall is as bad as.
-fn Model.solve(self, situation: Situation, demand: Demand) -> List<F64>? {
-  require @yields.size == situation.materials.size <= max_materials
-  claim if result is some(values) { values.size >= @yields.size }
+fn Situation.solve(self, model: Model, demand: Demand) -> List<F64>? {
+  require model.yields.size == @materials.size <= max_materials
+  claim if result is some(values) { values.size >= model.yields.size }
 
-  edges = edges_of(situation.target)
-  material_count = @yields.size
+  edges = edges_of(@target)
+  material_count = model.yields.size
   count = material_count + edges.size
-  var constraints = List<Constraint>(), room = as_float(situation.room)
+  var constraints = List<Constraint>(), room = as_float(@room)
   for at, edge in edges {
-    var aim = @inside(edge, if demand is :may_miss { 0 } else { edge.margin }, 0, count)
+    var aim = model.inside(edge, if demand is :may_miss { 0 } else { edge.margin }, 0, count)
     match demand {
       :may_miss => aim.coefficients[material_count + at] = 1 / missed_gram_worth
       :must_meet(allowance) => {
-        constraints.push(@inside(edge, -rounding_slack, allowance, count))
+        constraints.push(model.inside(edge, -rounding_slack, allowance, count))
         if edge.margin == 0 { continue }
         aim.coefficients[material_count + at] = edge.margin / margin_worth
       }
@@ -279,50 +208,9 @@ fn Model.solve(self, situation: Situation, demand: Demand) -> List<F64>? {
 
   if demand is :must_meet(allowance) { room -= allowance }
   constraints.push(at_most(room, count, i => i < material_count))
-  for at, material in situation.materials {
+  for at, material in @materials {
     constraints.push(at_most(as_float(material.on_shelf), count, i => i == at))
   }
 
   simplex.least_cost(List.filled(count, 1.0), constraints)
-}
-
-// Requires an element's share to be inside an edge by `distance`, with `spare` grams left over.
-fn Model.inside(self, edge: Edge, distance: F64, spare: F64, count: Size) -> Constraint {
-  share = edge.share + edge.inward * distance
-  var coefficients = @yields.map(yield => edge.inward * excess(yield, edge.element, share))
-  coefficients.grow_to(count, 0)
-  Constraint { coefficients, at_least: spare - edge.inward * excess(@start, edge.element, share) }
-}
-
-// How many grams more of an element there are than would make up this share.
-fn excess(grams: Amounts, element: ElementIndex, share: F64) -> F64 {
-  grams[element] - share * grams.sum()
-}
-
-fn at_most(limit: F64, count: Size, is_included: fn(Int) -> Bool) -> Constraint {
-  coefficients = List.filled_by(count, i => if is_included(i) { -1.0 } else { 0.0 })
-  Constraint { coefficients, at_least: -limit }
-}
-
-fn edges_of(target: Target) -> List<Edge> {
-  var edges = List<Edge>()
-  for element, limits in target.limits {
-    margin = margin_percent(limits) / 100
-    if limits.low > 0 {
-      edges.push(Edge { element, share: as_float(limits.low) / 100, inward: 1, margin })
-    }
-
-    if limits.high < 100 {
-      edges.push(Edge { element, share: as_float(limits.high) / 100, inward: -1, margin })
-    }
-  }
-
-  edges
-}
-
-// The estimate is never quite right, so a trim aims a quarter of the way into the limits, or a
-// quarter of a percent if that's less. Limits with no top count as ending at twice their bottom.
-fn margin_percent(limits: Limits) -> F64 {
-  width = limits.high - limits.low
-  min(as_float(if limits.high == 100 { min(width, limits.low) } else { width }) / 4, 0.25)
 }
