@@ -37,6 +37,7 @@ The units are grams, percent by weight, seconds, °C, millibars and kilowatts. T
 | `RESULT 1` | Gives a sample's composition, from 300 seconds after it was taken. |
 | `ESTIMATE` | Gives the composition that the furnace believes it has now, and the age of the sample behind it. |
 | `TRIM`, `TRIM 600` | Proposes additions for a pour that many seconds from now (30 to 3600, and 180 by default), as in `OK add=NiMn:49.062,NiMg:5.345`, and gives the composition to expect. `ERR no_trim blocked_by=O` names what its search couldn't bring within the limits. |
+| `CHARGE 19000 0:270 35:1290 LATE=Ti,Al` | Proposes the cheapest first charge that leaves this weight after a melt-down. See below. |
 | `READY` | Says whether `POUR` would work, and if not why, as in `OK ready=no why=outside_limits low=Ti,Al`. |
 | `POUR`, `POUR OVERRIDE` | Pours the ingot, and gives its true composition. Without the override, it takes a target, a lab result that isn't stale, and an estimate within the limits. |
 | `STATUS`, `SHELF` | Gives the gauges, or the stock with any prices. |
@@ -60,6 +61,18 @@ The estimate rests on the latest result that's back. That result is stale if eit
 The estimate at the pour is then the composition that `TRIM` gave, but for what the furnace can't know. The true melt may lose weight, melt or freeze at another pace than the estimate of it, which moves the temperature.
 
 The forecast counts metal that hasn't melted, so a trim of a kilogram or two may need more power, or more time, before it can be poured. And a heavy trim, or a long wait, can leave the result stale by then. So ask `READY` before you pour. Neither promises anything of the true composition, which the estimate may have wrong.
+
+## The first charge
+`CHARGE 19000 0:270 35:1290 12:2100 LATE=Ti,Al,Mn,Mg` proposes a load that leaves 19,000 g in the crucible, or up to a gram more. It changes nothing.
+- The weight is from 100 to 25,000 g. The melt-down has one to eight steps of kilowatts:seconds, in the ranges of `POWER` and `WAIT`, and 5,400 seconds at most in all.
+- The load takes 30 seconds through the lock, by the same commands as a trim. Then each step is a `POWER` and a `WAIT`. The chamber's pump stays as it's set. The forecast allows for all that evaporates or reacts.
+- Only priced materials are proposed. Whatever is already in the lock is part of the charge, priced or not, so scrap can be forced in.
+- `LATE` is optional, and comes last. It names elements that a trim will add, each once. They're treated as having no lower limit.
+- If a charge can end a trim's full margin inside every limit, it's the cheapest of those, with `margin=yes`. Otherwise it's the cheapest within the limits, with `margin=no`. It aims to be within 0.1% of the least cost.
+
+The reply is like `OK add=ni:7025,cr:2975 cost=170.25 margin=yes solid=10000 Ni=70.25 Cr=29.75`. `cost` covers just those additions. `solid` is the grams still unmelted at the end, which count in the weight and the composition. The estimate then comes to that composition, but for what the furnace can't know, as with a trim.
+
+After any fault in its arguments, it's refused as `already_charged` once anything has been dropped in this heat, and then as `no_target`. `ERR no_charge blocked_by=weight` means that the stock, the lock or the crucible rules out that weight whatever the limits are. Otherwise `blocked_by` names elements, as in `TRIM`.
 
 ## Known limits
 - **The liquidus is rough.** It's worked out from the main elements' melting points, and knows no eutectics. So it can be hundreds of degrees out for an alloy such as `Ni=50 Cr=50`.

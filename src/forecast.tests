@@ -1,19 +1,9 @@
 // Makes each trim as a caller would, and compares the estimate with what was promised.
 import random
 import ./amounts { Share, Weight }
-import ./elements { Element }
 import ./furnace { Furnace }
 import ./rehearsal {
-  add, ask, field, find_field, furnace_after, make_trim, molten, recipe_before, run,
-}
-
-fn share(reply: Str, element: Element) -> Share {
-  Share.read(find_field(reply, element.symbol) else "0") else panic("not a number")
-}
-
-// The most by which two replies differ in any element's share.
-fn widest_gap(a: Str, b: Str) -> Share {
-  Element.all.map(it => (share(a, it) - share(b, it)).abs()).max() else panic("there are elements")
+  add, ask, field, furnace_after, make_trim, molten, recipe_before, run, widest_gap,
 }
 
 test "a trim allows for the lock, its own chill, and a pump or power that's just been set" {

@@ -1,6 +1,7 @@
 // The whole furnace, and the rules that span its parts.
 import ./amounts { Composition, composition_of, Grams, in_grams, weighed }
 import ./chamber { Chamber, Door }
+import ./charge { Brief, Order }
 import ./estimator { Estimator }
 import ./elements { element_count, ElementIndex }
 import ./forecast { Outlook, SecondsToPour }
@@ -237,6 +238,20 @@ pub fn Furnace.situation(self, seconds_to_pour: SecondsToPour) -> Situation {
     seconds_to_pour,
     in_lock: @stock.masses_in_lock(),
     materials: @stock.materials,
+    room: @room(),
+    target: @target else fail Refusal.no_target,
+  }
+}
+
+// What the furnace knows, for working out a first charge.
+pub fn Furnace.brief(self, order: Order) -> Brief {
+  if @ledger.weight_charged() > 0 { fail Refusal.already_charged }
+  Brief {
+    order,
+    outlook: @outlook(),
+    in_lock: @stock.masses_in_lock(),
+    materials: @stock.materials.filter(material => @prices.has(material.name)),
+    prices: @prices,
     room: @room(),
     target: @target else fail Refusal.no_target,
   }

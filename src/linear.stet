@@ -4,7 +4,7 @@ import ./amounts { as_float, Composition, Masses, Weight }
 import ./elements { element_count, ElementIndex, per_element }
 import ./simplex { Constraint }
 import ./stock { masses_of, Material }
-import ./target { Limits, Target }
+import ./target { Target }
 
 // A probe is one of this many parts of the melt. A fine one gives the best model, but can't see
 // past a threshold, and carbon takes no oxygen until there's enough of it.
@@ -38,6 +38,8 @@ pub fn around(
   added = masses_of(weights, materials)
   probe = outcome.sum().div(probe_parts, :ceiling)
   effects = per_element(element => {
+    // No yield depends on an element that none of the materials has.
+    if materials.all(it => it.composition[element] == 0) { return [0.0; element_count] }
     var more = copy added
     more[element] += probe
     changed = forecast(more)
@@ -82,7 +84,7 @@ pub fn at_most(limit: F64, count: Size, is_included: fn(Int) -> Bool) -> Constra
 pub fn edges_of(target: Target) -> List<Edge> {
   var edges = List<Edge>()
   for element, limits in target.limits {
-    margin = margin_percent(limits) / 100
+    margin = as_float(limits.margin()) / 100
     if limits.low > 0 {
       edges.push(Edge { element, share: as_float(limits.low) / 100, inward: 1, margin })
     }
@@ -93,11 +95,4 @@ pub fn edges_of(target: Target) -> List<Edge> {
   }
 
   edges
-}
-
-// The estimate is never quite right, so a trim aims a quarter of the way into the limits, or a
-// quarter of a percent if that's less. Limits with no top count as ending at twice their bottom.
-fn margin_percent(limits: Limits) -> F64 {
-  width = limits.high - limits.low
-  min(as_float(if limits.high == 100 { min(width, limits.low) } else { width }) / 4, 0.25)
 }

@@ -1,8 +1,9 @@
 // Parses a line into a request. README.md lists the commands.
 import ./amounts { Composition, Percent, Share, Weight }
 import ./chamber { Backfill, Door, Millibars }
+import ./charge { ChargeWeight, Order }
 import ./elements { Element, element_count }
-import ./forecast { SecondsToPour }
+import ./forecast { MeltDown, SecondsToPour, Step }
 import ./furnace { default_seed, Seconds }
 import ./heat { Kilowatts, Power }
 import ./prices { Money, Price }
@@ -23,6 +24,7 @@ pub type Query =
   | estimate
   | ready
   | trim(SecondsToPour)
+  | charge(Order)
 
 pub type Command =
   | new_heat(seed: u32)
@@ -64,6 +66,7 @@ type Verb =
   | estimate
   | target
   | trim
+  | charge
   | ready
   | pour
   | status
@@ -100,7 +103,7 @@ pub fn parse(line: [u8]) -> Request {
     (:load, [name, weight]) => :command(:load(parse_name(name), parse_portion(weight)))
     (:unload, []) => :command(:unload)
     (:drop, []) => :command(:drop)
-    (:power, [power]) => :command(:power(valid(Power.of(valid(Kilowatts.read(power))))))
+    (:power, [power]) => :command(:power(parse_power(power)))
     (:wait, [seconds]) => :command(:wait(parse_seconds(seconds)))
     (:sample, []) => :command(:sample)
     (:result, [sample]) => :query(:result(valid(sample.parse_digits(10))))
@@ -108,6 +111,7 @@ pub fn parse(line: [u8]) -> Request {
     (:target, [_, ..]) => :command(:target(parse_target(words[1..])))
     (:trim, []) => :query(:trim(default_seconds_to_pour))
     (:trim, [seconds]) => :query(:trim(valid(SecondsToPour.of(parse_seconds(seconds)))))
+    (:charge, [weight, _, ..]) => :query(:charge(parse_order(weight, words[2..])))
     (:ready, []) => :query(:ready)
     (:pour, []) => :command(:pour(false))
     (:pour, [word]) if word.lower_ascii() == "override" => :command(:pour(true))
@@ -122,12 +126,46 @@ fn valid<T>(take argument: T?) -> T { argument else fail Refusal.bad_arguments }
 
 fn parse_name(word: Str) -> Name { valid(Name.of(word)) }
 fn parse_door(word: Str) -> Door { valid(Door.from_name(word.lower_ascii())) }
+fn parse_power(word: Str) -> Power { valid(Power.of(valid(Kilowatts.read(word)))) }
 fn parse_seconds(word: Str) -> Seconds { valid(Seconds.of(valid(word.parse_digits(10)))) }
 fn parse_portion(word: Str) -> Portion { valid(Portion.of(valid(Weight.read(word)))) }
 fn parse_percent(word: Str) -> Percent { valid(Percent.of(valid(Share.read(word)))) }
 
+fn parse_element(symbol: Str) -> Element {
+  Element.from_symbol(symbol) else fail Refusal.unknown_element
+}
+
 fn parse_price(word: Str) -> Price? {
   if word.lower_ascii() == "none" { none } else { valid(Price.of(valid(Money.read(word)))) }
+}
+
+// Reads a weight, and words such as "0:270 35:1290 LATE=Ti,Al".
+fn parse_order(weight: Str, words: [Str]) -> Order {
+  (key, value) = valid(words.last()).cut('=')
+  symbols = if key.lower_ascii() == "late" { value } else { none }
+  steps = if symbols is none { words } else { words[..words.size - 1] }
+  Order {
+    weight: valid(ChargeWeight.of(valid(Weight.read(weight)))),
+    steps: valid(MeltDown.of(steps.map(step => parse_step(step)))),
+    late: if symbols is some(list) { parse_late(list) } else { [] },
+  }
+}
+
+fn parse_step(word: Str) -> Step {
+  (power, some(seconds)) = word.cut(':') else fail Refusal.bad_arguments
+  Step { power: parse_power(power), seconds: parse_seconds(seconds) }
+}
+
+fn parse_late(symbols: Str) -> List<Element> {
+  var late = List<Element>()
+  for symbol in symbols.split(',') {
+    if symbol.is_empty() { fail Refusal.bad_arguments }
+    element = parse_element(symbol)
+    if late.has(element) { fail Refusal.bad_arguments }
+    late.push(element)
+  }
+
+  late
 }
 
 // Reads words such as "Fe=30 Cr=70".
@@ -161,7 +199,7 @@ fn parse_by_element(words: [Str]) -> Map<Element, Text> {
   var values = Map<Element, Text>()
   for word in words {
     (symbol, some(value)) = word.cut('=') else fail Refusal.bad_arguments
-    element = Element.from_symbol(symbol) else fail Refusal.unknown_element
+    element = parse_element(symbol)
     if values.has(element) { fail Refusal.bad_arguments }
     values[element] = value
   }

@@ -1,4 +1,6 @@
 // Answers the requests that only look at the furnace.
+import ./amounts { Weight }
+import ./charge { Brief }
 import ./elements { Element }
 import ./furnace { Furnace }
 import ./ledger { Ledger, Place }
@@ -22,6 +24,7 @@ pub fn answer(furnace: Furnace, query: Query) -> Text {
     :estimate => estimate(furnace)
     :ready => readiness(furnace)
     :trim(seconds_to_pour) => proposal(furnace.situation(seconds_to_pour))
+    :charge(order) => first_charge(furnace.brief(order))
   }
 }
 
@@ -30,14 +33,34 @@ fn proposal(situation: Situation) -> Text {
     return "ERR no_trim{symbols("blocked_by", none_found.blocked_by)}"
   }
 
-  var additions = List<Text>()
-  for at, weight in trim.weights {
-    if weight > 0 {
-      additions.push("{situation.materials[at].name}:{number(weight)}")
+  "OK add={additions(trim.weights, situation.materials)} {shares(trim.expected)}"
+}
+
+fn first_charge(brief: Brief) -> Text {
+  found = charge.propose(brief) catch none_found {
+    return match none_found {
+      :blocked_by_weight => "ERR no_charge blocked_by=weight"
+      :blocked_by(elements) => "ERR no_charge{symbols("blocked_by", elements)}"
     }
   }
 
-  "OK add={if additions.is_empty() { "none" } else { additions.join(",") }} {shares(trim.expected)}"
+  fields = [
+    "add={additions(found.weights, brief.materials)}",
+    "cost={number(found.cost)}",
+    "margin={if found.has_margin { "yes" } else { "no" }}",
+    "solid={rounded(found.solid)}",
+    shares(found.expected),
+  ]
+  "OK {fields.join(" ")}"
+}
+
+fn additions(weights: [Weight], materials: [Material]) -> Text {
+  var portions = List<Text>()
+  for at, weight in weights {
+    if weight > 0 { portions.push("{materials[at].name}:{number(weight)}") }
+  }
+
+  if portions.is_empty() { "none" } else { portions.join(",") }
 }
 
 fn readiness(furnace: Furnace) -> Text {

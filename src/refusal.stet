@@ -28,4 +28,5 @@ pub type Refusal =
   | no_estimate   // By the furnace's reckoning, nothing is left of the melt.
   | outside_limits
   | already_poured
-  | busy  // The server is overloaded or stopping.
+  | already_charged  // A first charge is only for a heat in which nothing has been dropped.
+  | busy             // The server is overloaded or stopping.

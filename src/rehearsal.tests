@@ -1,5 +1,7 @@
 // Helpers for the tests that work a furnace by its commands, with no server.
+import ./amounts { Share }
 import ./commands
+import ./elements { Element }
 import ./furnace { default_seed, Furnace }
 import ./protocol
 import ./queries
@@ -43,9 +45,9 @@ pub fn furnace_after(script: Str) -> Furnace {
 }
 
 // Runs the example recipe up to the first line that says this, and not that line.
-pub fn recipe_before(request: Str) -> Furnace {
+pub fn recipe_before(request: Str, seed: u32 = 7) -> Furnace {
   var furnace = Furnace()
-  text = recipe.utf8_lossy()
+  text = recipe.utf8_lossy().replace("NEW 7", "NEW {seed}")
   for line in text.lines() {
     if line == request { return furnace }
     if not line.is_blank() and not line.starts_with("#") { run(edit furnace, line) }
@@ -81,6 +83,12 @@ pub fn make_trim(edit furnace: Furnace, proposal: Str, seconds_to_pour: Int) {
   if furnace.time < pour_at { run(edit furnace, "WAIT {pour_at - furnace.time}") }
 }
 
+// Makes the charge in a reply to CHARGE, and works steps such as "0:270 35:1290".
+pub fn make_charge(edit furnace: Furnace, proposal: Str, steps: Str) {
+  make_trim(edit furnace, proposal, 30)
+  for step in steps.words() { run(edit furnace, "POWER {step.replace(":", "; WAIT ")}") }
+}
+
 // A furnace with 20 kg of an alloy, which is held molten under vacuum at about 1550 °C.
 pub fn molten(alloy: Str, seed: u32 = default_seed) -> Furnace {
   var furnace = furnace_after("NEW {seed}; STOCK charge 20000 {alloy}")
@@ -101,3 +109,12 @@ pub fn find_field(reply: Str, key: Str) -> Text? {
 }
 
 pub fn field(reply: Str, key: Str) -> Text { find_field(reply, key) else panic("no {key}") }
+
+fn share(reply: Str, element: Element) -> Share {
+  Share.read(find_field(reply, element.symbol) else "0") else panic("not a number")
+}
+
+// The most by which two replies differ in any element's share.
+pub fn widest_gap(a: Str, b: Str) -> Share {
+  Element.all.map(it => (share(a, it) - share(b, it)).abs()).max() else panic("there are elements")
+}

@@ -20,6 +20,19 @@ pub fn least_cost(unit_costs: [F64], constraints: [Constraint]) -> List<F64>? {
   require constraints.all(constraint => constraint.coefficients.size == unit_costs.size)
   claim if result is some(values) { values.size == unit_costs.size }
 
+  var pivots_left: Size = max_pivots
+  least_cost_within(edit pivots_left, unit_costs, constraints)
+}
+
+// The same, but it gives up when it has used these pivots. Setting out counts as one.
+pub fn least_cost_within(
+  edit pivots_left: Size,
+  unit_costs: [F64],
+  constraints: [Constraint],
+) -> List<F64>? {
+  require constraints.all(constraint => constraint.coefficients.size == unit_costs.size)
+  claim if result is some(values) { values.size == unit_costs.size }
+
   variable_count = unit_costs.size
   var rows = List.filled_by(constraints.size, i => Row {
     quantity: variable_count + i,
@@ -29,9 +42,10 @@ pub fn least_cost(unit_costs: [F64], constraints: [Constraint]) -> List<F64>? {
 
   var held: List<Quantity> = List.filled_by(variable_count, i => i)
   var costs = copy unit_costs
-  for _ in 0..max_pivots {
+  while pivots_left > 0 {
     invariant costs.size == variable_count and rows.all(row => row.slopes.size == variable_count)
 
+    pivots_left -= 1
     some(worst) = rows.find_min_by(row => row.value) else return List.filled(variable_count, 0.0)
     if rows[worst].value >= -shortfall_tolerance { return solution(variable_count, rows) }
 

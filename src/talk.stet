@@ -52,7 +52,7 @@ fn respond(line: [u8]) -> Text {
   }
 
   match protocol.parse(line) {
-    :query(query) if query is :trim(_) => {
+    :query(query) if query is :trim(_) | :charge(_) => {
       // This can take a few seconds, so it works on a copy while other callers carry on.
       snapshot = shared_state.read(SharedFurnace, furnace => copy furnace)
       cores.compute(() => queries.answer(snapshot, query)) else fail Refusal.busy

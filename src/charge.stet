@@ -1,0 +1,72 @@
+// Proposes the cheapest first charge. src/charge_search.stet does the searching, and what it finds
+// is checked here.
+import ./amounts { Composition, composition_of, Grams, in_grams, Masses, plus, Weight }
+import ./charge_search { best_weights }
+import ./elements { Element }
+import ./forecast { MeltDown, Outlook }
+import ./ledger { Ledger }
+import ./prices { cost_of, Money, Prices }
+import ./stock { can_load, masses_of, Material }
+import ./target { Target }
+
+pub type ChargeWeight = Weight where 100 <= it <= 25_000
+
+// A charge may leave this much more than was asked for.
+pub const weight_tolerance: Grams = 1
+
+// What a caller asks for. A trim will add the late elements.
+pub data Order { weight: ChargeWeight, steps: MeltDown, late: List<Element> }
+
+// All that a charge may be based on. The seed's true rates aren't part of it.
+pub data Brief {
+  order: Order,
+  outlook: Outlook,
+  in_lock: Masses,            // This is dropped with the additions.
+  materials: List<Material>,  // Just those that have a price.
+  prices: Prices,
+  room: Grams,
+  target: Target,
+}
+
+// There's a weight for each of the brief's materials, which is 0 for those that aren't needed.
+pub data Charge {
+  weights: List<Weight>,
+  cost: Money,
+  has_margin: Bool,
+  solid: Grams,
+  expected: Composition,
+}
+
+// The elements are those outside their limits in the closest attempt that had the right weight.
+pub type NoCharge = blocked_by_weight | blocked_by(List<Element>)
+
+pub fn propose(brief: Brief) -> Charge {
+  limits = brief.target.without_lower_limits(brief.order.late)
+  weights = best_weights(brief, limits)
+  if not can_load(weights, brief.materials, brief.room) { panic("every attempt can be loaded") }
+
+  ledger = brief.forecast(masses_of(weights, brief.materials))
+  if brief.order.weight_missed(ledger.weight()) > 0 { fail NoCharge.blocked_by_weight }
+  expected = composition_of(ledger.in_crucible()) else panic("it has the weight")
+  if not limits.allows(expected) {
+    fail NoCharge.blocked_by(limits.too_low(expected) + limits.too_high(expected))
+  }
+
+  Charge {
+    weights,
+    cost: cost_of(weights, brief.materials, brief.prices),
+    has_margin: limits.inside_margins() is some(inner) and inner.allows(expected),
+    solid: ledger.at(:solid).sum(),
+    expected,
+  }
+}
+
+pub fn Brief.forecast(self, added: Masses) -> Ledger {
+  @outlook.forecast_melt_down(plus(@in_lock, added), @order.steps)
+}
+
+// How far this is from the weights that would do.
+pub fn Order.weight_missed(self, left: Grams) -> Grams {
+  least = in_grams(@weight)
+  max(max(least - left, left - least - weight_tolerance), 0)
+}
