@@ -7,7 +7,7 @@ import ./forecast { MeltDown, Outlook }
 import ./ledger { Ledger }
 import ./prices { cost_of, Money, Prices }
 import ./stock { can_load, masses_of, Material }
-import ./target { Target }
+import ./target { is_a_margin_inside, Target }
 
 pub type ChargeWeight = Weight where 100 <= it <= 25_000
 
@@ -41,6 +41,45 @@ pub data Charge {
 pub type NoCharge = blocked_by_weight | blocked_by(List<Element>)
 
 pub fn propose(brief: Brief) -> Charge {
+  // It's on the shelf, and it fits.
+  claim if succeeds {
+    result.weights.size == brief.materials.size
+      and result.weights.sum(weight => weight.units) * 1_000_000 <= brief.room.units
+      and every at, weight in result.weights { 0 <= weight <= brief.materials[at].on_shelf }
+  }
+
+  // What's expected is the forecast for just those weights, which has the weight that was asked.
+  claim if succeeds {
+    ledger = brief.outlook.forecast_melt_down(
+      plus(brief.in_lock, masses_of(result.weights, brief.materials)),
+      brief.order.steps,
+    )
+    result.expected == composition_of(ledger.in_crucible())
+      and result.solid.units == ledger.nanograms_at(:solid)
+      and 0
+        <= ledger.nanograms_in_crucible() - brief.order.weight.units * 1_000_000
+        <= 1_000_000_000
+  }
+
+  // It's within the limits, but for the lower limits of late elements.
+  claim if succeeds {
+    every i, limits in brief.target.limits {
+      result.expected[i] <= limits.high
+        and (limits.low <= result.expected[i] or brief.order.late.has(Element.all[i]))
+    }
+  }
+
+  claim if succeeds {
+    result.has_margin == every i, limits in brief.target.limits {
+      low = if brief.order.late.has(Element.all[i]) { 0 } else { limits.low.units }
+      is_a_margin_inside(result.expected[i].units, low, limits.high.units)
+    }
+  }
+
+  claim if succeeds {
+    result.cost == cost_of(result.weights, brief.materials, brief.prices)
+  }
+
   limits = brief.target.without_lower_limits(brief.order.late)
   weights = best_weights(brief, limits)
   if not can_load(weights, brief.materials, brief.room) { panic("every attempt can be loaded") }
@@ -55,7 +94,7 @@ pub fn propose(brief: Brief) -> Charge {
   Charge {
     weights,
     cost: cost_of(weights, brief.materials, brief.prices),
-    has_margin: limits.inside_margins() is some(inner) and inner.allows(expected),
+    has_margin: limits.allows_with_margin(expected),
     solid: ledger.at(:solid).sum(),
     expected,
   }

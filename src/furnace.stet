@@ -92,6 +92,14 @@ pub fn Furnace.add_stock(edit self, name: Name, composition: Composition, weight
 }
 
 pub fn Furnace.set_price(edit self, name: Name, price: Price?) {
+  claim succeeds == @stock.materials.any(material => material.name == name)
+  claim if succeeds { @prices.get(name) == price }
+  claim every other: Name {
+    other == name or @prices.get(other) == (old @prices).get(other)
+  }
+
+  claim identical(self, Furnace { ..old self, prices: @prices })
+
   if not @stock.materials.any(material => material.name == name) { fail Refusal.unknown_material }
   match price {
     some(amount) => @prices[name] = amount
@@ -245,6 +253,19 @@ pub fn Furnace.situation(self, seconds_to_pour: SecondsToPour) -> Situation {
 
 // What the furnace knows, for working out a first charge.
 pub fn Furnace.brief(self, order: Order) -> Brief {
+  claim (fails :already_charged) == (@ledger.nanograms_charged() > 0)
+  claim succeeds == (@ledger.nanograms_charged() == 0 and @target is not none)
+  claim if succeeds {
+    result.order == order
+      and identical(result.outlook, @outlook())
+      and result.materials == @stock.materials.filter(material => @prices.has(material.name))
+      and result.prices == @prices
+      and result.target == @target
+      and result.room.units + @ledger.nanograms_in_crucible() + @stock.nanograms_in_lock()
+        == 25_000 * 1_000_000_000
+      and every i in 0..element_count { result.in_lock[i].units == @stock.element_in_lock(i) }
+  }
+
   if @ledger.weight_charged() > 0 { fail Refusal.already_charged }
   Brief {
     order,

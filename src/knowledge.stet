@@ -1,14 +1,18 @@
-// Proves that the estimate and the trims come only from what a real furnace would know. Each proof
-// takes two furnaces that look alike, and shows that they behave alike. The two may differ in their
-// seeds, in what their melts are really made of, and in the results that are still at the lab.
+// Proves that the estimate and the proposals come only from what a real furnace would know. Each
+// proof takes two furnaces that look alike, and shows that they behave alike. The two may differ in
+// their seeds, in what their melts are really made of, and in the results that are still at the
+// lab.
 //
 // Nothing calls this code.
+import ./charge { Order }
 import ./commands
 import ./forecast { SecondsToPour }
 import ./furnace { Furnace }
+import ./prices { Price }
 import ./protocol { Command, Query }
 import ./queries
 import ./refusal { Refusal }
+import ./stock { Name }
 
 // They have the same target, stock, beliefs and gauges, of which one weighs the crucible. Their
 // samples were taken at the same times.
@@ -66,6 +70,38 @@ pub fn trims_agree(a: Furnace, b: Furnace, seconds_to_pour: SecondsToPour) -> Bo
   }
 
   outcome_of(a, :trim(seconds_to_pour)) == outcome_of(b, :trim(seconds_to_pour))
+}
+
+pub fn charges_agree(a: Furnace, b: Furnace, order: Order) -> Bool {
+  proved require look_alike(a, b) and a.power == b.power and identical(a.prices, b.prices)
+  proved require a.ledger.nanograms_charged() == b.ledger.nanograms_charged()
+  claim result
+
+  // A charge sees nothing of a furnace but its brief.
+  prove if a.brief(order) returns x and b.brief(order) returns y { identical(x, y) }
+
+  outcome_of(a, :charge(order)) == outcome_of(b, :charge(order))
+}
+
+// Furnaces that look alike may differ in their prices, so no price changes a trim. Nor does one
+// change whether a pour is taken.
+pub fn pours_ignore_prices(
+  take furnace: Furnace,
+  name: Name,
+  price: Price?,
+  is_overridden: Bool,
+) -> Bool {
+  claim if succeeds { result }
+
+  var priced = copy furnace
+  _ = commands.run(edit priced, :price(name, price))
+  prove look_alike(furnace, priced)
+  try_pour(edit furnace, is_overridden) == try_pour(edit priced, is_overridden)
+}
+
+fn try_pour(edit furnace: Furnace, is_overridden: Bool) -> Bool {
+  furnace.pour(is_overridden) catch _ { return false }
+  true
 }
 
 pub fn results_agree(a: Furnace, b: Furnace, sample_number: Int) -> Bool {
