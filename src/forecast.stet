@@ -42,13 +42,28 @@ pub fn Outlook.forecast_with_drop(self, load: Masses, seconds: SecondsToPour) ->
 
 // The accounts once a load has gone through the lock, and each of the steps has been worked.
 pub fn Outlook.forecast_melt_down(self, load: Masses, steps: [Step]) -> Ledger {
-  var outlook = @after_adding(load)
-  for step in steps {
+  @after_adding(load).after_working(steps).believed
+}
+
+pub fn Outlook.after_working(self, steps: [Step]) -> Outlook {
+  claim @later_by(steps, steps.size) is some(expected) and identical(result, expected)
+
+  var outlook = copy self
+  for done, step in steps {
+    invariant @later_by(steps, done) is some(expected) and identical(outlook, expected)
+
     outlook.power = step.power
     outlook = outlook.after_waiting(step.seconds)
   }
 
-  outlook.believed
+  outlook
+}
+
+// For claims: the outlook after the first few steps, or none if simulating them would panic.
+pub spec fn Outlook.later_by(self, steps: [Step], count: Int) -> Outlook? {
+  if count <= 0 { return self }
+  step = try steps.get(count - 1)
+  Outlook { ..try @later_by(steps, count - 1), power: step.power }.later(step.seconds)
 }
 
 pub fn Outlook.after_adding(self, load: Masses) -> Outlook {

@@ -1,10 +1,11 @@
-// Proves that a trim's forecast is what the estimate comes to, but for what the furnace can't know.
-// Each proof works a furnace by a caller's commands, and compares it with its earlier forecast.
+// Proves that a proposal's forecast is what the estimate comes to, but for what the furnace can't
+// know. Each proof works a furnace by a caller's commands, and compares it with its earlier
+// forecast.
 //
 // Nothing calls this code.
-import ./amounts { no_masses }
+import ./amounts { Masses, no_masses }
 import ./commands { run }
-import ./forecast { Outlook, SecondsToPour }
+import ./forecast { Outlook, SecondsToPour, Step }
 import ./furnace { Furnace }
 import ./stock { Name, Portion }
 
@@ -30,12 +31,16 @@ spec fn error_in_solid(furnace: Furnace) -> Int {
   furnace.estimator.believed.nanograms_at(:solid) - furnace.ledger.nanograms_at(:solid)
 }
 
-pub fn forecast_holds_for_a_drop(
-  edit furnace: Furnace,
-  additions: [(Name, Portion)],
-  seconds: SecondsToPour,
-) -> ProofOnly<Bool> {
-  claim if succeeds { result }
+// What a caller dropped, and whether the wait for the lock held no surprise.
+data Dropped { load: Masses, was_foreseen: ProofOnly<Bool> }
+
+fn add_through_lock(edit furnace: Furnace, additions: [(Name, Portion)]) -> Dropped {
+  claim if succeeds { result.load.sum() > 0 }
+  claim if succeeds
+      and result.was_foreseen
+      and (old furnace).outlook().after_adding(result.load) returns added {
+    describes(added, furnace)
+  }
 
   outlook = furnace.outlook()
   _ = run(edit furnace, :close(:inner))
@@ -69,16 +74,56 @@ pub fn forecast_holds_for_a_drop(
 
   // It has the drop's chill, and the air that came in with it.
   prove if holds_no_surprise(at_loading, 30) { describes(dropped, furnace) }
+  Dropped { load, was_foreseen: proof_only(holds_no_surprise(at_loading, 30)) }
+}
+
+pub fn forecast_holds_for_a_drop(
+  edit furnace: Furnace,
+  additions: [(Name, Portion)],
+  seconds: SecondsToPour,
+) -> ProofOnly<Bool> {
+  claim if succeeds { result }
+
+  outlook = furnace.outlook()
+  dropped = add_through_lock(edit furnace, additions)
+  added = outlook.after_adding(dropped.load)
   at_drop = copy furnace
-  proof if holds_no_surprise(at_loading, 30) { outlook_keeps_up(dropped, furnace, seconds - 30) }
+  proof if dropped.was_foreseen { outlook_keeps_up(added, furnace, seconds - 30) }
   if seconds > 30 { _ = run(edit furnace, :wait(seconds - 30)) }
 
-  promised = outlook.forecast(load, seconds)
+  promised = outlook.forecast(dropped.load, seconds)
   proof_only(
-    if holds_no_surprise(at_loading, 30) and holds_no_surprise(at_drop, seconds - 30) {
+    if dropped.was_foreseen and holds_no_surprise(at_drop, seconds - 30) {
       furnace.estimator.masses() == promised
     }
   )
+}
+
+pub fn forecast_holds_for_a_charge(
+  edit furnace: Furnace,
+  additions: [(Name, Portion)],
+  steps: [Step],
+) -> ProofOnly<Bool> {
+  claim if succeeds { result }
+
+  outlook = furnace.outlook()
+  dropped = add_through_lock(edit furnace, additions)
+  added = outlook.after_adding(dropped.load)
+  var was_foreseen = dropped.was_foreseen, ahead = copy added
+  for done, step in steps {
+    invariant added.later_by(steps, done) is some(expected) and identical(ahead, expected)
+    invariant if was_foreseen { describes(ahead, furnace) }
+
+    _ = run(edit furnace, :power(step.power))
+    ahead.power = step.power
+    proof if was_foreseen { outlook_keeps_up(ahead, furnace, step.seconds) }
+    was_foreseen = proof_only(was_foreseen and holds_no_surprise(furnace, step.seconds))
+    _ = run(edit furnace, :wait(step.seconds))
+    ahead = ahead.after_waiting(step.seconds)
+  }
+
+  promised = outlook.forecast_melt_down(dropped.load, steps)
+  proof_only(if was_foreseen { identical(furnace.estimator.believed, promised) })
 }
 
 pub fn forecast_holds_for_no_drop(edit furnace: Furnace, seconds: SecondsToPour) -> Bool {
