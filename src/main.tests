@@ -107,3 +107,14 @@ test "a trim that's asked for during a load counts all of that load or none of i
     expect send("ann", "TRIM 30") == "OK add=chromium:60 Ni=90 Cr=10"
   })
 }
+
+test "a charge that's asked for while a price changes goes by one price or the other" {
+  with_server(() => {
+    stock = "STOCK a 900 Ni=100\nSTOCK b 900 Ni=100\nPRICE a 10\nPRICE b 20\nTARGET Ni=99.."
+    expect not send("ann", stock).contains("ERR")
+    replies =
+      simulate(only: [], () => tasks.map(["CHARGE 500 0:1", "PRICE b 4"], line => send(line, line)))
+    expect replies[0].cut_text(" margin=").0 is "OK add=a:500 cost=5" | "OK add=b:500 cost=2"
+    expect send("ann", "CHARGE 500 0:1") == "OK add=b:500 cost=2 margin=yes solid=500 Ni=100"
+  })
+}

@@ -110,7 +110,7 @@ pub fn find_field(reply: Str, key: Str) -> Text? {
 
 pub fn field(reply: Str, key: Str) -> Text { find_field(reply, key) else panic("no {key}") }
 
-fn share(reply: Str, element: Element) -> Share {
+pub fn share(reply: Str, element: Element) -> Share {
   Share.read(find_field(reply, element.symbol) else "0") else panic("not a number")
 }
 
