@@ -10,6 +10,8 @@ Then connect with any line client, or send it a whole recipe from bash:
     cat examples/alloy-718.txt >&3
     timeout 1 cat <&3
 
+examples/alloy-718-cheapest.txt makes the same alloy from the first charge that `CHARGE` proposes.
+
 Every caller works the same furnace, and there's no sign-in. Nothing is saved, but the same commands always give the same heat.
 
 ## The protocol

@@ -4,9 +4,13 @@ import ./furnace { Furnace }
 import ./rehearsal { ask, field, recipe }
 import ./witness { Milestone, Witness }
 
-test "the example recipe makes the trim that's proposed, and pours a good ingot" {
+const cheapest_recipe: [u8] = embed "../examples/alloy-718-cheapest.txt"
+
+test "each example recipe makes the additions that are proposed, and pours a good ingot" {
+  set_time_limit(120s)
   var furnace = Furnace(), replies = List<Text>()
-  text = recipe.utf8_lossy()
+  (bytes, proposal_count) = each((recipe, 1), (cheapest_recipe, 2))
+  text = bytes.utf8_lossy()
   for line in text.lines() {
     if not line.is_blank() and not line.starts_with("#") { replies.push(ask(edit furnace, line)) }
   }
@@ -14,9 +18,12 @@ test "the example recipe makes the trim that's proposed, and pours a good ingot"
   expect replies.all(reply => reply.starts_with("OK"))
   expect replies.any(reply => reply.contains(" within_limits=yes "))
 
-  proposal = replies.first_where(reply => reply.starts_with("OK add=")) else panic("no trim")
-  for addition in field(proposal, "add").split(',') {
-    expect text.contains("LOAD {addition.replace(":", " ")}\n")
+  proposals = replies.filter(reply => reply.starts_with("OK add="))
+  expect proposals.size == proposal_count
+  for proposal in proposals {
+    for addition in field(proposal, "add").split(',') {
+      expect text.contains("LOAD {addition.replace(":", " ")}\n")
+    }
   }
 }
 
