@@ -27,6 +27,15 @@ fn ask(client: net.Conn, request: Str, expected: Str = "OK") {
   if not reply.starts_with(expected) { panic("{request}: {reply.utf8_lossy()}") }
 }
 
+// It has every material to choose from, a limit on every element, and the longest melt-down.
+fn ask_for_largest_charge(client: net.Conn) {
+  for lot in 0..100 { ask(client, "PRICE lot-{lot} {1_000_000 - 9_999 * lot}") }
+
+  ask(client, "TARGET Ni=50..90 {others.map(it => "{it}=0.0001..9").join(" ")}")
+  steps = "40:675 40:675 13:675 13:675 12:675 12:675 12:675 12:675"
+  ask(client, "CHARGE 21000 {steps} LATE=Mg,O", "OK add=lot-")
+}
+
 fn run_largest_heat(client: net.Conn) {
   ask(client, "OPEN OUTER")
   for lot in 0..100 { ask(client, "LOAD lot-{lot} 250") }
@@ -53,6 +62,7 @@ fn run_largest_heat(client: net.Conn) {
   ask(client, "READY", "OK ready=no why=stale_result,outside_limits low=W\n")
   ask(client, "POUR", "ERR stale_result")
   ask(client, "POUR OVERRIDE")
+  ask(client, "COST", "OK cost=12626237.5\n")
 }
 
 fn main() {
@@ -70,6 +80,7 @@ fn main() {
     if (client.next() else []) != "OK\n" { panic("a material was refused") }
   }
 
+  ask_for_largest_charge(clients[0])
   run_largest_heat(clients[0])
 
   // On Windows, :term is a kill.
