@@ -57,6 +57,8 @@ None.
   ending at twice their bottom.
 - A late element's margin is worked out as if its lower limit were 0. So with `LATE=Mn`,
   `Mn=0.1..0.3` gives the same charge as `Mn=..0.3`.
+- A charge aims at its limits as they're written. It takes a share that only rounds to a limit where
+  that saves over 0.03% of the cost, or nothing else will do.
 - A charge's forecast keeps the power as it's set for the 30 seconds in the lock.
 - A price of 0 is a price, so a charge may use that material, and `COST` doesn't list it as unpriced.
 - A caller that's silent for an hour is disconnected.

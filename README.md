@@ -79,6 +79,8 @@ After any fault in its arguments, it's refused as `already_charged` once anythin
 ## Known limits
 - **The liquidus is rough.** It's worked out from the main elements' melting points, and knows no eutectics. So it can be hundreds of degrees out for an alloy such as `Ni=50 Cr=50`.
 - **The search for a trim can miss one.** `no_trim` means that none was found, and not that there is none. The search often misses if a limit's two ends are the same, or it's only a few milligrams wide, as it may be in a melt of 100 g. Otherwise a miss is rare, and so is a trim that's much heavier than it need be.
+- **The search for a charge can miss too.** It may then refuse, even by `blocked_by=weight`, or give up the margin, or propose one that's more than 0.1% too dear. In a trial of 1,140 drawn charges, a longer or a different search did better in 25. That was 5 of 400 nickel and iron alloys, 1 of 300 that stayed cold, 13 of 400 odd mixtures, and 6 of 40 that had a hundred odd materials and the longest melt-down. The worst cost nearly three times as much as it had to. A miss is likeliest with many materials, where a charge only partly melts or mostly boils away, or where a limit is so narrow that a milligram matters.
+- **The cheapest charge sits on its margins,** and may use any element that has no limit as a filler. Late additions thin the others out, so the trim may have to make those up too.
 
 ## What's proved
 The numbers are those of the rules in NOTES.md. The proofs are about requests that end in a reply. A panic isn't ruled out, and would close that connection and leave the furnace as it was.
@@ -103,15 +105,22 @@ The numbers are those of the rules in NOTES.md. The proofs are about requests th
    - If a caller takes a load through the lock by the commands above, and they're accepted, the estimate at the pour is exactly the forecast for that load. The same holds for a caller who has nothing to drop, and just waits. Both suppose that no result comes back, and that each second the melt loses, melts and freezes as much weight as the estimate of it does (src/promise.stet).
    - With a seed other than 0, a heat only comes close to that, and how close is only tested. In one trial of about 3,000 trims of a nickel alloy, all but 14 came within 0.001 in every share, and the worst was 0.019 out after an hour. Odd mixtures have been as much as 0.35 out.
 7. **A refused command** changes nothing. A request is refused as `crucible_empty` only if the crucible is empty.
+8. **Charges.** A charge is worked out from just the stocked materials that have a price, and only while nothing has been dropped. The composition, the solid and the cost that it gives are for just the proposed weights, with what's in the lock in the first two. It has `margin=yes` exactly when every share is the full margin inside its limits.
+9. **A charge's forecast.**
+   - If a caller takes a load through the lock and works the steps, and those commands are accepted, the estimate is exactly the forecast for that load. That supposes the same as for a trim (src/promise.stet).
+   - Two furnaces that differ only in the hidden things of rule 5 give the same reply to `CHARGE`. That two seeds leave an empty furnace's gauges the same is only tested.
+10. **Prices.**
+    - `PRICE` sets or removes just that material's price, and changes nothing else. Two furnaces that differ only in their prices give the same reply to `TRIM`, and setting one doesn't change whether a pour is taken. A proposal only reads the furnace.
+    - A cost is the exact sum of its weights at their prices, rounded half up. That `COST` uses the weights that were dropped is only tested.
 
 ## What's checked at run time
-Each proposed trim is checked, on every call, to be in stock, to fit, and to have a forecast within the limits. It's proved that none is proposed unless it passes.
+Each proposed trim is checked, on every call, to be in stock, to fit, and to have a forecast within the limits. Each proposed charge is checked in the same way, but for the lower limits of late elements, and to have a forecast with the weight that was asked, or up to a gram more. It's proved that neither is proposed unless it passes.
 
 ## What's only tested
-- The physics, how close the estimate is to the truth, and that a light trim is found when there is one.
+- The physics, how close the estimate is to the truth, that a light trim or the cheapest charge is found when there is one, and what `blocked_by` names.
 - That each request's other words are read correctly and reach the right function, and that each reply shows the right values.
 - What happens when callers act at the same time.
 
-The time that a trim takes is measured by hand, since scripts run on an unoptimized build. The slowest `TRIM 3600` that was found took 3.5 seconds.
+The time that a proposal takes is measured by hand, since scripts run on an unoptimized build. The slowest `TRIM 3600` that was found took 3.5 seconds. A charge's search stops after a counted amount of work, and the slowest `CHARGE` of about 1,900 took 3.9 seconds.
 
 Random heats hold each reply to the rules, from a cold start and from a melt. A test fails if fewer than a fifth of a fixed set of them reach a lab result, make a trim, go stale in each of the two ways, or are poured without the override.
