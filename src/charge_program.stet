@@ -61,7 +61,8 @@ pub fn Program.answer(edit self, model: Model) -> List<Weight>? {
   weights else @to_milligrams(try @closest(model))
 }
 
-// Carries each rounding over to the next weight, since the total may have to be exact.
+// Carries each rounding over to the next weight, since the total may have to be exact. What's
+// carried can take a weight just past what's on the shelf, and then the excess is carried on.
 fn Program.to_milligrams(self, grams: [F64]) -> List<Weight>? {
   var weights = List<Weight>(), carried = 0.0
   for at, material in @brief.materials {

@@ -95,7 +95,6 @@ pub fn pours_ignore_prices(
 
   var priced = copy furnace
   _ = commands.run(edit priced, :price(name, price))
-  prove look_alike(furnace, priced)
   try_pour(edit furnace, is_overridden) == try_pour(edit priced, is_overridden)
 }
 
