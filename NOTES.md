@@ -15,19 +15,23 @@ None.
 6. A proposed trim is in stock, fits in the crucible, and brings the estimate within the limits. Its
    expected composition is what the estimate comes to when it's made as README.md says, but for what
    the furnace can't know. It rests on no pending result, true rate or true composition.
-7. A refused command changes nothing.
+7. A refused command changes nothing. That goes for the whole of an `ADD`, whichever of its steps is
+   refused.
 8. A proposed charge is priced, is on the shelf, and fits the crucible with what's in the lock. Its
    forecast has the weight that was asked, or up to a gram more, and is within the limits, but for the
    lower limits of late elements.
 9. A charge's expected composition is what the estimate comes to when it's made as README.md says, but
    for what the furnace can't know. The reply is the same for every seed.
 10. No price or proposal changes what a trim proposes, or what a pour takes.
+11. An accepted `ADD` leaves the furnace exactly as the commands that it's short for would, so a trim
+    or a charge that's made with it keeps its promise. No other caller's request comes between its steps.
 
 ## Other rules
 - The crucible's 25 kg is judged by weight, and not by volume.
 - Only additions go through the air lock. Samples have a port of their own.
 - The rates of heating and loss are plausible, but aren't fitted to any real furnace.
 - An overfill is refused at `LOAD`, counting what's already in the lock, so that a drop always fits.
+- `ADD` tests its portions in the order that they're written, each as a `LOAD` after the earlier ones.
 - No override pours a melt that's partly solid, or less than 50 °C above its liquidus.
 - The liquidus is the main element's melting point, less 2.5 °C for each percent of the others. Where
   another element has over two thirds of the main one's weight, their melting points are blended.
