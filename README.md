@@ -29,12 +29,13 @@ The units are grams, percent by weight, seconds, °C, millibars and kilowatts. T
 | `ARGON 100` | Stops the pump and adds argon up to this pressure, which slows evaporation. |
 | `VENT` | Stops the pump and lets air in, which burns the reactive elements. |
 | `POWER 12.5` | Sets the power, up to 40. About 12 holds 1500 °C. |
-| `WAIT 300` | Lets up to an hour pass. Nothing else moves the clock. |
+| `WAIT 300` | Lets up to an hour pass. Only this and `ADD` move the clock. |
 | `OPEN OUTER`, `CLOSE OUTER` | Opening the lock's outer door fills the lock with air. |
 | `LOAD FeCr 150.5`, `UNLOAD` | Puts a portion in the lock, or everything back on the shelf. The outer door has to be open. |
 | `PUMP LOCK` | Pumps the lock until a door opens. It needs about 30 seconds. |
 | `OPEN INNER`, `CLOSE INNER` | The inner door opens only if the lock has at most a millibar more air than the chamber. |
 | `DROP` | Drops the lock's load into the crucible. The inner door has to be open. |
+| `ADD ni:4625,cr:2375`, `ADD none` | Takes portions through the lock and drops them, in 30 seconds. See below. |
 | `SAMPLE` | Sends 50 g to the lab, once everything is molten, up to 200 times in a heat. |
 | `RESULT 1` | Gives a sample's composition, from 300 seconds after it was taken. |
 | `ESTIMATE` | Gives the composition that the furnace believes it has now, and the age of the sample behind it. |
@@ -45,6 +46,13 @@ The units are grams, percent by weight, seconds, °C, millibars and kilowatts. T
 | `STATUS`, `SHELF` | Gives the gauges, or the stock with any prices. |
 | `COST` | Gives the cost of all that has been dropped in this heat, at the present prices, as in `OK cost=152.25 unpriced=scrap`. It lists any dropped materials that have no price. Every cost is summed exactly, and then rounded to the hundredth, half up. |
 | `BALANCE` | Gives the true accounts, which the estimate can't see: each element's grams charged, and how many are solid, in the melt, in samples, lost as vapor, gas or slag, and in the ingot. |
+
+## An addition in one line
+`ADD ni:4625,cr:2375,scrap:3000` is short for `OPEN OUTER`, a `LOAD` for each portion, `CLOSE OUTER`, `PUMP LOCK`, `WAIT 30`, `OPEN INNER`, `DROP` and `CLOSE INNER`. The reply is that of the `WAIT`, as in `OK time=30`. No other caller's request comes between those steps.
+- Its argument is written like the value of `add` in a proposal, so that can be pasted. Names and weights are as in `LOAD`, and a material may be named more than once.
+- Whatever is already in the lock is dropped with the portions, and `ADD none` drops just that.
+- After any fault in its argument, it's refused as the first of those commands that would be, and then none of them is done. So it gives `other_door_open` if the inner door was left open, and `ADD none` gives `lock_empty` if there's nothing to drop.
+- A list that would take the line over 1,024 bytes needs `LOAD`s. Send `OPEN OUTER` and load some of it, and then `ADD` the rest.
 
 ## When a result is stale
 The estimate rests on the latest result that's back. That result is stale if either of these is so:

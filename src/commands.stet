@@ -1,8 +1,10 @@
 // Carries out the requests that change the furnace.
 import ./amounts { composition_of }
+import ./forecast { seconds_in_lock }
 import ./furnace { Furnace }
 import ./protocol { Command }
 import ./replies { rounded, shares }
+import ./stock { Name, Portion }
 
 // Returns the reply.
 pub fn run(edit furnace: Furnace, command: Command) -> Text {
@@ -25,9 +27,13 @@ pub fn run(edit furnace: Furnace, command: Command) -> Text {
   }
 
   // A door that was opened counts as open until that door is closed, and bars the other till then.
+  // Closing the outer one is a step of an addition.
   claim if succeeds and command is :open(door) { furnace.chamber.open_door == door }
   claim if old furnace.chamber.open_door is some(door) {
-    furnace.chamber.open_door == door or command == :close(door) or command is :new_heat(_)
+    furnace.chamber.open_door == door
+      or command == :close(door)
+      or command is :new_heat(_)
+      or (command is :add(_) and door is :outer and furnace.chamber.open_door is none)
   }
 
   match command {
@@ -43,10 +49,14 @@ pub fn run(edit furnace: Furnace, command: Command) -> Text {
     :load(name, weight) => furnace.load(name, weight)
     :unload => furnace.unload()
     :drop => furnace.drop_load()
+    :add(additions) => {
+      furnace = after_adding(furnace, additions)
+      return time_report(furnace)
+    }
     :power(power) => furnace.power = power
     :wait(seconds) => {
       furnace.wait(seconds)
-      return "OK time={furnace.time}"
+      return time_report(furnace)
     }
     :sample => {
       sample = furnace.take_sample()
@@ -62,6 +72,24 @@ pub fn run(edit furnace: Furnace, command: Command) -> Text {
 
   "OK"
 }
+
+// Takes the additions through the lock. It works on a copy, so that a step that's refused doesn't
+// leave the earlier ones done.
+fn after_adding(before: Furnace, additions: [(Name, Portion)]) -> Furnace {
+  var furnace = copy before
+  furnace.chamber.open(:outer)
+  for (name, weight) in additions { furnace.load(name, weight) }
+
+  furnace.chamber.close(:outer)
+  furnace.chamber.pump_lock()
+  furnace.wait(seconds_in_lock)
+  furnace.chamber.open(:inner)
+  furnace.drop_load()
+  furnace.chamber.close(:inner)
+  furnace
+}
+
+fn time_report(furnace: Furnace) -> Text { "OK time={furnace.time}" }
 
 // What was really poured, which may not be what the furnace believed.
 fn ingot_report(furnace: Furnace) -> Text {

@@ -7,7 +7,7 @@ import ./heat { Power }
 import ./ledger { Ledger }
 import ./losses { Conditions }
 
-const seconds_in_lock = 30
+pub const seconds_in_lock = 30
 
 // A pour can't come before the drop.
 pub type SecondsToPour = Int where seconds_in_lock <= it <= 3_600

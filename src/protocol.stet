@@ -38,6 +38,7 @@ pub type Command =
   | load(name: Name, weight: Portion)
   | unload
   | drop
+  | add(List<(Name, Portion)>)
   | power(Power)
   | wait(Seconds)
   | sample
@@ -59,6 +60,7 @@ type Verb =
   | load
   | unload
   | drop
+  | add
   | power
   | wait
   | sample
@@ -103,6 +105,7 @@ pub fn parse(line: [u8]) -> Request {
     (:load, [name, weight]) => :command(:load(parse_name(name), parse_portion(weight)))
     (:unload, []) => :command(:unload)
     (:drop, []) => :command(:drop)
+    (:add, [additions]) => :command(:add(parse_additions(additions)))
     (:power, [power]) => :command(:power(parse_power(power)))
     (:wait, [seconds]) => :command(:wait(parse_seconds(seconds)))
     (:sample, []) => :command(:sample)
@@ -137,6 +140,15 @@ fn parse_element(symbol: Str) -> Element {
 
 fn parse_price(word: Str) -> Price? {
   if word.lower_ascii() == "none" { none } else { valid(Price.of(valid(Money.read(word)))) }
+}
+
+// Reads the value of a proposal's `add`, such as "ni:4625,cr:2375" or "none".
+fn parse_additions(word: Str) -> List<(Name, Portion)> {
+  if word.lower_ascii() == "none" { return [] }
+  word.split(',').map(addition => {
+    (name, some(weight)) = addition.cut(':') else fail Refusal.bad_arguments
+    (parse_name(name), parse_portion(weight))
+  })
 }
 
 // Reads a weight, and words such as "0:270 35:1290 LATE=Ti,Al".
