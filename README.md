@@ -10,7 +10,7 @@ Then connect with any line client, or send it a whole recipe from bash:
     cat examples/alloy-718.txt >&3
     timeout 1 cat <&3
 
-examples/alloy-718-cheapest.txt makes the same alloy from the first charge that `CHARGE` proposes.
+examples/alloy-718-cheapest.txt makes the same alloy from the first charge that `CHARGE` proposes, and makes that charge and its trim by one `ADD` each.
 
 Every caller works the same furnace, and there's no sign-in. Nothing is saved, but the same commands always give the same heat.
 
@@ -39,8 +39,8 @@ The units are grams, percent by weight, seconds, °C, millibars and kilowatts. T
 | `SAMPLE` | Sends 50 g to the lab, once everything is molten, up to 200 times in a heat. |
 | `RESULT 1` | Gives a sample's composition, from 300 seconds after it was taken. |
 | `ESTIMATE` | Gives the composition that the furnace believes it has now, and the age of the sample behind it. |
-| `TRIM`, `TRIM 600` | Proposes additions for a pour that many seconds from now (30 to 3600, and 180 by default), as in `OK add=NiMn:49.062,NiMg:5.345`, and gives the composition to expect. `ERR no_trim blocked_by=O` names what its search couldn't bring within the limits. |
-| `CHARGE 19000 0:270 35:1290 LATE=Ti,Al` | Proposes the cheapest first charge that leaves this weight after a melt-down. See below. |
+| `TRIM`, `TRIM 600` | Proposes additions for a pour that many seconds from now (30 to 3600, and 180 by default), as in `OK add=NiMn:49.062,NiMg:5.345`, and gives the composition to expect. `ADD` makes them. `ERR no_trim blocked_by=O` names what its search couldn't bring within the limits. |
+| `CHARGE 19000 0:270 35:1290 LATE=Ti,Al` | Proposes the cheapest first charge that leaves this weight after a melt-down. `ADD` makes it. See below. |
 | `READY` | Says whether `POUR` would work, and if not why, as in `OK ready=no why=outside_limits low=Ti,Al`. |
 | `POUR`, `POUR OVERRIDE` | Pours the ingot, and gives its true composition. Without the override, it takes a target, a lab result that isn't stale, and an estimate within the limits. |
 | `STATUS`, `SHELF` | Gives the gauges, or the stock with any prices. |
@@ -63,7 +63,7 @@ The estimate rests on the latest result that's back. That result is stale if eit
 
 ## What a trim promises
 `TRIM n` forecasts the heat as a caller works it:
-- The additions, with whatever is already in the lock, are dropped 30 seconds from now, and the pour is n seconds from now. So send `OPEN OUTER`, the `LOAD`s, `CLOSE OUTER`, `PUMP LOCK`, `WAIT 30`, `OPEN INNER`, `DROP` and `CLOSE INNER`, and then wait out the rest.
+- The additions, with whatever is already in the lock, are dropped 30 seconds from now, and the pour is n seconds from now. So close the inner door if it's open, send `ADD` with the proposal's `add`, or the commands that it's short for, and then wait out the rest. With `add=none` and an empty lock, there's nothing to drop, so just wait all n seconds.
 - They chill the melt, as any drop does.
 - The power and the chamber's pump stay as they're set, and the temperature and pressure move accordingly.
 - No lab result comes back meanwhile.
@@ -75,7 +75,7 @@ The forecast counts metal that hasn't melted, so a trim of a kilogram or two may
 ## The first charge
 `CHARGE 19000 0:270 35:1290 12:2100 LATE=Ti,Al,Mn,Mg` proposes a load that leaves 19,000 g in the crucible, or up to a gram more. It changes nothing.
 - The weight is from 100 to 25,000 g. The melt-down has one to eight steps of kilowatts:seconds, in the ranges of `POWER` and `WAIT`, and 5,400 seconds at most in all.
-- The load takes 30 seconds through the lock, by the same commands as a trim. Then each step is a `POWER` and a `WAIT`. The chamber's pump stays as it's set. The forecast allows for all that evaporates or reacts.
+- The load takes 30 seconds through the lock, as a trim does: by `ADD` with the proposal's `add`, or the commands that it's short for. Then each step is a `POWER` and a `WAIT`. The chamber's pump stays as it's set. The forecast allows for all that evaporates or reacts.
 - Only priced materials are proposed. Whatever is already in the lock is part of the charge, priced or not, so scrap can be forced in.
 - `LATE` is optional, and comes last. It names elements that a trim will add, each once. They're treated as having no lower limit.
 - If a charge can end a trim's full margin inside every limit, it's the cheapest of those, with `margin=yes`. Otherwise it's the cheapest within the limits, with `margin=no`. It aims to be within 0.1% of the least cost.

@@ -31,20 +31,7 @@ PUMP CHAMBER
 CHARGE 19000 0:270 35:1290 12:2100 LATE=Ti,Al,Mn,Mg
 
 # Make the charge that it proposed.
-OPEN OUTER
-LOAD nickel 9089.556
-LOAD iron 4126.359
-LOAD FeCr 2000
-LOAD chromium 1957.032
-LOAD NiNb 1443.269
-LOAD moly 555.75
-LOAD graphite 6.831
-CLOSE OUTER
-PUMP LOCK
-WAIT 30
-OPEN INNER
-DROP
-CLOSE INNER
+ADD nickel:9089.556,iron:4126.359,FeCr:2000,chromium:1957.032,NiNb:1443.269,moly:555.75,graphite:6.831
 
 # Work the steps that it was for.
 POWER 0
@@ -64,22 +51,7 @@ ARGON 100
 TRIM
 
 # Make the additions that it proposed.
-OPEN OUTER
-LOAD nickel 476.168
-LOAD chromium 206.511
-LOAD NiNb 78.822
-LOAD moly 30.348
-LOAD titanium 155.093
-LOAD aluminum 64.043
-LOAD graphite 0.382
-LOAD NiMn 53.7
-LOAD NiMg 5.47
-CLOSE OUTER
-PUMP LOCK
-WAIT 30
-OPEN INNER
-DROP
-CLOSE INNER
+ADD nickel:476.168,chromium:206.511,NiNb:78.822,moly:30.348,titanium:155.093,aluminum:64.043,graphite:0.382,NiMn:53.7,NiMg:5.47
 WAIT 150
 READY
 POUR

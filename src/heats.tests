@@ -1,30 +1,50 @@
 // Whole heats, checked by what a caller can see.
 import random
 import ./furnace { Furnace }
-import ./rehearsal { ask, field, recipe }
+import ./rehearsal { ask, field, find_field, recipe }
 import ./witness { Milestone, Witness }
 
 const cheapest_recipe: [u8] = embed "../examples/alloy-718-cheapest.txt"
 
-test "each example recipe makes the additions that are proposed, and pours a good ingot" {
-  set_time_limit(120s)
+// Expects each request to be accepted and the ingot to be good, and returns the replies.
+fn work_recipe(text: Str) -> List<Text> {
   var furnace = Furnace(), replies = List<Text>()
-  (bytes, proposal_count) = each((recipe, 1), (cheapest_recipe, 2))
-  text = bytes.utf8_lossy()
   for line in text.lines() {
     if not line.is_blank() and not line.starts_with("#") { replies.push(ask(edit furnace, line)) }
   }
 
   expect replies.all(reply => reply.starts_with("OK"))
   expect replies.any(reply => reply.contains(" within_limits=yes "))
+  replies
+}
 
-  proposals = replies.filter(reply => reply.starts_with("OK add="))
-  expect proposals.size == proposal_count
-  for proposal in proposals {
-    for addition in field(proposal, "add").split(',') {
-      expect text.contains("LOAD {addition.replace(":", " ")}\n")
-    }
+test "the first example recipe loads the trim that's proposed, and pours a good ingot" {
+  set_time_limit(120s)
+  text = recipe.utf8_lossy()
+  proposals = work_recipe(text).filter(reply => reply.starts_with("OK add="))
+  expect proposals.size == 1
+  for addition in field(proposals[0], "add").split(',') {
+    expect text.contains("LOAD {addition.replace(":", " ")}\n")
   }
+}
+
+test "the second makes its charge and its trim by one ADD each, and pours a good ingot" {
+  set_time_limit(120s)
+  text = cheapest_recipe.utf8_lossy()
+  replies = work_recipe(text)
+  proposed = replies.filter_map(reply => find_field(reply, "add"))
+  expect proposed.size == 2
+  expect text.lines().filter(line => line.starts_with("ADD ")).join("\n")
+    == proposed.map(additions => "ADD {additions}").join("\n")
+
+  // Each ADD comes straight after its proposal.
+  expect proposed.map(additions => {
+    at = replies.find_where(reply => reply.contains(additions)) else panic("it came from a reply")
+    replies[at + 1]
+  }) == ["OK time=30", "OK time=4020"]
+
+  expect replies[replies.size - 2].starts_with("OK weight=19986.164 within_limits=yes Ni=50.252 ")
+  expect replies.last() == "OK cost=332.37"
 }
 
 // Some of these make no sense as alloys, but a caller can stock them.
