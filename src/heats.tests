@@ -79,6 +79,9 @@ const routines: List<Text> = [
   "LOAD a 9000",
 ]
 
+// After each step of a heat, the next of these is tried as an ADD.
+const add_lists: List<Text> = ["a:51", "none", "a:9000,b:0.001,a:51", "c:51,d:12500", "a:51,tin:5"]
+
 type Routine = Int where 0 <= it < routines.size
 type Step = routine(Routine) | add(material: Material, size: Amount)
 type Material = a | b | c | d
@@ -101,7 +104,10 @@ test "whatever callers do, the rules hold" (steps: [Step; 16]) {
   set_time_limit(120s)
   var witness = Witness {}
   witness.send(stock)
-  for step in steps { witness.send(step.script()) }
+  for done, step in steps {
+    witness.send(step.script())
+    witness.try_addition(add_lists[done % add_lists.size])
+  }
 }
 
 // Steps from a cold start hardly ever reach a lab result, so these heats begin with a melt.
@@ -129,7 +135,7 @@ const refining_routines: List<Text> = [
 fn refine_at_random(seed: u32) -> Set<Milestone> {
   var rng = random.new(seed), witness = Witness {}
   witness.send("NEW {seed}; {stock}; {melt_down}")
-  for _ in 0..24 {
+  for done in 0..24 {
     match rng.below(20) {
       0 => {
         material = Material.all[rng.below(Material.all.size)]
@@ -139,6 +145,8 @@ fn refine_at_random(seed: u32) -> Set<Milestone> {
       4..=6 => witness.make_trim()
       else => witness.send(refining_routines[rng.below(refining_routines.size)])
     }
+
+    witness.try_addition(add_lists[done % add_lists.size])
   }
 
   witness.reached

@@ -73,6 +73,30 @@ test "when callers load at once, they can't overfill the crucible between them" 
   })
 }
 
+test "no other caller's request comes between the steps of an ADD" {
+  with_server(() => {
+    expect send("ann", "STOCK nickel 900 Ni=100") == "OK"
+    before = send("ann", "STATUS")
+    lines = ["ADD nickel:100,nickel:200", "STATUS", "UNLOAD", "DROP"]
+    replies = simulate(only: [], () => tasks.map(lines, line => send(line, line)))
+    after = send("ann", "STATUS")
+    expect after.contains(" solid=300 melt=0 in_lock=0 ")
+    expect replies[0] == "OK time=30" and (replies[1] == before or replies[1] == after)
+    expect replies[2..] == ["ERR door_closed", "ERR door_closed"]
+  })
+}
+
+test "when callers add at once, each is made whole or not at all" {
+  with_server(() => {
+    expect send("ann", "STOCK nickel 90000 Ni=100") == "OK"
+    line = "ADD nickel:4000,nickel:6000"
+    replies = simulate(only: [], () => tasks.map_index(3, i => send("{i}", line)))
+    expect replies.sorted() == ["ERR overfill", "OK time=30", "OK time=60"]
+    expect send("ann", "SHELF") == "OK lines=1\nnickel on_shelf=70000 in_lock=0 Ni=100"
+    expect send("ann", "STATUS").ends_with(" open_door=none")
+  })
+}
+
 fn melt_nickel() {
   charge = "STOCK nickel 900 Ni=100\nOPEN OUTER\nLOAD nickel 900\nCLOSE OUTER\nOPEN INNER\nDROP"
   expect send("ann", "{charge}\nPOWER 40\nWAIT 500").ends_with("OK time=500")

@@ -8,6 +8,7 @@ import ./rehearsal { ask, field, find_field }
 pub type Milestone =
   | lab_result
   | trim_made
+  | added_in_one_line
   | pour_refused
   | plain_pour
   | refused_overfill
@@ -55,6 +56,24 @@ pub fn Witness.make_trim(edit self) {
   expect @request("DROP") == "OK"
   @send("CLOSE INNER; WAIT 90")
   @reached.add(:trim_made)
+}
+
+// An ADD has to do what its commands would, or nothing if one is refused. Both are tried on copies,
+// so the heat goes on without it.
+pub fn Witness.try_addition(edit self, additions: Str) {
+  loads = if additions == "none" { "" } else { "LOAD {additions.replace(",", ";LOAD ")};" }
+  script = "OPEN OUTER;{loads}CLOSE OUTER;PUMP LOCK;WAIT 30;OPEN INNER;DROP;CLOSE INNER"
+  var spelled_out = copy self
+  replies = script.replace(":", " ").split(';').map(line => spelled_out.request(line))
+
+  var furnace = copy @furnace
+  reply = ask(edit furnace, "ADD {additions}")
+  if replies.first_where(it => it.starts_with("ERR")) is some(refusal) {
+    expect reply == refusal and furnace == @furnace
+  } else {
+    expect reply == "OK time={spelled_out.time}" and furnace == spelled_out.furnace
+    @reached.add(:added_in_one_line)
+  }
 }
 
 fn Witness.request(edit self, line: Str) -> Text {

@@ -65,6 +65,26 @@ fn run_largest_heat(client: net.Conn) {
   ask(client, "COST", "OK cost=12626237.5\n")
 }
 
+// It has as many portions as fit in a line of 1,024 bytes, and every sample's result comes back.
+fn make_longest_addition(client: net.Conn) {
+  ask(client, "NEW")
+  for lot in 0..99 { ask(client, stock_line(lot).trim_end()) }
+
+  for request in ["STOCK z 1000 Ni=100", "ADD lot-0:24000", "POWER 40", "WAIT 3600"] {
+    ask(client, request)
+  }
+
+  for _ in 0..200 { ask(client, "SAMPLE") }
+
+  ask(client, "WAIT 299")
+  longest = "ADD {"z:1,".repeat(254)}z:10"
+  ask(client, longest, "OK time=3959\n")
+  ask(client, "ESTIMATE", "OK sample=200 age=329 ")
+  ask(client, "ADD z:736,z:0.001", "ERR not_enough")
+  ask(client, "ADD z:736", "OK time=3989\n")
+  ask(client, "{longest}0", "ERR line_too_long")
+}
+
 fn main() {
   program = Env.get("PROGRAM") else panic("PROGRAM isn't set")
   port = settings.port("PORT") else panic("PORT isn't set")
@@ -82,6 +102,7 @@ fn main() {
 
   ask_for_largest_charge(clients[0])
   run_largest_heat(clients[0])
+  make_longest_addition(clients[0])
 
   // On Windows, :term is a kill.
   stopped = exec.stop(server, :term, 10s)
