@@ -17,6 +17,12 @@ pub fn run(edit furnace: Furnace, command: Command) -> Text {
     command is :pour(is_overridden) and (is_overridden or old furnace.is_vouched_for())
   }
 
+  // An addition takes just what it names from the shelf, and leaves the lock empty and shut.
+  claim if succeeds and command is :add(additions) {
+    furnace.stock.is_after_dropping_all(old furnace.stock, additions)
+      and furnace.chamber.open_door is none
+  }
+
   // The limits that a pour is held to are the ones that were last set in this heat.
   claim if succeeds {
     furnace.target == match command {
@@ -76,17 +82,47 @@ pub fn run(edit furnace: Furnace, command: Command) -> Text {
 // Takes the additions through the lock. It works on a copy, so that a step that's refused doesn't
 // leave the earlier ones done.
 fn after_adding(before: Furnace, additions: [(Name, Portion)]) -> Furnace {
-  var furnace = copy before
-  furnace.chamber.open(:outer)
-  for (name, weight) in additions { furnace.load(name, weight) }
-
-  furnace.chamber.close(:outer)
-  furnace.chamber.pump_lock()
+  var furnace = after_loading(before, additions)
   furnace.wait(seconds_in_lock)
   furnace.chamber.open(:inner)
   furnace.drop_load()
   furnace.chamber.close(:inner)
   furnace
+}
+
+// The steps of an addition that come before its wait.
+pub fn after_loading(before: Furnace, additions: [(Name, Portion)]) -> Furnace {
+  claim if succeeds { result.stock.is_after_loading_all(before.stock, additions) }
+  claim if succeeds { has_same_heat(result, before) }
+  claim never fails :crucible_empty
+
+  // The chamber is as a proposal's forecast has it.
+  claim if succeeds {
+    before.outlook().after_loading() returns expected and result.chamber == expected.chamber
+  }
+
+  var furnace = copy before
+  furnace.chamber.open(:outer)
+  spec opened = furnace.chamber
+  for done, (name, weight) in additions {
+    invariant furnace.stock.is_after_loading_all(before.stock, additions[..done])
+    invariant has_same_heat(furnace, before) and furnace.chamber == opened
+
+    furnace.load(name, weight)
+  }
+
+  furnace.chamber.close(:outer)
+  furnace.chamber.pump_lock()
+  furnace
+}
+
+spec fn has_same_heat(a: Furnace, b: Furnace) -> Bool {
+  a.time == b.time
+    and a.target == b.target
+    and identical(a.temperature, b.temperature)
+    and identical(a.ledger, b.ledger)
+    and a.lab == b.lab
+    and identical(a.estimator, b.estimator)
 }
 
 fn time_report(furnace: Furnace) -> Text { "OK time={furnace.time}" }

@@ -118,9 +118,22 @@ pub fn beliefs_stay_alike(edit a: Furnace, edit b: Furnace, command: Command) ->
     have_same_temperatures(a, b, seconds) and have_same_results(a, b, a.time + seconds)
   }
 
+  proved require if command is :add(additions)
+      and commands.after_loading(a, additions) returns x
+      and commands.after_loading(b, additions) returns y {
+    have_same_temperatures(x, y, 30) and have_same_results(a, b, a.time + 30)
+  }
+
   claim result
 
   proof if command is :wait(seconds) { beliefs_agree_later(a, b, seconds) }
+  proof if command is :add(additions)
+      and commands.after_loading(a, additions) returns x
+      and commands.after_loading(b, additions) returns y {
+    prove x.stock == y.stock
+    prove x.chamber == y.chamber
+    beliefs_agree_later(x, y, 30)
+  }
 
   // A refused command changes nothing, as `run` claims.
   _ = commands.run(edit a, command) catch _ { return proof_only(true) }

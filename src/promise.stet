@@ -136,6 +136,38 @@ pub fn forecast_holds_for_no_drop(edit furnace: Furnace, seconds: SecondsToPour)
   furnace.estimator.masses() == promised
 }
 
+// ## An ADD is the commands that it's short for, so those proofs hold for it too
+
+// It has the same reply or refusal as those commands, and leaves the same furnace.
+pub fn add_in_one_line(edit furnace: Furnace, additions: [(Name, Portion)]) -> Text {
+  claim same as add_step_by_step
+
+  run(edit furnace, :add(additions))
+}
+
+// Sends each command until one is refused, and keeps what they did only if none is.
+fn add_step_by_step(edit furnace: Furnace, additions: [(Name, Portion)]) -> Text {
+  var draft = load_step_by_step(furnace, additions)
+  reply = run(edit draft, :wait(30))
+  _ = run(edit draft, :open(:inner))
+  _ = run(edit draft, :drop)
+  _ = run(edit draft, :close(:inner))
+  furnace = draft
+  reply
+}
+
+fn load_step_by_step(before: Furnace, additions: [(Name, Portion)]) -> Furnace {
+  claim same as commands.after_loading
+
+  var furnace = copy before
+  _ = run(edit furnace, :open(:outer))
+  for (name, weight) in additions { _ = run(edit furnace, :load(name, weight)) }
+
+  _ = run(edit furnace, :close(:outer))
+  _ = run(edit furnace, :pump(:lock))
+  furnace
+}
+
 // ## Lemmas for a wait, a second at a time
 
 spec fn describes(outlook: Outlook, furnace: Furnace) -> Bool {

@@ -196,6 +196,18 @@ pub spec fn Stock.is_after_loading(self, earlier: Stock, name: Name, weight: Por
     }
 }
 
+// The sum of the portions that name this material.
+pub spec fn Material.milligrams_in(self, additions: [(Name, Portion)]) -> Int {
+  additions.sum(((name, weight)) => if @name == name { weight.units } else { 0 })
+}
+
+pub spec fn Stock.is_after_loading_all(self, earlier: Stock, additions: [(Name, Portion)]) -> Bool {
+  @materials.size == earlier.materials.size and every at, was in earlier.materials {
+    moved = was.milligrams_in(additions)
+    @materials[at].is_now(was, was.on_shelf.units - moved, was.in_lock.units + moved)
+  }
+}
+
 pub spec fn Stock.is_after_unloading(self, earlier: Stock) -> Bool {
   @materials.size == earlier.materials.size and every at, was in earlier.materials {
     @materials[at].is_now(was, was.on_shelf.units + was.in_lock.units, 0)
@@ -205,4 +217,14 @@ pub spec fn Stock.is_after_unloading(self, earlier: Stock) -> Bool {
 pub spec fn Stock.is_after_dropping(self, earlier: Stock) -> Bool {
   @materials.size == earlier.materials.size
     and every at, was in earlier.materials { @materials[at].is_now(was, was.on_shelf.units, 0) }
+}
+
+pub spec fn Stock.is_after_dropping_all(
+  self,
+  earlier: Stock,
+  additions: [(Name, Portion)],
+) -> Bool {
+  @materials.size == earlier.materials.size and every at, was in earlier.materials {
+    @materials[at].is_now(was, was.on_shelf.units - was.milligrams_in(additions), 0)
+  }
 }
