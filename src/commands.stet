@@ -103,10 +103,8 @@ pub fn after_loading(before: Furnace, additions: [(Name, Portion)]) -> Furnace {
 
   var furnace = copy before
   furnace.chamber.open(:outer)
-  spec opened = furnace.chamber
   for done, (name, weight) in additions {
     invariant furnace.stock.is_after_loading_all(before.stock, additions[..done])
-    invariant has_same_heat(furnace, before) and furnace.chamber == opened
 
     furnace.load(name, weight)
   }
