@@ -98,7 +98,7 @@ The numbers are those of the rules in NOTES.md. The proofs are about requests th
    - A load moves just that weight of the named material from the shelf to the lock, and unloading puts each material back. A drop empties the lock, leaves the shelf alone, and charges each element with its share of each material. Nothing else takes from the stock or adds to the charge.
    - Each sample takes exactly 50 g from the melt. A pour puts all that's in the crucible into the ingot, element by element.
    - How much melts, evaporates or reacts is only tested.
-2. **The doors** are never open together: the furnace has no such state, and opening one is refused while the other is open. An open door stays open until that door is closed, or a new heat begins. Loading and unloading need the outer door open, and dropping the inner one.
+2. **The doors** are never open together: the furnace has no such state, and opening one is refused while the other is open. An open door stays open until that door is closed, or a new heat begins. An `ADD` closes the outer one, as one of its steps. Loading and unloading need the outer door open, and dropping the inner one.
 3. **The crucible** and the lock never hold more than 25 kg between them. With the outer door open, a load is refused as an overfill exactly when it would pass that, and is accepted if it fits and is on the shelf.
 4. **Pouring.**
    - Only a pour puts metal in the ingot. The server overrides one only if the line that it has just read is the two words `POUR OVERRIDE`, in either case, ahead of any comment.
@@ -110,9 +110,9 @@ The numbers are those of the rules in NOTES.md. The proofs are about requests th
    - The gauges are the temperature, the pressure and the weight in the crucible. The true losses do move the weight, and so the temperature and the room for a trim.
    - This doesn't cover the other replies, some of which show the truth on purpose. `BALANCE` has it all, even what's in a pending sample. `STATUS`, `READY`, `SAMPLE` and `POUR` go by the true liquidus or by what's really molten.
 6. **Trims.** The composition that a trim says to expect is the forecast for just the proposed weights and what's in the lock, from the furnace's own estimate and gauges.
-   - If a caller takes a load through the lock by the commands above, and they're accepted, the estimate at the pour is exactly the forecast for that load. The same holds for a caller who has nothing to drop, and just waits. Both suppose that no result comes back, and that each second the melt loses, melts and freezes as much weight as the estimate of it does (src/promise.stet).
+   - If a caller takes a load through the lock by `ADD`, or the commands that it's short for, and they're accepted, the estimate at the pour is exactly the forecast for that load. The same holds for a caller who has nothing to drop, and just waits. Both suppose that no result comes back, and that each second the melt loses, melts and freezes as much weight as the estimate of it does (src/promise.stet).
    - With a seed other than 0, a heat only comes close to that, and how close is only tested. In one trial of about 3,000 trims of a nickel alloy, all but 14 came within 0.001 in every share, and the worst was 0.019 out after an hour. Odd mixtures have been as much as 0.35 out.
-7. **A refused command** changes nothing. A request is refused as `crucible_empty` only if the crucible is empty.
+7. **A refused command** changes nothing, even an `ADD` whose earlier steps would have been accepted. A request is refused as `crucible_empty` only if the crucible is empty.
 8. **Charges.** A charge is worked out from just the stocked materials that have a price, and only while nothing has been dropped. The composition, the solid and the cost that it gives are for just the proposed weights, with what's in the lock in the first two. It has `margin=yes` exactly when every share is the full margin inside its limits.
 9. **A charge's forecast.**
    - If a caller takes a load through the lock and works the steps, and those commands are accepted, the estimate is exactly the forecast for that load. That supposes the same as for a trim (src/promise.stet).
@@ -120,6 +120,10 @@ The numbers are those of the rules in NOTES.md. The proofs are about requests th
 10. **Prices.**
     - `PRICE` sets or removes just that material's price, and changes nothing else. Two furnaces that differ only in their prices give the same reply to `TRIM`, and setting one doesn't change whether a pour is taken. A proposal only reads the furnace.
     - A cost is the exact sum of its weights at their prices, rounded half up. That `COST` uses the weights that were dropped is only tested.
+11. **An addition in one line.**
+    - An `ADD` is accepted exactly when each of the commands that it's short for would be. It then leaves the same furnace as they would, and has the reply of their `WAIT`. Otherwise it has the first of their refusals (src/promise.stet).
+    - An accepted one takes from the shelf just the sum of each material's portions, and leaves the lock empty, with both doors closed.
+    - Reading its list, and that no other caller's request comes between its steps, are only tested.
 
 ## What's checked at run time
 Each proposed trim is checked, on every call, to be in stock, to fit, and to have a forecast within the limits. Each proposed charge is checked in the same way, but for the lower limits of late elements, and to have a forecast with the weight that was asked, or up to a gram more. It's proved that neither is proposed unless it passes.
@@ -131,4 +135,4 @@ Each proposed trim is checked, on every call, to be in stock, to fit, and to hav
 
 The time that a proposal takes is measured by hand, since scripts run on an unoptimized build. The slowest `TRIM 3600` that was found took 3.5 seconds. A charge's search stops after a counted amount of work, and the slowest `CHARGE` of about 1,900 took 3.9 seconds.
 
-Random heats hold each reply to the rules, from a cold start and from a melt. A test fails if fewer than a fifth of a fixed set of them reach a lab result, make a trim, go stale in each of the two ways, or are poured without the override.
+Random heats hold each reply to the rules, from a cold start and from a melt. After each step, they try an `ADD` against the commands that it's short for. A test fails if fewer than a fifth of a fixed set of them reach a lab result, make a trim, have an `ADD` accepted, go stale in each of the two ways, or are poured without the override.
