@@ -86,12 +86,14 @@ After any fault in its arguments, it's refused as `already_charged` once anythin
 
 ## Known limits
 - **The liquidus is rough.** It's worked out from the main elements' melting points, and knows no eutectics. So it can be hundreds of degrees out for an alloy such as `Ni=50 Cr=50`.
-- **The search for a trim can miss one.** `no_trim` means that none was found, and not that there is none. The search often misses if a limit's two ends are the same, or it's only a few milligrams wide, as it may be in a melt of 100 g. Otherwise a miss is rare, and so is a trim that's much heavier than it need be.
+- **The search for a trim can miss one.** `no_trim` means that none was found, and not that there is none. The search often misses if a limit's two ends are the same, or it's only a few milligrams wide, as it may be in a melt of 100 g. It also often misses if much of the melt would boil away before the pour, so lower the power or ask for a shorter time. Otherwise a miss is rare, and so is a trim that's much heavier than it need be.
 - **The search for a charge can miss too.** It may then refuse, even by `blocked_by=weight`, or give up the margin, or propose one that's more than 0.1% too dear. In a trial of 1,140 drawn charges, a longer or a different search did better in 25. That was 5 of 400 nickel and iron alloys, 1 of 300 that stayed cold, 13 of 400 odd mixtures, and 6 of 40 that had a hundred odd materials and the longest melt-down. The worst cost nearly three times as much as it had to. A miss is likeliest with many materials, where a charge only partly melts or mostly boils away, or where a limit is so narrow that a milligram matters.
 - **The cheapest charge sits on its margins,** and may use any element that has no limit as a filler. Late additions thin the others out, so the trim may have to make those up too.
 
 ## What's proved
 The numbers are those of the rules in NOTES.md. The proofs are about requests that end in a reply. A panic isn't ruled out, and would close that connection and leave the furnace as it was.
+
+The forecasts in rules 6 and 9 are proved exact only for a heat with *no surprises*: no lab result comes back, and each second the melt loses, melts and freezes just as much weight as the estimate of it does (src/promise.stet). With a seed other than 0, a melt only comes close to that, and how close is only tested. In one trial of about 3,000 trims of a nickel alloy, all but 14 came within 0.001 in every share, and the worst was 0.019 out after an hour. Odd mixtures have been over 3 out.
 
 1. **The accounts.**
    - Each element's grams in the crucible, the samples, the losses and the ingot add up exactly to what was charged, and none is negative.
@@ -102,21 +104,23 @@ The numbers are those of the rules in NOTES.md. The proofs are about requests th
 3. **The crucible** and the lock never hold more than 25 kg between them. With the outer door open, a load is refused as an overfill exactly when it would pass that, and is accepted if it fits and is on the shelf.
 4. **Pouring.**
    - Only a pour puts metal in the ingot. The server overrides one only if the line that it has just read is the two words `POUR OVERRIDE`, in either case, ahead of any comment.
-   - Without the override, a melt that's fit to pour is poured exactly when there's a target, a lab result that isn't stale, and an estimate within the limits. `READY` says yes in just those cases. The limits are the ones that were last set in that heat.
-   - Working out the estimate, whether the melt is hot enough, and which reasons a refusal gives are only tested.
+   - Without the override, a melt that's fit to pour (molten, and hot enough) is poured exactly when there's a target, a lab result that isn't stale, and an estimate within the limits. `READY` says yes in just those cases. The limits are the ones that were last set in that heat.
+   - Working out the estimate, whether the melt is fit to pour, and which reasons a refusal gives are only tested.
 5. **What the furnace knows.**
-   - A sample gives out its result from five minutes after it was taken, and not before. The result is the melt's composition when it was sampled. The estimator has been given just the results that are that old.
-   - `ESTIMATE` and `TRIM` can't depend on a pending result, the seed's true rates or the melt's true composition, except through the gauges and the results that are back. Two furnaces that differ only in those hidden things give the same replies. They also keep the same beliefs through any command that both accept, so long as their thermometers and their returned results agree (src/knowledge.stet).
-   - The gauges are the temperature, the pressure and the weight in the crucible. The true losses do move the weight, and so the temperature and the room for a trim.
+   - A sample gives out its result from five minutes after it was taken, and not before. The result is the melt's composition when it was sampled. The furnace is given no result sooner for its estimate, and none later.
+   - Three things are hidden: pending results, the seed's true rates and the melt's true composition. Two furnaces that differ only in those give the same replies to `ESTIMATE`, `TRIM` and `CHARGE`. After any command that both accept, they still believe the same of the melt, so long as their temperatures and returned results have agreed (src/knowledge.stet).
+   - The gauges aren't hidden. They are the temperature, the pressure and the weight in the crucible. True losses move the weight, and so the temperature and the room for a trim.
    - This doesn't cover the other replies, some of which show the truth on purpose. `BALANCE` has it all, even what's in a pending sample. `STATUS`, `READY`, `SAMPLE` and `POUR` go by the true liquidus or by what's really molten.
 6. **Trims.** The composition that a trim says to expect is the forecast for just the proposed weights and what's in the lock, from the furnace's own estimate and gauges.
-   - If a caller takes a load through the lock by `ADD`, or the commands that it's short for, and they're accepted, the estimate at the pour is exactly the forecast for that load. The same holds for a caller who has nothing to drop, and just waits. Both suppose that no result comes back, and that each second the melt loses, melts and freezes as much weight as the estimate of it does (src/promise.stet).
-   - With a seed other than 0, a heat only comes close to that, and how close is only tested. In one trial of about 3,000 trims of a nickel alloy, all but 14 came within 0.001 in every share, and the worst was 0.019 out after an hour. Odd mixtures have been as much as 0.35 out.
+   - With no surprises, the estimate at the pour is exactly the forecast for the load that was dropped, whether by `ADD` or by the commands that it's short for. The same goes for a caller who has nothing to drop, and just waits.
 7. **A refused command** changes nothing, even an `ADD` whose earlier steps would have been accepted. A request is refused as `crucible_empty` only if the crucible is empty.
-8. **Charges.** A charge is worked out from just the stocked materials that have a price, and only while nothing has been dropped. The composition, the solid and the cost that it gives are for just the proposed weights, with what's in the lock in the first two. It has `margin=yes` exactly when every share is the full margin inside its limits.
+8. **Charges.**
+   - A charge proposes only stocked materials that have a price, and only while nothing has been dropped.
+   - Its composition and its `solid` are the forecast for just the proposed weights and what's in the lock. Its cost is for the proposed weights alone.
+   - It has `margin=yes` exactly when every share is the full margin inside its limits, leaving out the lower limits of late elements.
 9. **A charge's forecast.**
-   - If a caller takes a load through the lock and works the steps, and those commands are accepted, the estimate is exactly the forecast for that load. That supposes the same as for a trim (src/promise.stet).
-   - Two furnaces that differ only in the hidden things of rule 5 give the same reply to `CHARGE`. That two seeds leave an empty furnace's gauges the same is only tested.
+   - With no surprises, once a caller has dropped a load and worked the steps, the estimate is exactly the forecast for that load.
+   - That every seed gives the same charge is only tested. Rule 5 proves it where the gauges are the same.
 10. **Prices.**
     - `PRICE` sets or removes just that material's price, and changes nothing else. Two furnaces that differ only in their prices give the same reply to `TRIM`, and setting one doesn't change whether a pour is taken. A proposal only reads the furnace.
     - A cost is the exact sum of its weights at their prices, rounded half up. That `COST` uses the weights that were dropped is only tested.
