@@ -16,3 +16,20 @@ README.md names each of these. Commands are separated here by semicolons.
 4. **The cheapest charge may be another alloy.** After the ticket's small stock and `STOCK mg 5000 Mg=100; PRICE mg 3`, `CHARGE 10000 0:1` proposes 9.5% of magnesium, with `margin=yes`, since the target gives it no limit.
 5. **`READY` can say yes to a melt that's really outside its limits,** as SPEC.md allows. Send `NEW 7; STOCK a 30000 Ni=98 Mn=2; PUMP CHAMBER; ADD a:10000; WAIT 270; POWER 40; WAIT 800; POWER 12; SAMPLE; WAIT 900; TARGET Mn=0.15..0.16`. The estimate is `Mn=0.1537`, and `POUR` gives `within_limits=no` and `Mn=0.1459`.
 6. **A trim of an odd mixture can end far from its forecast,** with a seed other than 0. One that was mostly nitrogen promised `N=63.1042` and came to 66.3291, where README.md gave 0.35 as the most. Another, for a melt of 0.7 g, boiled away altogether. Of about 550 trims of nickel and chromium, the worst was 0.0025 out.
+
+## 2027-01-09, a second review, at 2711f56
+**One bug was found.** This review looked at what a trim chooses, where the first looked at whether one is found and keeps its forecast. All of this was tried on the built server:
+- 16,509 heats of ten common alloys, each a little outside its limits, and the 13,396 trims that they got. For 2,764 of those trims and 461 refusals, other limits were tried in search of a better answer. One refusal had a trim.
+- 1,897 random heats against a separate model of README.md's rules for results, staleness and `COST`, with several samples at the lab at once and drops a milligram either side of a tenth. They agreed.
+- A recipe with CRLF, with a typo, and 150 times over on one half-closed connection. Tabs, Latin-1, a byte-order mark and huge exponents. A `NEW` and a hang-up during a slow `TRIM`.
+- 255 proposals from 100 materials, most with lots that nearly tie. Run alone, the slowest `TRIM 3600` took 6.7 seconds, where README.md gives 3.5. It took 11 with two other servers busy on the same four cores.
+
+### Bug
+1. **A trim adds far over 5% of the melt just for margin, when several elements are near their upper limits.** A melt that needed 3 g then can't be poured.
+   - **Input:** `NEW 0; STOCK m 10000 Ni=97.651 Ti=1.14 Al=0.79 Si=0.34 C=0.079; STOCK ni 5000 Ni=100; STOCK NiMg 200 Ni=85 Mg=15; PUMP CHAMBER; ADD m:10000; WAIT 270; ARGON 100; POWER 35; WAIT 900; POWER 12; WAIT 600; SAMPLE; WAIT 300; TARGET Ti=0.65..1.15 Al=0.2..0.8 Si=0.15..0.35 C=0.02..0.08 Mg=0.002..0.01; TRIM`. The melt weighs 9,950 g, and only Mg is outside its limits.
+   - **Right answer:** about `add=NiMg:2.793`. NOTES.md says that a trim adds as little as it can, and "settles for less margin where that would take over 5% of the melt's weight". Here the margin would take 11% for Ti, 13% for Si, and 21% for Al or C, so none is worth having. After `ADD NiMg:2.793; WAIT 150`, `POUR` gives `within_limits=yes`. `TRIM` proposes just that if the target has Mg and any one of the four.
+   - **What it did:** `OK add=ni:1111.075,NiMg:3.105`, which is 11% of the melt. After that `ADD` and `WAIT 150`, `READY` gives `why=not_molten,stale_result`, and `POUR` is refused. The default seed does the same.
+   - **How often:** 27 of the 2,764 trims above were heavier than another that met the limits by over 5.5% of the melt, though perhaps not all for this reason. In 10, the extra weight made the result stale.
+
+### A gap for the owner to decide
+1. **A trim may dilute with any element that has no limit, to save a fraction of a gram.** README.md warns of fillers only for a charge. Send `NEW 0; STOCK ni 30000 Ni=100; STOCK cr 5000 Cr=100; STOCK graphite 1000 C=100; PUMP CHAMBER; ADD ni:7800,cr:2200; WAIT 270; POWER 35; WAIT 900; POWER 12; WAIT 600; SAMPLE; WAIT 300; TARGET Cr=19..21; TRIM`. It proposes `graphite:408.519`, where `ni:408.692` would do. That leaves 4% of carbon in a Ni-Cr alloy, and `READY` says yes. With tungsten stocked in place of the graphite, it proposes 409 g of that, which isn't molten at the pour, though README.md warns of that only for "a kilogram or two".
