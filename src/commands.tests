@@ -40,6 +40,24 @@ test "ADD none drops just what's in the lock" {
   expect ask(edit furnace, "ESTIMATE") == "OK sample=none age=none Ni=80 Cr=20"
 }
 
+test "with an empty lock, ADD none just waits, and leaves the doors and pumps alone" {
+  var furnace = furnace_after("NEW; OPEN INNER")
+  expect ask(edit furnace, "ADD none") == "OK time=30"
+  expect ask(edit furnace, "STATUS").ends_with(" lock_pump=off open_door=inner")
+  expect ask(edit furnace, "DROP") == "ERR lock_empty"
+}
+
+test "a trim that adds nothing can be pasted, and the pour comes when it was forecast" {
+  var furnace = furnace_after("""
+    NEW 0; STOCK ni 30000 Ni=100; STOCK cr 5000 Cr=100; PUMP CHAMBER; ADD ni:7800,cr:2200; WAIT 270;
+    POWER 35; WAIT 900; POWER 12; WAIT 600; SAMPLE; WAIT 300; TARGET Cr=19..23
+    """)
+  expect ask(edit furnace, "TRIM") == "OK add=none Ni=78.4029 Cr=21.5971"
+  expect ask(edit furnace, "ADD none") == "OK time=2130"
+  expect ask(edit furnace, "WAIT 150") == "OK time=2280"
+  expect ask(edit furnace, "ESTIMATE") == "OK sample=1 age=480 Ni=78.4029 Cr=21.5971"
+}
+
 test "a material that's called none can be added" {
   var furnace = furnace_after("STOCK none 10 Fe=100; STOCK NONE 10 Ni=100")
   expect ask(edit furnace, "ADD none:1,NONE:3") == "OK time=30"
