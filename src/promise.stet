@@ -136,6 +136,21 @@ pub fn forecast_holds_for_no_drop(edit furnace: Furnace, seconds: SecondsToPour)
   furnace.estimator.masses() == promised
 }
 
+// The same goes for a caller who pastes `add=none`, whatever the doors and pumps are doing.
+pub fn forecast_holds_for_adding_none(edit furnace: Furnace, seconds: SecondsToPour) -> Bool {
+  proved require furnace.stock.nanograms_in_lock() == 0 and holds_no_surprise(furnace, seconds)
+  claim succeeds and result
+
+  promised = furnace.outlook().forecast(no_masses, seconds)
+  before = copy furnace
+  proof outlook_keeps_up(furnace.outlook(), furnace, seconds)
+  _ = run(edit furnace, :add([]))
+  proof waits_add_up(before, 30, seconds - 30)
+  if seconds > 30 { _ = run(edit furnace, :wait(seconds - 30)) }
+
+  furnace.estimator.masses() == promised
+}
+
 // ## An ADD is the commands that it's short for, so those proofs hold for it too
 
 // It has the same reply or refusal as those commands, and leaves the same furnace.
@@ -176,6 +191,17 @@ spec fn describes(outlook: Outlook, furnace: Furnace) -> Bool {
     and identical(outlook.temperature, furnace.temperature)
     and outlook.power == furnace.power
     and outlook.chamber == furnace.chamber
+}
+
+proof fn waits_add_up(furnace: Furnace, first: Int, second: Int) {
+  require first >= 0 and second >= 0
+  decreases second
+
+  claim if furnace.later(first) is some(between) {
+    identical(between.later(second), furnace.later(first + second))
+  }
+
+  if second > 0 { waits_add_up(furnace, first, second - 1) }
 }
 
 proof fn outlook_keeps_up(outlook: Outlook, furnace: Furnace, seconds: Int) {

@@ -45,6 +45,7 @@ pub fn Witness.make_trim(edit self) {
   proposal = @request("TRIM 120")
   if not proposal.starts_with("OK") { return }
   expect @is_within_target(proposal)
+  @try_pasting(proposal)
   if field(proposal, "add") == "none" { return }
 
   @send("CLOSE INNER; OPEN OUTER")
@@ -56,6 +57,13 @@ pub fn Witness.make_trim(edit self) {
   expect @request("DROP") == "OK"
   @send("CLOSE INNER; WAIT 90")
   @reached.add(:trim_made)
+}
+
+// With the inner door closed, ADD takes any proposal. It's tried on a copy.
+fn Witness.try_pasting(self, proposal: Str) {
+  var furnace = copy @furnace
+  expect ask(edit furnace, "CLOSE INNER") == "OK"
+  expect ask(edit furnace, "ADD {field(proposal, "add")}") == "OK time={@time + 30}"
 }
 
 // An ADD has to do what its commands would, or nothing if one is refused. Both are tried on copies,
