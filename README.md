@@ -50,8 +50,8 @@ The units are grams, percent by weight, seconds, °C, millibars and kilowatts. T
 ## An addition in one line
 `ADD ni:4625,cr:2375,scrap:3000` is short for `OPEN OUTER`, a `LOAD` for each portion, `CLOSE OUTER`, `PUMP LOCK`, `WAIT 30`, `OPEN INNER`, `DROP` and `CLOSE INNER`. The reply is that of the `WAIT`, as in `OK time=30`. No other caller's request comes between those steps.
 - Its argument is written like the value of `add` in a proposal, so that can be pasted. Names and weights are as in `LOAD`, and a material may be named more than once.
-- Whatever is already in the lock is dropped with the portions, and `ADD none` drops just that.
-- After any fault in its argument, it's refused as the first of those commands that would be, and then none of them is done. So it gives `other_door_open` if the inner door was left open, and `ADD none` gives `lock_empty` if there's nothing to drop.
+- Whatever is already in the lock is dropped with the portions, and `ADD none` drops just that. With an empty lock, `ADD none` is short for `WAIT 30` alone, whatever the doors and pumps are doing.
+- After any fault in its argument, it's refused as the first of those commands that would be, and then none of them is done. So it gives `other_door_open` if there's something to drop and the inner door was left open.
 - A list that would take the line over 1,024 bytes needs `LOAD`s. Send `OPEN OUTER` and load some of it, and then `ADD` the rest.
 
 ## When a result is stale
@@ -63,7 +63,7 @@ The estimate rests on the latest result that's back. That result is stale if eit
 
 ## What a trim promises
 `TRIM n` forecasts the heat as a caller works it:
-- The additions, with whatever is already in the lock, are dropped 30 seconds from now, and the pour is n seconds from now. So close the inner door if it's open, send `ADD` with the proposal's `add`, or the commands that it's short for, and then wait out the rest. With `add=none` and an empty lock, there's nothing to drop, so just wait all n seconds.
+- The additions, with whatever is already in the lock, are dropped 30 seconds from now, and the pour is n seconds from now. So close the inner door if it's open, send `ADD` with the proposal's `add`, or the commands that it's short for, and then wait out the rest. That goes for `add=none` too.
 - They chill the melt, as any drop does.
 - The power and the chamber's pump stay as they're set, and the temperature and pressure move accordingly.
 - No lab result comes back meanwhile.
@@ -100,7 +100,7 @@ The forecasts in rules 6 and 9 are proved exact only for a heat with *no surpris
    - A load moves just that weight of the named material from the shelf to the lock, and unloading puts each material back. A drop empties the lock, leaves the shelf alone, and charges each element with its share of each material. Nothing else takes from the stock or adds to the charge.
    - Each sample takes exactly 50 g from the melt. A pour puts all that's in the crucible into the ingot, element by element.
    - How much melts, evaporates or reacts is only tested.
-2. **The doors** are never open together: the furnace has no such state, and opening one is refused while the other is open. An open door stays open until that door is closed, or a new heat begins. An `ADD` closes the outer one, as one of its steps. Loading and unloading need the outer door open, and dropping the inner one.
+2. **The doors** are never open together: the furnace has no such state, and opening one is refused while the other is open. An open door stays open until that door is closed, or a new heat begins. An `ADD` that drops something closes the outer one, as one of its steps. Loading and unloading need the outer door open, and dropping the inner one.
 3. **The crucible** and the lock never hold more than 25 kg between them. With the outer door open, a load is refused as an overfill exactly when it would pass that, and is accepted if it fits and is on the shelf.
 4. **Pouring.**
    - Only a pour puts metal in the ingot. The server overrides one only if the line that it has just read is the two words `POUR OVERRIDE`, in either case, ahead of any comment.
@@ -112,7 +112,7 @@ The forecasts in rules 6 and 9 are proved exact only for a heat with *no surpris
    - The gauges aren't hidden. They are the temperature, the pressure and the weight in the crucible. True losses move the weight, and so the temperature and the room for a trim.
    - This doesn't cover the other replies, some of which show the truth on purpose. `BALANCE` has it all, even what's in a pending sample. `STATUS`, `READY`, `SAMPLE` and `POUR` go by the true liquidus or by what's really molten.
 6. **Trims.** The composition that a trim says to expect is the forecast for just the proposed weights and what's in the lock, from the furnace's own estimate and gauges.
-   - With no surprises, the estimate at the pour is exactly the forecast for the load that was dropped, whether by `ADD` or by the commands that it's short for. The same goes for a caller who has nothing to drop, and just waits.
+   - With no surprises, the estimate at the pour is exactly the forecast for the load that was dropped, whether by `ADD` or by the commands that it's short for. The same goes for a caller who has nothing to drop, whether they send `ADD none` or just wait.
 7. **A refused command** changes nothing, even an `ADD` whose earlier steps would have been accepted. A request is refused as `crucible_empty` only if the crucible is empty.
 8. **Charges.**
    - A charge proposes only stocked materials that have a price, and only while nothing has been dropped.
@@ -126,7 +126,7 @@ The forecasts in rules 6 and 9 are proved exact only for a heat with *no surpris
     - A cost is the exact sum of its weights at their prices, rounded half up. That `COST` uses the weights that were dropped is only tested.
 11. **An addition in one line.**
     - An `ADD` is accepted exactly when each of the commands that it's short for would be. It then leaves the same furnace as they would, and has the reply of their `WAIT`. Otherwise it has the first of their refusals (src/promise.stet).
-    - An accepted one takes from the shelf just the sum of each material's portions, and leaves the lock empty, with both doors closed.
+    - An accepted one takes from the shelf just the sum of each material's portions, and leaves the lock empty. Both doors are then closed, unless there was nothing to drop, when they're as they were.
     - Reading its list, and that no other caller's request comes between its steps, are only tested.
 
 ## What's checked at run time

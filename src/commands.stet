@@ -17,10 +17,12 @@ pub fn run(edit furnace: Furnace, command: Command) -> Text {
     command is :pour(is_overridden) and (is_overridden or old furnace.is_vouched_for())
   }
 
-  // An addition takes just what it names from the shelf, and leaves the lock empty and shut.
+  // An addition takes just what it names from the shelf, and leaves the lock empty. It leaves the
+  // doors shut too, unless there was nothing to drop.
   claim if succeeds and command is :add(additions) {
+    has_load = additions.size > 0 or old furnace.stock.nanograms_in_lock() > 0
     furnace.stock.is_after_dropping_all(old furnace.stock, additions)
-      and furnace.chamber.open_door is none
+      and furnace.chamber.open_door == if has_load { none } else { old furnace.chamber.open_door }
   }
 
   // The limits that a pour is held to are the ones that were last set in this heat.
@@ -56,7 +58,12 @@ pub fn run(edit furnace: Furnace, command: Command) -> Text {
     :unload => furnace.unload()
     :drop => furnace.drop_load()
     :add(additions) => {
-      furnace = after_adding(furnace, additions)
+      if additions.is_empty() and furnace.stock.weight_in_lock() == 0 {
+        furnace.wait(seconds_in_lock)  // A trim's forecast leaves the lock alone too.
+      } else {
+        furnace = after_adding(furnace, additions)
+      }
+
       return time_report(furnace)
     }
     :power(power) => furnace.power = power

@@ -107,7 +107,7 @@ test "an addition gets the first of its steps' refusals, and then none of them i
     ("POWER 5", "ADD NI:5", "unknown_material"),
     ("OPEN OUTER; LOAD scrap 1000", "ADD scrap:1000,scrap:1000.001", "not_enough"),
     ("STOCK fe 9000 Fe=100; ADD fe:5000", "ADD ni:10000,cr:10000,fe:0.001", "overfill"),
-    ("PUMP CHAMBER", "ADD none", "lock_empty"),
+    ("OPEN OUTER; LOAD scrap 1000; CLOSE OUTER; OPEN INNER", "ADD none", "other_door_open"),
   )
   var furnace = furnace_after("{small_stock}; {script}")
   before = copy furnace

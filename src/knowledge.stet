@@ -110,15 +110,25 @@ pub fn results_agree(a: Furnace, b: Furnace, sample_number: Int) -> Bool {
   outcome_of(a, :result(sample_number)) == outcome_of(b, :result(sample_number))
 }
 
+// How long a command waits, if that's all that it does.
+spec fn plain_wait(furnace: Furnace, command: Command) -> Int? {
+  match command {
+    :wait(seconds) => seconds
+    :add(additions) if additions.size == 0 and furnace.stock.nanograms_in_lock() == 0 => 30
+    else => none
+  }
+}
+
 // Nothing hidden gets into their beliefs either, by any command that both accept.
 pub fn beliefs_stay_alike(edit a: Furnace, edit b: Furnace, command: Command) -> ProofOnly<Bool>
     fails nothing {
   proved require look_alike(a, b)
-  proved require if command is :wait(seconds) {
+  proved require if plain_wait(a, command) is some(seconds) {
     have_same_temperatures(a, b, seconds) and have_same_results(a, b, a.time + seconds)
   }
 
   proved require if command is :add(additions)
+      and plain_wait(a, command) is none
       and commands.after_loading(a, additions) returns x
       and commands.after_loading(b, additions) returns y {
     have_same_temperatures(x, y, 30) and have_same_results(a, b, a.time + 30)
@@ -126,8 +136,9 @@ pub fn beliefs_stay_alike(edit a: Furnace, edit b: Furnace, command: Command) ->
 
   claim result
 
-  proof if command is :wait(seconds) { beliefs_agree_later(a, b, seconds) }
+  proof if plain_wait(a, command) is some(seconds) { beliefs_agree_later(a, b, seconds) }
   proof if command is :add(additions)
+      and plain_wait(a, command) is none
       and commands.after_loading(a, additions) returns x
       and commands.after_loading(b, additions) returns y {
     prove x.stock == y.stock

@@ -162,6 +162,10 @@ pub fn add_in_one_line(edit furnace: Furnace, additions: [(Name, Portion)]) -> T
 
 // Sends each command until one is refused, and keeps what they did only if none is.
 fn add_step_by_step(edit furnace: Furnace, additions: [(Name, Portion)]) -> Text {
+  if additions.is_empty() and furnace.stock.weight_in_lock() == 0 {
+    return run(edit furnace, :wait(30))
+  }
+
   var draft = load_step_by_step(furnace, additions)
   reply = run(edit draft, :wait(30))
   _ = run(edit draft, :open(:inner))

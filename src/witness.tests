@@ -70,8 +70,13 @@ fn Witness.try_pasting(self, proposal: Str) {
 // so the heat goes on without it.
 pub fn Witness.try_addition(edit self, additions: Str) {
   loads = if additions == "none" { "" } else { "LOAD {additions.replace(",", ";LOAD ")};" }
-  script = "OPEN OUTER;{loads}CLOSE OUTER;PUMP LOCK;WAIT 30;OPEN INNER;DROP;CLOSE INNER"
   var spelled_out = copy self
+  script = if additions == "none" and field(spelled_out.request("STATUS"), "in_lock") == "0" {
+    "WAIT 30"
+  } else {
+    "OPEN OUTER;{loads}CLOSE OUTER;PUMP LOCK;WAIT 30;OPEN INNER;DROP;CLOSE INNER"
+  }
+
   replies = script.replace(":", " ").split(';').map(line => spelled_out.request(line))
 
   var furnace = copy @furnace
@@ -80,7 +85,7 @@ pub fn Witness.try_addition(edit self, additions: Str) {
     expect reply == refusal and furnace == @furnace
   } else {
     expect reply == "OK time={spelled_out.time}" and furnace == spelled_out.furnace
-    @reached.add(:added_in_one_line)
+    if script.contains("DROP") { @reached.add(:added_in_one_line) }
   }
 }
 
