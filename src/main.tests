@@ -29,11 +29,27 @@ test "a refusal keeps the connection open, unless the line isn't a command" {
   })
 }
 
-test "a line that's too long closes the connection" {
+test "a line of over 8,192 bytes closes the connection" {
   with_server(() => {
-    reply = write_bytes("ann", "SHELF{" ".repeat(2_000)}\n", 1s)
+    expect send("ann", "COST #".pad_end(8_192, 'x')) == "OK cost=0"
+    reply = write_bytes("ann", "{"COST #".pad_end(8_193, 'x')}\n", 1s)
     expect reply.bytes() == "ERR line_too_long\n"
     expect reply.is_closed()
+  })
+}
+
+test "a charge from 50 lots of returns can be pasted" {
+  with_server(() => {
+    lots = List.filled_by(60, at => "returns-lot-2027-{(at + 1).zero_pad(2)}")
+    expect send("ann", "NEW\nTARGET Ni=70..80 Cr=20..30") == "OK\nOK"
+    for at, lot in lots {
+      expect send("ann", "STOCK {lot} 300 Ni=75 Cr=25\nPRICE {lot} {at + 1}") == "OK\nOK"
+    }
+
+    additions = lots[..50].map(lot => "{lot}:300").join(",")
+    expect send("ann", "CHARGE 15000 0:1").starts_with("OK add={additions} cost=382.5 ")
+    expect send("ann", "ADD {additions}") == "OK time=30"
+    expect send("ann", "COST") == "OK cost=382.5"
   })
 }
 
