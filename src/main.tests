@@ -1,6 +1,8 @@
 // These tests run the real main on a simulated network and clock.
 import tasks
 import server/scenarios { checkpoint, send_sigterm, write_bytes }
+import ./rehearsal { field }
+import ./stock { max_materials }
 
 with scenarios
 
@@ -50,6 +52,34 @@ test "a charge from 50 lots of returns can be pasted" {
     expect send("ann", "CHARGE 15000 0:1").starts_with("OK add={additions} cost=382.5 ")
     expect send("ann", "ADD {additions}") == "OK time=30"
     expect send("ann", "COST") == "OK cost=382.5"
+  })
+}
+
+// Pastes the `add` of the proposal that this request gets, and returns how many portions it had.
+fn paste_proposal(request: Str) -> Int {
+  additions = field(send("ann", request), "add")
+  expect send("ann", "ADD {additions}").starts_with("OK time=")
+  additions.split(',').count()
+}
+
+test "any proposal can be pasted, however many lots it has and however long their names are" {
+  set_time_limit(120s)
+  (lots, name_size, is_charge) = (each(2, 30, max_materials), each(2, 20, 32), each(true, false))
+  with_server(() => {
+    names = List.filled_by(lots, at => at.zero_pad(name_size))
+    for at, name in names {
+      alloy = if at == 0 { "Ni=100" } else { "Cr=100" }
+      expect send("ann", "STOCK {name} 249.999 {alloy}\nPRICE {name} {at}") == "OK\nOK"
+    }
+
+    if is_charge {
+      expect send("ann", "TARGET Ni=1..") == "OK"
+      expect paste_proposal("CHARGE {249 * lots} 0:1") == lots
+    } else {
+      expect send("ann", "ADD {names[0]}:249.999") == "OK time=30"
+      expect send("ann", "TARGET Ni=..{(100.2 / F64(lots)).to_fixed(4)}") == "OK"
+      expect paste_proposal("TRIM 30") == lots - 1
+    }
   })
 }
 
