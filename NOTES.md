@@ -25,6 +25,8 @@ None.
 10. No price or proposal changes what a trim proposes, or what a pour takes.
 11. An accepted `ADD` leaves the furnace exactly as the commands that it's short for would, so a trim
     or a charge that's made with it keeps its promise. No other caller's request comes between its steps.
+12. With the inner door closed, any proposal's `add` can be pasted into `ADD` straight away, and is
+    accepted.
 
 ## Other rules
 - The crucible's 25 kg is judged by weight, and not by volume.

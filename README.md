@@ -15,7 +15,7 @@ examples/alloy-718-cheapest.txt makes the same alloy from the first charge that 
 Every caller works the same furnace, and there's no sign-in. Nothing is saved, but the same commands always give the same heat.
 
 ## The protocol
-A request is a line of words, and `#` begins a comment. The reply is `OK` with any `key=value` fields, or `ERR` and a reason from src/refusal.stet. `OK lines=n` is followed by n lines. A line that isn't a command, or is over 1,024 bytes, closes the connection.
+A request is a line of words, and `#` begins a comment. The reply is `OK` with any `key=value` fields, or `ERR` and a reason from src/refusal.stet. `OK lines=n` is followed by n lines. A line that isn't a command, or is over 8,192 bytes, closes the connection.
 
 The units are grams, percent by weight, seconds, °C, millibars and kilowatts. The elements are Ni, Fe, Co, Cr, Mo, W, Nb, Ti, Al, Cu, Mn, Si, Mg, C, O and N.
 
@@ -49,10 +49,9 @@ The units are grams, percent by weight, seconds, °C, millibars and kilowatts. T
 
 ## An addition in one line
 `ADD ni:4625,cr:2375,scrap:3000` is short for `OPEN OUTER`, a `LOAD` for each portion, `CLOSE OUTER`, `PUMP LOCK`, `WAIT 30`, `OPEN INNER`, `DROP` and `CLOSE INNER`. The reply is that of the `WAIT`, as in `OK time=30`. No other caller's request comes between those steps.
-- Its argument is written like the value of `add` in a proposal, so that can be pasted. Names and weights are as in `LOAD`, and a material may be named more than once.
+- Its argument is written like the value of `add` in a proposal, so that can be pasted. A line holds any proposal. Names and weights are as in `LOAD`, and a material may be named more than once.
 - Whatever is already in the lock is dropped with the portions, and `ADD none` drops just that. With an empty lock, `ADD none` is short for `WAIT 30` alone, whatever the doors and pumps are doing.
 - After any fault in its argument, it's refused as the first of those commands that would be, and then none of them is done. So it gives `other_door_open` if there's something to drop and the inner door was left open.
-- A list that would take the line over 1,024 bytes needs `LOAD`s. Send `OPEN OUTER` and load some of it, and then `ADD` the rest.
 
 ## When a result is stale
 The estimate rests on the latest result that's back. That result is stale if either of these is so:

@@ -13,7 +13,8 @@ import ./refusal { Refusal }
 // command is refused.
 pub shared port SharedFurnace = SharedState<Furnace>
 
-const max_line_size = 1_024
+// This holds the ADD for any proposal, even one that names every material in a full stock.
+const max_line_size = 8_192
 
 pub const options: listener.Options = listener.Options {
   idle_timeout: 1h,  // A person at a terminal may stop to think.

@@ -65,19 +65,19 @@ fn run_largest_heat(client: net.Conn) {
   ask(client, "COST", "OK cost=12626237.5\n")
 }
 
-// It has as many portions as fit in a line of 1,024 bytes, and every sample's result comes back.
+// It has as many portions as fit in a line of 8,192 bytes, and every sample's result comes back.
 fn make_longest_addition(client: net.Conn) {
   ask(client, "NEW")
   for lot in 0..99 { ask(client, stock_line(lot).trim_end()) }
 
-  for request in ["STOCK z 1000 Ni=100", "ADD lot-0:24000", "POWER 40", "WAIT 3600"] {
+  for request in ["STOCK z 2792 Ni=100", "ADD lot-0:24000", "POWER 40", "WAIT 3600"] {
     ask(client, request)
   }
 
   for _ in 0..200 { ask(client, "SAMPLE") }
 
   ask(client, "WAIT 299")
-  longest = "ADD {"z:1,".repeat(254)}z:10"
+  longest = "ADD {"z:1,".repeat(2_046)}z:10"
   ask(client, longest, "OK time=3959\n")
   ask(client, "ESTIMATE", "OK sample=200 age=329 ")
   ask(client, "ADD z:736,z:0.001", "ERR not_enough")
