@@ -2,7 +2,7 @@ import random
 import ./amounts { Share }
 import ./elements { Element }
 import ./furnace { Furnace }
-import ./rehearsal { add, ask, furnace_after, molten, recipe_before, run }
+import ./rehearsal { add, ask, furnace_after, make_trim, molten, recipe_before, run, share }
 
 fn Furnace.propose_trim(self, seconds_to_pour: SecondsToPour) -> Trim {
   propose(@situation(seconds_to_pour))
@@ -141,6 +141,26 @@ test "a trim that defeats the solver still gets a reply" {
 
   // The room that's left can't dilute the aluminum enough.
   expect ask(edit furnace, "TRIM").starts_with("ERR no_trim blocked_by=")
+}
+
+// ## Hot melts
+
+// Nickel with 20% of chromium, which has been heated under vacuum for 20 minutes.
+fn hot(kilograms: Int, kilowatts: Int) -> Furnace {
+  furnace_after("""
+    NEW 0; STOCK ni 30000 Ni=100; STOCK cr 5000 Cr=100; PUMP CHAMBER;
+    ADD ni:{800 * kilograms},cr:{200 * kilograms}; WAIT 270; POWER {kilowatts}; WAIT 1200
+    """)
+}
+
+test "a melt gets its trim, though a little chromium would boil off, or the whole melt would" {
+  (kilowatts, seconds) = each((25, 180), (20, 900), (20, 1_800))
+  var furnace = hot(1, kilowatts)
+  run(edit furnace, "TARGET Cr=19..21")
+  proposal = ask(edit furnace, "TRIM {seconds}")
+  expect proposal.starts_with("OK add=")
+  make_trim(edit furnace, proposal, seconds)
+  expect 19 <= share(ask(edit furnace, "ESTIMATE"), :chromium) <= 21
 }
 
 // ## Narrow limits
