@@ -163,6 +163,26 @@ test "a melt gets its trim, though a little chromium would boil off, or the whol
   expect 19 <= share(ask(edit furnace, "ESTIMATE"), :chromium) <= 21
 }
 
+// This makes some additions on a copy of the furnace, and sets limits around what they lead to. The
+// search isn't certain to succeed, so the seeds are fixed.
+test "however much of a melt would boil away, a trim is found if some additions would work" {
+  set_time_limit(120s)
+  var rng = random.new(u32(each(0..40)))
+  var furnace = hot(1 + rng.below(10), 12 + rng.below(14))
+  seconds = [180, 600, 900, 1_800, 3_600][rng.below(5)]
+  (nickel, chromium) = (1 + rng.below(3_000), 1 + rng.below(3_000))
+  var known = copy furnace
+  run(edit known, "ADD ni:{nickel},cr:{chromium}; WAIT {seconds - 30}")
+  reached = (known.estimate() else return)[Int(Element.chromium)]
+  (low, high) = (max(reached - 1, 0), min(reached + 1, 100))
+
+  run(edit furnace, "TARGET Cr={low}..{high}")
+  proposal = ask(edit furnace, "TRIM {seconds}")
+  expect proposal.starts_with("OK add=")
+  make_trim(edit furnace, proposal, seconds)
+  expect low <= share(ask(edit furnace, "ESTIMATE"), :chromium) <= high
+}
+
 // ## Narrow limits
 
 // Makes the proposed trim through the lock, which takes 30 of the 180 seconds until the pour. The
