@@ -100,12 +100,12 @@ pub fn propose(brief: Brief) -> Charge {
   }
 }
 
-pub fn Brief.forecast(self, added: Masses) -> Ledger {
+fn Brief.forecast(self, added: Masses) -> Ledger {
   @outlook.forecast_melt_down(plus(@in_lock, added), @order.steps)
 }
 
 // How far this is from the weights that would do.
-pub fn Order.weight_missed(self, left: Grams) -> Grams {
+fn Order.weight_missed(self, left: Grams) -> Grams {
   least = in_grams(@weight)
   max(max(least - left, left - least - weight_tolerance), 0)
 }

@@ -1,4 +1,5 @@
 // The search isn't certain to succeed, so the seeds here are fixed.
+import random
 import ./amounts { in_grams }
 import ./elements { Element }
 import ./prices { Money }

@@ -1,11 +1,34 @@
-// The linear program that picks a charge's weights, from a model of what each material leaves.
-import ./amounts { as_float, Weight }
-import ./charge { Brief, weight_tolerance }
+// The linear program that picks a load's weights, from a model of what each material leaves.
+import ./amounts { as_float, Grams, Masses, plus, Weight }
 import ./elements { element_count }
+import ./forecast { Outlook, Step }
 import ./linear { at_most, edges_of, Model }
 import ./simplex { Constraint }
-import ./stock { can_load }
+import ./stock { can_load, Material }
 import ./target { Target }
+
+// What a load is chosen from, and what happens to it. It goes through the lock with what's already
+// there, and then the steps are worked.
+pub data Problem {
+  outlook: Outlook,
+  steps: List<Step>,
+  in_lock: Masses,
+  materials: [Material],
+  prices: List<F64>,  // There's one for each material, in any unit.
+  room: Grams,
+  scale: F64,  // Roughly how many grams the melt will have.
+  least_left: Grams,
+  most_left: Grams,
+}
+
+pub fn Problem.forecast(self, added: Masses) -> Masses {
+  @outlook.forecast_melt_down(plus(@in_lock, added), @steps).in_crucible()
+}
+
+// How far this is from the weights that may be left.
+pub fn Problem.weight_missed(self, left: Grams) -> Grams {
+  max(max(@least_left - left, left - @most_left), 0)
+}
 
 // A composition is rounded, so a share that's up to this far outside a limit still meets it.
 const rounding_reach = 0.4999e-6
@@ -24,7 +47,7 @@ const max_pivots = 20_000
 pub data Bounds { least: F64 = 0, most: F64 = F64.infinity() }
 
 pub type Program {
-  brief: read Brief,
+  problem: read Problem,
   target: Target,
   bounds: [Bounds; element_count],
 
@@ -33,9 +56,9 @@ pub type Program {
   pivots_left: Size = max_pivots,
 }
 
-pub fn Program.new(brief: Brief, target: Target, bounds: [Bounds; element_count]) -> Program {
+pub fn Program.new(problem: Problem, target: Target, bounds: [Bounds; element_count]) -> Program {
   Program {
-    brief,
+    problem,
     target,
     bounds,
     spares: List.filled(weight_demands + edges_of(target).size, 0.0),
@@ -44,7 +67,7 @@ pub fn Program.new(brief: Brief, target: Target, bounds: [Bounds; element_count]
 
 // Roughly how many numbers the solver has had to work out.
 pub fn Program.effort(self) -> Int {
-  size = @brief.materials.size + @spares.size
+  size = @problem.materials.size + @spares.size
   (max_pivots - @pivots_left) * size * (size + 2 * element_count)
 }
 
@@ -65,26 +88,23 @@ pub fn Program.answer(edit self, model: Model) -> List<Weight>? {
 // carried can take a weight just past what's on the shelf, and then the excess is carried on.
 fn Program.to_milligrams(self, grams: [F64]) -> List<Weight>? {
   var weights = List<Weight>(), carried = 0.0
-  for at, material in @brief.materials {
+  for at, material in @problem.materials {
     wanted = if grams[at] > 0 { grams[at] + carried } else { 0.0 }
     weight = (try Weight.from_float(wanted, :half_even)).clamp(0, material.on_shelf)
     carried += grams[at] - as_float(weight)
     weights.push(weight)
   }
 
-  if can_load(weights, @brief.materials, @brief.room) { weights } else { none }
+  if can_load(weights, @problem.materials, @problem.room) { weights } else { none }
 }
 
 // ## Costs
 
-// In proportion to the money, but for the tie breaker.
-pub fn rough_cost(brief: Brief, grams: [F64]) -> F64 { dot(unit_costs(brief), grams) }
+// In proportion to the prices, but for the tie breaker.
+pub fn Problem.rough_cost(self, grams: [F64]) -> F64 { dot(@unit_costs(), grams) }
 
-fn unit_costs(brief: Brief) -> List<F64> {
-  List.filled_by(brief.materials.size, at => {
-    price = brief.prices.get(brief.materials[at].name) else panic("a brief's materials are priced")
-    as_float(price) + tie_breaker * F64(at + 1)
-  })
+fn Problem.unit_costs(self) -> List<F64> {
+  List.filled_by(@prices.size, at => @prices[at] + tie_breaker * F64(at + 1))
 }
 
 fn dot(factors: [F64], values: [F64]) -> F64 {
@@ -98,14 +118,14 @@ fn dot(factors: [F64], values: [F64]) -> F64 {
 
 const weight_demands = 2
 
-// A spare grows by at least so many grams, or that share of the charge, and at most by the last.
+// A spare grows by at least so many grams, or that share of the melt, and at most by the last.
 const least_weight_widening = 0.0003
 const least_share_widening = 0.005e-6
 const most_widening = 0.05
 
 fn Program.demands(self, model: Model, slack: F64) -> List<Constraint> {
-  least = as_float(@brief.order.weight) - model.start.sum()
-  most = least + as_float(weight_tolerance)
+  least = as_float(@problem.least_left) - model.start.sum()
+  most = least + as_float(@problem.most_left - @problem.least_left)
   var demands: List<Constraint> = [
     Constraint { coefficients: model.yields.map(yield => yield.sum()), at_least: least },
     Constraint { coefficients: model.yields.map(yield => -yield.sum()), at_least: -most },
@@ -128,7 +148,7 @@ pub fn Program.widen_spares(edit self, model: Model, weights: [Weight], share: F
     least = if at < weight_demands {
       least_weight_widening
     } else {
-      least_share_widening * as_float(@brief.order.weight)
+      least_share_widening * @problem.scale
     }
 
     @spares[at] = 1.5 * @spares[at] + min(max(share * shortfall, least), most_widening)
@@ -141,7 +161,7 @@ pub fn Program.widen_spares(edit self, model: Model, weights: [Weight], share: F
 // ## Solving
 
 fn Program.cheapest(edit self, model: Model) -> List<F64>? {
-  costs = unit_costs(@brief)
+  costs = @problem.unit_costs()
   with_slack = try @solve(costs, @demands(model, rounding_slack))
   exact = @solve(costs, @demands(model, 0)) else return with_slack
   if dot(costs, with_slack) < (1 - slack_saving) * dot(costs, exact) { with_slack } else { exact }
@@ -153,7 +173,7 @@ const missed_weight_worth = 10.0
 // After the materials, there's a variable for the grams by which each demand is missed. The prices
 // only break ties.
 fn Program.closest(edit self, model: Model) -> List<F64>? {
-  prices = unit_costs(@brief)
+  prices = @problem.unit_costs()
   var costs = prices.map(price => tie_breaker * price / prices.sum())
   var demands = @demands(model, rounding_slack)
   count = prices.size + demands.size
@@ -170,8 +190,8 @@ fn Program.closest(edit self, model: Model) -> List<F64>? {
 fn Program.solve(edit self, costs: [F64], take constraints: List<Constraint>) -> List<F64>? {
   for at, spare in @spares { constraints[at].at_least += spare }
 
-  materials = @brief.materials
-  constraints.push(at_most(as_float(@brief.room), costs.size, i => i < materials.size))
+  materials = @problem.materials
+  constraints.push(at_most(as_float(@problem.room), costs.size, i => i < materials.size))
   for at, material in materials {
     constraints.push(at_most(as_float(material.on_shelf), costs.size, i => i == at))
   }
