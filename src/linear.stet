@@ -81,6 +81,11 @@ pub fn at_most(limit: F64, count: Size, is_included: fn(Int) -> Bool) -> Constra
   Constraint { coefficients, at_least: -limit }
 }
 
+pub fn at_least(limit: F64, count: Size, variable: Int) -> Constraint {
+  coefficients = List.filled_by(count, i => if i == variable { 1.0 } else { 0.0 })
+  Constraint { coefficients, at_least: limit }
+}
+
 pub fn edges_of(target: Target) -> List<Edge> {
   var edges = List<Edge>()
   for element, limits in target.limits {

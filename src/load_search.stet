@@ -28,7 +28,7 @@ pub data Attempt {
   weight_missed: F64,
 }
 
-pub type Search { problem: read Problem, attempts: List<Attempt> = [], work: Int = 0 }
+pub type Search { problem: read Problem, attempts: List<Attempt> = [], pub readonly work: Int = 0 }
 
 pub fn Search.new(problem: Problem) -> Search { Search { problem } }
 
@@ -44,7 +44,7 @@ fn Search.forecast(edit self, added: Masses) -> Masses {
   @problem.forecast(added)
 }
 
-fn Search.attempt(edit self, take weights: List<Weight>) -> Attempt {
+pub fn Search.attempt(edit self, take weights: List<Weight>) -> Attempt {
   if @attempts.first_where(attempt => attempt.weights == weights) is some(known) { return known }
   added = masses_of(weights, @problem.materials)
   outcome = @forecast(added)
@@ -59,6 +59,17 @@ fn Search.attempt(edit self, take weights: List<Weight>) -> Attempt {
 
   @attempts.push(attempt)
   attempt
+}
+
+pub fn Search.model_around(edit self, here: Attempt, probe_parts: Int = fine_probe_parts) -> Model {
+  problem = @problem
+  linear.around(
+    here.weights,
+    problem.materials,
+    here.outcome,
+    probe_parts,
+    added => @forecast(added),
+  )
 }
 
 fn Search.attempt_answer(edit self, edit program: Program, model: Model) -> Attempt? {
@@ -179,13 +190,7 @@ pub fn Search.descend(
   var probe_parts = first_probe_parts
   for _ in 0..max_rounds {
     if @is_spent(goal) { return }
-    model = linear.around(
-      here.weights,
-      problem.materials,
-      here.outcome,
-      probe_parts,
-      added => @forecast(added),
-    )
+    model = @model_around(here, probe_parts)
     next = @improve(here, model, goal, edit strides) else return
     for i, edit stride in strides { stride.note(as_float(next.added[i] - here.added[i])) }
 

@@ -6,7 +6,7 @@ pub data Constraint { coefficients: List<F64>, at_least: F64 }
 
 const shortfall_tolerance = 1e-7
 const smallest_pivot = 1e-9
-const max_pivots = 10_000
+const max_pivots = 1_000  // By then it has almost surely stalled on ties.
 
 type Quantity = Int where it >= 0
 

@@ -2,13 +2,17 @@
 //
 // A linear program picks them, from what a gram of each material would leave in the melt. That's
 // only approximate, so each answer is tried on the full forecast, and the next starts from there.
-// Reactions are far from linear, so if that finds no trim, or a heavy one, other searches follow.
+// Reactions and boiling are far from linear, so src/load_search.stet first finds the lightest trim,
+// from several starts. The margins come after that.
 import ./amounts {
   as_float, Composition, composition_of, Grams, in_grams, Masses, plus, split, Weight,
 }
 import ./elements { Element, element_count, ElementIndex, per_element }
-import ./forecast { Outlook, SecondsToPour }
-import ./linear { at_most, coarse_probe_parts, edges_of, fine_probe_parts, Model }
+import ./forecast { Outlook, seconds_in_lock, SecondsToPour, Step }
+import ./furnace { Seconds }
+import ./linear { at_least, at_most, coarse_probe_parts, Edge, edges_of, Model }
+import ./load_program { Problem }
+import ./load_search { Goal, Search }
 import ./simplex { Constraint }
 import ./stock { Material, max_materials }
 import ./target { Limits, Target }
@@ -25,8 +29,6 @@ pub data Situation {
 
 // There's a weight for each material, which is 0 for those that aren't needed.
 pub data Trim { weights: List<Weight>, expected: Composition }
-
-const max_rounds = 20
 
 // These elements are outside their limits after the closest attempt. There are none if the whole
 // melt would have boiled away.
@@ -54,72 +56,31 @@ pub fn propose(situation: Situation) -> Trim {
     every i, limits in situation.target.limits { limits.low <= result.expected[i] <= limits.high }
   }
 
-  var best = situation.search(:direct)
-  for probe_parts in coarse_probe_parts {
-    invariant if best is :found(trim) { situation.is_sound(trim) }
+  if situation.trim_of(situation.nothing()) is some(trim) { return trim }
 
-    // Another answer has to save more weight than a margin is worth.
-    to_beat = best.weight() - margin_worth * as_float(situation.outlook.believed.weight())
-    if to_beat <= 0 { break }
-    other = situation.search(:cautious(probe_parts))
-    if other.weight() < to_beat { best = other }
-  }
-
-  match take best {
-    :found(trim) => trim
-    :missed(blocked_by) => fail NoTrim { blocked_by }
-  }
-}
-
-// ## The search
-
-type Finding = found(Trim) | missed(blocked_by: List<Element>)
-
-fn Finding.weight(self) -> F64 {
-  if self is :found(trim) { as_float(trim.weights.sum()) } else { F64.infinity() }
-}
-
-// A cautious search begins with coarse probes, and may go just part of the way to each answer. It
-// finds trims that the direct one misses, but misses some that the direct one finds.
-type Search = direct | cautious(first_probe_parts: Int)
-
-fn Situation.search(self, search: Search) -> Finding {
-  claim if result is :found(trim) { @is_sound(trim) }
-
-  var weights = List.filled(@materials.size, Weight.units(0)), blocked_by = List<Element>()
-  var probe_parts = if search is :cautious(parts) { parts } else { fine_probe_parts }
-  for round in 0..max_rounds {
-    expected = composition_of(@forecast(@masses_of(weights))) else break
-    if @can_load(weights) and @target.allows(expected) { return :found(Trim { weights, expected }) }
-
-    blocked_by = @target.too_low(expected) + @target.too_high(expected)
-    model = @model_around(weights, probe_parts)
-    answer = @best_weights(model, allowance_per_round * F64(round)) else break
-    weights = if search is :direct { answer } else { @step_toward(answer, weights) }
-    probe_parts = min(2 * probe_parts, fine_probe_parts)
-  }
-
-  :missed(blocked_by)
+  problem = situation.problem()
+  var search = Search(problem)
+  lightest = situation.lightest(edit search)
+  situation.with_margins(edit search, lightest)
 }
 
 spec fn Situation.is_sound(self, trim: Trim) -> Bool {
   @can_load(trim.weights)
-    and trim.expected == composition_of(@forecast(@masses_of(trim.weights)))
+    and trim.expected == @expected_of(trim.weights)
     and @target.allows(trim.expected)
 }
 
-// Goes all of the way to the model's answer, unless part of the way is closer to the limits. Each
-// deoxidizer does less the more there is of it, so whole steps can go back and forth between two.
-fn Situation.step_toward(self, answer: [Weight], from: [Weight]) -> List<Weight> {
-  steps = [1, 2, 4, 8].map(
-    parts => List.filled_by(from.size, at => from[at] + (answer[at] - from[at]).div(parts, :down))
-  )
-  steps.min_by(weights => @distance_outside(weights)) else panic("there are four")
+// The trim with these weights, if they can be loaded and their forecast is within the limits.
+fn Situation.trim_of(self, weights: [Weight]) -> Trim? {
+  claim if result is some(trim) { trim.weights == weights and @is_sound(trim) }
+
+  if not @can_load(weights) { return none }
+  expected = try @expected_of(weights)
+  if @target.allows(expected) { Trim { weights, expected } } else { none }
 }
 
-fn Situation.distance_outside(self, weights: [Weight]) -> F64 {
-  expected = composition_of(@forecast(@masses_of(weights))) else return F64.infinity()
-  @target.distance_outside(expected)
+fn Situation.expected_of(self, weights: [Weight]) -> Composition? {
+  composition_of(@outlook.forecast(plus(@in_lock, @masses_of(weights)), @seconds_to_pour))
 }
 
 fn Situation.can_load(self, weights: [Weight]) -> Bool {
@@ -128,21 +89,136 @@ fn Situation.can_load(self, weights: [Weight]) -> Bool {
 
 fn Situation.masses_of(self, weights: [Weight]) -> Masses { stock.masses_of(weights, @materials) }
 
-fn Situation.forecast(self, added: Masses) -> Masses {
-  @outlook.forecast(plus(@in_lock, added), @seconds_to_pour)
+fn Situation.nothing(self) -> List<Weight> { @materials.map(_ => Weight.units(0)) }
+
+// ## The search
+
+// A trim has a descent and up to three aims, so all of its work takes about three seconds.
+const work_to_descend = 2_000_000
+const work_to_aim = 700_000
+const max_rounds = 20
+
+// To the search, a trim is a load that's priced by the gram, and may leave any weight. It uses the
+// lock even for no weights, or the lock's air would count as a probe's effect.
+fn Situation.problem(self) -> Problem {
+  seconds = Seconds.of(@seconds_to_pour - seconds_in_lock)
+  melt = @outlook.believed.weight() + @in_lock.sum()
+  Problem {
+    outlook: @outlook,
+    steps: if seconds is some(left) { [Step { power: @outlook.power, seconds: left }] } else { [] },
+    in_lock: @in_lock,
+    materials: @materials,
+    prices: @materials.map(_ => 1.0),
+    room: @room,
+    scale: as_float(melt),
+    least_left: 0,
+    most_left: 10 * (melt + @room),
+  }
 }
 
-fn Situation.forecast_with_drop(self, added: Masses) -> Masses {
-  @outlook.forecast_with_drop(plus(@in_lock, added), @seconds_to_pour)
+// The lightest trim that can be found, with no margins.
+fn Situation.lightest(self, edit search: Search) -> Trim {
+  claim if succeeds { @is_sound(result) }
+
+  edges = edges_of(@target).map(edge => Edge { ..edge, margin: 0 })
+  first = @aim(edit search, Aims { edges, least: @nothing() })
+  work = search.work + work_to_descend
+  goal = Goal { target: @target, work_to_meet: work, work_to_save: work }
+  search.descend(search.best(@target), goal)
+  for probe_parts in coarse_probe_parts {
+    search.descend(search.attempt(@nothing()), goal, probe_parts)
+  }
+
+  // A little more of a metal may all boil away, and so may the melt, where a lot wouldn't.
+  if not search.has_met(@target) or search.best(@target).cost > @margin_budget() {
+    search.descend_from_mixtures(goal)
+  }
+
+  if search.has_met(@target) {
+    weights = search.best(@target).weights
+    if (@trim_of(weights) else @speck()) is some(trim) { return trim }
+  }
+
+  match take first {
+    :found(trim) => trim
+    :missed(blocked_by) => fail NoTrim { blocked_by }
+  }
+}
+
+// The air that comes in from the lock slows evaporation. If that's all that a melt needs, it takes
+// a milligram of something to get it.
+fn Situation.speck(self) -> Trim? {
+  claim if result is some(trim) { @is_sound(trim) }
+
+  for at in 0..@materials.size {
+    var weights = @nothing()
+    weights[at] = 0.001
+    if @trim_of(weights) is some(trim) { return trim }
+  }
+
+  none
+}
+
+// It first aims at the margins afresh, so that it's free to use other materials than the lightest
+// trim does. That can be misled by starting so far from the answer, and then it tries adding to the
+// lightest trim.
+fn Situation.with_margins(self, edit search: Search, lightest: Trim) -> Trim {
+  proved require @is_sound(lightest)
+  claim @is_sound(result)
+
+  model = search.model_around(search.attempt(lightest.weights))
+  aims = Aims { edges: edges_of(@target), least: @nothing() }
+  afresh = @aim(edit search, aims)
+  needed = @best_weights(model, aims, 0) else lightest.weights
+  is_close = afresh.weight() <= as_float(needed.sum()) + overshoot * as_float(@outlook.weight)
+  on_top = if is_close {
+    afresh
+  } else {
+    @aim(edit search, Aims { ..aims, least: lightest.weights })
+  }
+
+  best = if on_top.weight() < afresh.weight() { on_top } else { afresh }
+  if best is :found(trim) { trim } else { lightest }
+}
+
+// A trim may be this share of the melt heavier than a closer model says that it need be.
+const overshoot = 0.005
+
+fn Situation.margin_budget(self) -> F64 { margin_worth * as_float(@outlook.weight) }
+
+type Finding = found(Trim) | missed(blocked_by: List<Element>)
+
+fn Finding.weight(self) -> F64 {
+  if self is :found(trim) { as_float(trim.weights.sum()) } else { F64.infinity() }
+}
+
+// The margins to aim for, and the least weight of each material.
+data Aims { edges: List<Edge>, least: List<Weight> }
+
+// From the least weights, it goes straight to each model's answer, and stops at the first
+// that's within the limits.
+fn Situation.aim(self, edit search: Search, aims: Aims) -> Finding {
+  claim if result is :found(trim) { @is_sound(trim) }
+
+  var weights = copy aims.least, blocked_by = List<Element>()
+  last_work = search.work + work_to_aim
+  for round in 0..max_rounds {
+    here = search.attempt(weights)
+    expected = @expected_of(weights) else break
+    if round > 0 and @can_load(weights) and @target.allows(expected) {
+      return :found(Trim { weights, expected })
+    }
+
+    blocked_by = @target.too_low(expected) + @target.too_high(expected)
+    if search.work >= last_work { break }
+    model = search.model_around(here)
+    weights = @best_weights(model, aims, allowance_per_round * F64(round)) else break
+  }
+
+  :missed(blocked_by)
 }
 
 // ## The linear program
-
-// It uses the lock even for no weights, or the lock's air would count as a probe's effect.
-fn Situation.model_around(self, weights: [Weight], probe_parts: Int) -> Model {
-  outcome = @forecast_with_drop(@masses_of(weights))
-  linear.around(weights, @materials, outcome, probe_parts, added => @forecast_with_drop(added))
-}
 
 // Weights are rounded to the milligram, which could keep an answer just outside a limit or the
 // crucible. So each round asks for this many more grams to spare.
@@ -161,7 +237,7 @@ type Demand = must_meet(allowance: F64) | may_miss
 const missed_gram_worth = 10_000.0  // To miss a limit by a gram is as bad as adding this many.
 
 // Returns none if rounding errors defeat the solver.
-fn Situation.best_weights(self, model: Model, allowance: F64) -> List<Weight>? {
+fn Situation.best_weights(self, model: Model, aims: Aims, allowance: F64) -> List<Weight>? {
   require model.yields.size == @materials.size <= max_materials
 
   // The solver works in floats, so nothing may rest on its being right.
@@ -171,7 +247,7 @@ fn Situation.best_weights(self, model: Model, allowance: F64) -> List<Weight>? {
       and every at, weight in weights { 0 <= weight <= @materials[at].on_shelf }
   }
 
-  grams = try (@solve(model, :must_meet(allowance)) else @solve(model, :may_miss))
+  grams = try (@solve(model, aims, :must_meet(allowance)) else @solve(model, aims, :may_miss))
   var weights = List<Weight>()
   for at, material in @materials {
     weight = try Weight.from_float(grams[at], :half_even)
@@ -184,11 +260,11 @@ fn Situation.best_weights(self, model: Model, allowance: F64) -> List<Weight>? {
 
 // The variables are the materials' weights, and then how far each edge falls short of what's aimed
 // for, in grams of additions that the shortfall is as bad as.
-fn Situation.solve(self, model: Model, demand: Demand) -> List<F64>? {
+fn Situation.solve(self, model: Model, aims: Aims, demand: Demand) -> List<F64>? {
   require model.yields.size == @materials.size <= max_materials
   claim if result is some(values) { values.size >= model.yields.size }
 
-  edges = edges_of(@target)
+  edges = aims.edges
   material_count = model.yields.size
   count = material_count + edges.size
   var constraints = List<Constraint>(), room = as_float(@room)
@@ -210,6 +286,10 @@ fn Situation.solve(self, model: Model, demand: Demand) -> List<F64>? {
   constraints.push(at_most(room, count, i => i < material_count))
   for at, material in @materials {
     constraints.push(at_most(as_float(material.on_shelf), count, i => i == at))
+  }
+
+  for at, least in aims.least {
+    if least > 0 { constraints.push(at_least(as_float(least), count, at)) }
   }
 
   simplex.least_cost(List.filled(count, 1.0), constraints)

@@ -123,6 +123,16 @@ test "oxygen isn't diluted with kilograms of metal where a few grams of carbon w
   expect furnace.propose_trim(600).weights.sum() < 1_000
 }
 
+test "a melt gets its trim even if just to open the lock would bring it within the limits" {
+  var furnace = furnace_after("""
+    NEW 0; STOCK m 4000 Ni=99 Mn=1; STOCK NiMn 500 Ni=40 Mn=60; PUMP CHAMBER; ADD m:4000; WAIT 270;
+    POWER 35; WAIT 600; POWER 12; WAIT 100; TARGET Mn=0.125..0.3
+    """)
+  expect ask(edit furnace, "TRIM") == "OK add=none Ni=99.875 Mn=0.125"
+  run(edit furnace, "TARGET Mn=0.1251..0.3")
+  expect ask(edit furnace, "TRIM") == "OK add=NiMn:6.413 Ni=99.8309 Mn=0.1691"
+}
+
 // Traces and exact limits make the linear program so ill-conditioned that floats can't solve it.
 test "a trim that defeats the solver still gets a reply" {
   var furnace = furnace_after("""
