@@ -153,6 +153,45 @@ test "a trim that defeats the solver still gets a reply" {
   expect ask(edit furnace, "TRIM").starts_with("ERR no_trim blocked_by=")
 }
 
+// ## What margins may add
+
+test "a melt that lacks only magnesium gets only that, and can then be poured" {
+  var furnace = furnace_after("""
+    NEW 0; STOCK m 10000 Ni=97.651 Ti=1.14 Al=0.79 Si=0.34 C=0.079; STOCK ni 5000 Ni=100;
+    STOCK NiMg 200 Ni=85 Mg=15; PUMP CHAMBER; ADD m:10000; WAIT 270; ARGON 100; POWER 35; WAIT 900;
+    POWER 12; WAIT 600; SAMPLE; WAIT 300;
+    TARGET Ti=0.65..1.15 Al=0.2..0.8 Si=0.15..0.35 C=0.02..0.08 Mg=0.002..0.01
+    """)
+  expect ask(edit furnace, "TRIM").starts_with("OK add=NiMg:2.793 ")
+  run(edit furnace, "ADD NiMg:2.793; WAIT 150")
+  expect ask(edit furnace, "READY") == "OK ready=yes"
+  expect ask(edit furnace, "POUR").contains(" within_limits=yes ")
+}
+
+// The dear margins are no more worth having if the shelf has too little nickel to reach them.
+test "cheap margins are had, and nothing is added for those that would each take over 5%" {
+  var furnace = cold(
+    "Ni=76.751 Cr=20.9 Ti=1.14 Al=0.79 Si=0.34 C=0.079",
+    "STOCK ni {each(5_000, 40)} Ni=100; STOCK mn 100 Mn=100",
+  )
+  run(
+    edit furnace,
+    "TARGET Cr=19..21 Ti=0.65..1.15 Al=0.2..0.8 Si=0.15..0.35 C=0.02..0.08 Mn=0.1..0.3",
+  )
+  proposal = ask(edit furnace, "TRIM")
+  expect proposal.starts_with("OK add=ni:5.718,mn:1.511 ")
+  expect share(proposal, :chromium) == 20.75 and share(proposal, :manganese) == 0.15
+}
+
+test "margins that are each cheap add no more than 5% between them" {
+  var furnace = cold(
+    "Ni=94.03 Cr=1.99 Mo=1.99 W=1.99",
+    "STOCK a 500 Ni=80 Cr=20; STOCK b 500 Ni=80 Mo=20; STOCK c 500 Ni=80 W=20",
+  )
+  run(edit furnace, "TARGET Cr=2..4 Mo=2..4 W=2..4")
+  expect 39 <= furnace.propose_trim(180).weights.sum() <= 52.2
+}
+
 // ## Hot melts
 
 // Nickel with 20% of chromium, which has been heated under vacuum for 20 minutes.
