@@ -166,6 +166,10 @@ fn Situation.with_margins(self, edit search: Search, lightest: Trim) -> Trim {
   proved require @is_sound(lightest)
   claim @is_sound(result)
 
+  // Margins add no more than 5% of the melt's weight.
+  claim 20 * (result.weights.sum(it => it.units) - lightest.weights.sum(it => it.units)) * 1_000_000
+    <= @outlook.weight.units
+
   model = search.model_around(search.attempt(lightest.weights))
   aims = Aims { edges: edges_of(@target), least: @nothing() }
   afresh = @aim(edit search, aims)
