@@ -28,7 +28,11 @@ pub data Attempt {
   weight_missed: F64,
 }
 
-pub type Search { problem: read Problem, attempts: List<Attempt> = [], pub readonly work: Int = 0 }
+pub type Search {
+  pub readonly problem: read Problem,
+  attempts: List<Attempt> = [],
+  pub readonly work: Int = 0,
+}
 
 pub fn Search.new(problem: Problem) -> Search { Search { problem } }
 

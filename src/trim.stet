@@ -4,18 +4,16 @@
 // only approximate, so each answer is tried on the full forecast, and the next starts from there.
 // Reactions and boiling are far from linear, so src/load_search.stet first finds the lightest trim,
 // from several starts. The margins come after that.
-import ./amounts {
-  as_float, Composition, composition_of, Grams, in_grams, Masses, plus, split, Weight,
-}
-import ./elements { Element, element_count, ElementIndex, per_element }
+import ./amounts { as_float, Composition, composition_of, Grams, Masses, plus, Weight }
+import ./elements { Element }
 import ./forecast { Outlook, seconds_in_lock, SecondsToPour, Step }
 import ./furnace { Seconds }
-import ./linear { at_least, at_most, coarse_probe_parts, Edge, edges_of, Model }
+import ./linear { coarse_probe_parts, Edge, edges_of }
 import ./load_program { Problem }
 import ./load_search { Goal, Search }
-import ./simplex { Constraint }
-import ./stock { Material, max_materials }
-import ./target { Limits, Target }
+import ./stock { Material }
+import ./target { Target }
+import ./trim_program { Aims, best_weights, margin_worth }
 
 // All that a trim may be based on. The true accounts aren't part of it.
 pub data Situation {
@@ -173,7 +171,7 @@ fn Situation.with_margins(self, edit search: Search, lightest: Trim) -> Trim {
   model = search.model_around(search.attempt(lightest.weights))
   aims = Aims { edges: edges_of(@target), least: @nothing() }
   afresh = @aim(edit search, aims)
-  needed = @best_weights(model, aims, 0) else lightest.weights
+  needed = best_weights(search.problem, model, aims, 0) else lightest.weights
   is_close = afresh.weight() <= as_float(needed.sum()) + overshoot * as_float(@outlook.weight)
   on_top = if is_close {
     afresh
@@ -196,8 +194,9 @@ fn Finding.weight(self) -> F64 {
   if self is :found(trim) { as_float(trim.weights.sum()) } else { F64.infinity() }
 }
 
-// The margins to aim for, and the least weight of each material.
-data Aims { edges: List<Edge>, least: List<Weight> }
+// Weights are rounded to the milligram, which could keep an answer just outside a limit or the
+// crucible. So each round asks for this many more grams to spare.
+const allowance_per_round = 0.0002
 
 // From the least weights, it goes straight to each model's answer, and stops at the first
 // that's within the limits.
@@ -216,85 +215,8 @@ fn Situation.aim(self, edit search: Search, aims: Aims) -> Finding {
     blocked_by = @target.too_low(expected) + @target.too_high(expected)
     if search.work >= last_work { break }
     model = search.model_around(here)
-    weights = @best_weights(model, aims, allowance_per_round * F64(round)) else break
+    weights = best_weights(search.problem, model, aims, allowance_per_round * F64(round)) else break
   }
 
   :missed(blocked_by)
-}
-
-// ## The linear program
-
-// Weights are rounded to the milligram, which could keep an answer just outside a limit or the
-// crucible. So each round asks for this many more grams to spare.
-const allowance_per_round = 0.0002
-
-// A composition is rounded too, so a share that's this far outside a limit still meets it.
-const rounding_slack = 0.3e-6
-
-// To be a whole margin inside one limit is worth adding this share of the melt's weight.
-const margin_worth = 0.05
-
-// When the model says that the limits can't be met, it may only be too far from the answer. So the
-// next round starts from as close as it can get.
-type Demand = must_meet(allowance: F64) | may_miss
-
-const missed_gram_worth = 10_000.0  // To miss a limit by a gram is as bad as adding this many.
-
-// Returns none if rounding errors defeat the solver.
-fn Situation.best_weights(self, model: Model, aims: Aims, allowance: F64) -> List<Weight>? {
-  require model.yields.size == @materials.size <= max_materials
-
-  // The solver works in floats, so nothing may rest on its being right.
-  claim never panics
-  claim if result is some(weights) {
-    weights.size == @materials.size
-      and every at, weight in weights { 0 <= weight <= @materials[at].on_shelf }
-  }
-
-  grams = try (@solve(model, aims, :must_meet(allowance)) else @solve(model, aims, :may_miss))
-  var weights = List<Weight>()
-  for at, material in @materials {
-    weight = try Weight.from_float(grams[at], :half_even)
-    if not (0 <= weight <= material.on_shelf) { return none }
-    weights.push(weight)
-  }
-
-  weights
-}
-
-// The variables are the materials' weights, and then how far each edge falls short of what's aimed
-// for, in grams of additions that the shortfall is as bad as.
-fn Situation.solve(self, model: Model, aims: Aims, demand: Demand) -> List<F64>? {
-  require model.yields.size == @materials.size <= max_materials
-  claim if result is some(values) { values.size >= model.yields.size }
-
-  edges = aims.edges
-  material_count = model.yields.size
-  count = material_count + edges.size
-  var constraints = List<Constraint>(), room = as_float(@room)
-  for at, edge in edges {
-    var aim = model.inside(edge, if demand is :may_miss { 0 } else { edge.margin }, 0, count)
-    match demand {
-      :may_miss => aim.coefficients[material_count + at] = 1 / missed_gram_worth
-      :must_meet(allowance) => {
-        constraints.push(model.inside(edge, -rounding_slack, allowance, count))
-        if edge.margin == 0 { continue }
-        aim.coefficients[material_count + at] = edge.margin / margin_worth
-      }
-    }
-
-    constraints.push(aim)
-  }
-
-  if demand is :must_meet(allowance) { room -= allowance }
-  constraints.push(at_most(room, count, i => i < material_count))
-  for at, material in @materials {
-    constraints.push(at_most(as_float(material.on_shelf), count, i => i == at))
-  }
-
-  for at, least in aims.least {
-    if least > 0 { constraints.push(at_least(as_float(least), count, at)) }
-  }
-
-  simplex.least_cost(List.filled(count, 1.0), constraints)
 }

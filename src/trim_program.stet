@@ -1,0 +1,82 @@
+// The linear program that picks a trim's weights and margins, from a model of what each material
+// leaves.
+import ./amounts { as_float, Weight }
+import ./linear { at_least, at_most, Edge, Model }
+import ./load_program { Problem }
+import ./simplex { Constraint }
+import ./stock { max_materials }
+
+// The margins to aim for, and the least weight of each material.
+pub data Aims { edges: List<Edge>, least: List<Weight> }
+
+// A composition is rounded too, so a share that's this far outside a limit still meets it.
+const rounding_slack = 0.3e-6
+
+// To be a whole margin inside one limit is worth adding this share of the melt's weight.
+pub const margin_worth = 0.05
+
+// When the model says that the limits can't be met, it may only be too far from the answer. So the
+// next round starts from as close as it can get.
+type Demand = must_meet(allowance: F64) | may_miss
+
+const missed_gram_worth = 10_000.0  // To miss a limit by a gram is as bad as adding this many.
+
+// Returns none if rounding errors defeat the solver.
+pub fn best_weights(problem: Problem, model: Model, aims: Aims, allowance: F64) -> List<Weight>? {
+  require model.yields.size == problem.materials.size <= max_materials
+
+  // The solver works in floats, so nothing may rest on its being right.
+  claim never panics
+  claim if result is some(weights) {
+    weights.size == problem.materials.size
+      and every at, weight in weights { 0 <= weight <= problem.materials[at].on_shelf }
+  }
+
+  grams = try (solve(problem, model, aims, :must_meet(allowance))
+    else solve(problem, model, aims, :may_miss))
+  var weights = List<Weight>()
+  for at, material in problem.materials {
+    weight = try Weight.from_float(grams[at], :half_even)
+    if not (0 <= weight <= material.on_shelf) { return none }
+    weights.push(weight)
+  }
+
+  weights
+}
+
+// The variables are the materials' weights, and then how far each edge falls short of what's aimed
+// for, in grams of additions that the shortfall is as bad as.
+fn solve(problem: Problem, model: Model, aims: Aims, demand: Demand) -> List<F64>? {
+  require model.yields.size == problem.materials.size <= max_materials
+  claim if result is some(values) { values.size >= model.yields.size }
+
+  edges = aims.edges
+  material_count = model.yields.size
+  count = material_count + edges.size
+  var constraints = List<Constraint>(), room = as_float(problem.room)
+  for at, edge in edges {
+    var aim = model.inside(edge, if demand is :may_miss { 0 } else { edge.margin }, 0, count)
+    match demand {
+      :may_miss => aim.coefficients[material_count + at] = 1 / missed_gram_worth
+      :must_meet(allowance) => {
+        constraints.push(model.inside(edge, -rounding_slack, allowance, count))
+        if edge.margin == 0 { continue }
+        aim.coefficients[material_count + at] = edge.margin / margin_worth
+      }
+    }
+
+    constraints.push(aim)
+  }
+
+  if demand is :must_meet(allowance) { room -= allowance }
+  constraints.push(at_most(room, count, i => i < material_count))
+  for at, material in problem.materials {
+    constraints.push(at_most(as_float(material.on_shelf), count, i => i == at))
+  }
+
+  for at, least in aims.least {
+    if least > 0 { constraints.push(at_least(as_float(least), count, at)) }
+  }
+
+  simplex.least_cost(List.filled(count, 1.0), constraints)
+}
