@@ -27,6 +27,7 @@ None.
     or a charge that's made with it keeps its promise. No other caller's request comes between its steps.
 12. With the inner door closed, any proposal's `add` can be pasted into `ADD` straight away, and is
     accepted.
+13. Margin never adds over 5% of the melt's weight to a trim.
 
 ## Other rules
 - The crucible's 25 kg is judged by weight, and not by volume.
@@ -56,8 +57,11 @@ None.
   pumped. It leaves the lock alone only if there's nothing at all to drop.
 - The slowest `TRIM 3600`, and any `CHARGE`, answers within ten seconds.
 - A trim adds nothing if the melt will be within its limits anyway. Otherwise it adds as little weight
-  as it can, while aiming a quarter of the way into each limit, or 0.25% if that's less. It settles
-  for less margin where that would take over 5% of the melt's weight.
+  as it can, while aiming a quarter of the way into each limit, or 0.25% if that's less. It stops
+  short of a margin where the rest would come at over 5% of the melt's weight for a whole one.
+- The melt's weight, for that 5%, is what the crucible holds now, solid or not, without the lock.
+- If only part of a margin can be had, as when the shelf runs short, it's had if the whole would have
+  taken no more than 5% at the same rate. A margin that's too dear still settles ties.
 - A charge has its margin if its shares, rounded to four places, are as far inside each limit as a
   trim aims to be. A lower limit of 0 and an upper one of 100 need none. Limits with no top count as
   ending at twice their bottom.

@@ -71,6 +71,11 @@ The estimate at the pour is then the composition that `TRIM` gave, but for what 
 
 The forecast counts metal that hasn't melted, so a trim of a kilogram or two may need more power, or more time, before it can be poured. And a heavy trim, or a long wait, can leave the result stale by then. So ask `READY` before you pour. Neither promises anything of the true composition, which the estimate may have wrong.
 
+## What a trim chooses
+A trim is the lightest that meets the limits, plus what it takes to end a margin inside each of them.
+- All of its margins together add at most 5% of the melt's weight.
+- Nothing is added just for a margin that alone would take more than that, so a trim may end right on a limit.
+
 ## The first charge
 `CHARGE 19000 0:270 35:1290 12:2100 LATE=Ti,Al,Mn,Mg` proposes a load that leaves 19,000 g in the crucible, or up to a gram more. It changes nothing.
 - The weight is from 100 to 25,000 g. The melt-down has one to eight steps of kilowatts:seconds, in the ranges of `POWER` and `WAIT`, and 5,400 seconds at most in all.

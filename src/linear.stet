@@ -76,6 +76,13 @@ fn excess(grams: Amounts, element: ElementIndex, share: F64) -> F64 {
   grams[element] - share * grams.sum()
 }
 
+pub fn dot(factors: [F64], values: [F64]) -> F64 {
+  var total = 0.0
+  for at, factor in factors { total += factor * values[at] }
+
+  total
+}
+
 pub fn at_most(limit: F64, count: Size, is_included: fn(Int) -> Bool) -> Constraint {
   coefficients = List.filled_by(count, i => if is_included(i) { -1.0 } else { 0.0 })
   Constraint { coefficients, at_least: -limit }

@@ -2,7 +2,7 @@
 import ./amounts { as_float, Grams, Masses, plus, Weight }
 import ./elements { element_count }
 import ./forecast { Outlook, Step }
-import ./linear { at_most, edges_of, Model }
+import ./linear { at_most, dot, edges_of, Model }
 import ./simplex { Constraint }
 import ./stock { can_load, Material }
 import ./target { Target }
@@ -105,13 +105,6 @@ pub fn Problem.rough_cost(self, grams: [F64]) -> F64 { dot(@unit_costs(), grams)
 
 fn Problem.unit_costs(self) -> List<F64> {
   List.filled_by(@prices.size, at => @prices[at] + tie_breaker * F64(at + 1))
-}
-
-fn dot(factors: [F64], values: [F64]) -> F64 {
-  var total = 0.0
-  for at, factor in factors { total += factor * values[at] }
-
-  total
 }
 
 // ## The demands, which are the least weight, the most, and then each end of each limit

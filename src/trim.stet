@@ -4,16 +4,16 @@
 // only approximate, so each answer is tried on the full forecast, and the next starts from there.
 // Reactions and boiling are far from linear, so src/load_search.stet first finds the lightest trim,
 // from several starts. The margins come after that.
-import ./amounts { as_float, Composition, composition_of, Grams, Masses, plus, Weight }
+import ./amounts { as_float, Composition, composition_of, Grams, in_grams, Masses, plus, Weight }
 import ./elements { Element }
 import ./forecast { Outlook, seconds_in_lock, SecondsToPour, Step }
 import ./furnace { Seconds }
-import ./linear { coarse_probe_parts, Edge, edges_of }
+import ./linear { coarse_probe_parts, edges_of }
 import ./load_program { Problem }
 import ./load_search { Goal, Search }
 import ./stock { Material }
 import ./target { Target }
-import ./trim_program { Aims, best_weights, margin_worth }
+import ./trim_program { Aims, best_weights, Wish, wishes_within }
 
 // All that a trim may be based on. The true accounts aren't part of it.
 pub data Situation {
@@ -114,12 +114,16 @@ fn Situation.problem(self) -> Problem {
   }
 }
 
+fn Situation.bare_aims(self) -> Aims {
+  wishes = edges_of(@target).map(edge => Wish { edge, interest: :ignored })
+  Aims { wishes, least: @nothing(), most: @room }
+}
+
 // The lightest trim that can be found, with no margins.
 fn Situation.lightest(self, edit search: Search) -> Trim {
   claim if succeeds { @is_sound(result) }
 
-  edges = edges_of(@target).map(edge => Edge { ..edge, margin: 0 })
-  first = @aim(edit search, Aims { edges, least: @nothing() })
+  first = @aim(edit search, @bare_aims())
   work = search.work + work_to_descend
   goal = Goal { target: @target, work_to_meet: work, work_to_save: work }
   search.descend(search.best(@target), goal)
@@ -128,7 +132,7 @@ fn Situation.lightest(self, edit search: Search) -> Trim {
   }
 
   // A little more of a metal may all boil away, and so may the melt, where a lot wouldn't.
-  if not search.has_met(@target) or search.best(@target).cost > @margin_budget() {
+  if not search.has_met(@target) or search.best(@target).cost > as_float(@margin_budget()) {
     search.descend_from_mixtures(goal)
   }
 
@@ -161,6 +165,7 @@ fn Situation.speck(self) -> Trim? {
 // trim does. That can be misled by starting so far from the answer, and then it tries adding to the
 // lightest trim.
 fn Situation.with_margins(self, edit search: Search, lightest: Trim) -> Trim {
+  require @outlook.weight >= 0
   proved require @is_sound(lightest)
   claim @is_sound(result)
 
@@ -169,7 +174,9 @@ fn Situation.with_margins(self, edit search: Search, lightest: Trim) -> Trim {
     <= @outlook.weight.units
 
   model = search.model_around(search.attempt(lightest.weights))
-  aims = Aims { edges: edges_of(@target), least: @nothing() }
+  most = in_grams(lightest.weights.sum()) + @margin_budget()
+  wishes = wishes_within(search.problem, model, @bare_aims(), as_float(@margin_budget()))
+  aims = Aims { wishes, least: @nothing(), most }
   afresh = @aim(edit search, aims)
   needed = best_weights(search.problem, model, aims, 0) else lightest.weights
   is_close = afresh.weight() <= as_float(needed.sum()) + overshoot * as_float(@outlook.weight)
@@ -186,7 +193,8 @@ fn Situation.with_margins(self, edit search: Search, lightest: Trim) -> Trim {
 // A trim may be this share of the melt heavier than a closer model says that it need be.
 const overshoot = 0.005
 
-fn Situation.margin_budget(self) -> F64 { margin_worth * as_float(@outlook.weight) }
+// What all of a trim's margins together may add, which is 5% of the melt.
+fn Situation.margin_budget(self) -> Grams { @outlook.weight.div(20, :floor) }
 
 type Finding = found(Trim) | missed(blocked_by: List<Element>)
 
@@ -201,14 +209,19 @@ const allowance_per_round = 0.0002
 // From the least weights, it goes straight to each model's answer, and stops at the first
 // that's within the limits.
 fn Situation.aim(self, edit search: Search, aims: Aims) -> Finding {
-  claim if result is :found(trim) { @is_sound(trim) }
+  claim if result is :found(trim) {
+    @is_sound(trim) and in_grams(trim.weights.sum()) <= aims.most
+  }
 
   var weights = copy aims.least, blocked_by = List<Element>()
   last_work = search.work + work_to_aim
   for round in 0..max_rounds {
     here = search.attempt(weights)
     expected = @expected_of(weights) else break
-    if round > 0 and @can_load(weights) and @target.allows(expected) {
+    if round > 0
+        and @can_load(weights)
+        and in_grams(weights.sum()) <= aims.most
+        and @target.allows(expected) {
       return :found(Trim { weights, expected })
     }
 

@@ -183,6 +183,12 @@ test "cheap margins are had, and nothing is added for those that would each take
   expect share(proposal, :chromium) == 20.75 and share(proposal, :manganese) == 0.15
 }
 
+test "a margin that's too dear isn't given away for nothing" {
+  var furnace = cold("Co=69.22 Cr=30.3 Ni=0.48", "STOCK ni 900 Ni=100; STOCK co 900 Co=100")
+  run(edit furnace, "TARGET Cr=27..30 Ni=..0.5")
+  expect ask(edit furnace, "TRIM").starts_with("OK add=co:18.487 ")
+}
+
 test "margins that are each cheap add no more than 5% between them" {
   var furnace = cold(
     "Ni=94.03 Cr=1.99 Mo=1.99 W=1.99",

@@ -1,19 +1,29 @@
 // The linear program that picks a trim's weights and margins, from a model of what each material
 // leaves.
-import ./amounts { as_float, Weight }
-import ./linear { at_least, at_most, Edge, Model }
+import ./amounts { as_float, Grams, Weight }
+import ./linear { at_least, at_most, dot, Edge, Model }
 import ./load_program { Problem }
 import ./simplex { Constraint }
 import ./stock { max_materials }
 
-// The margins to aim for, and the least weight of each material.
-pub data Aims { edges: List<Edge>, least: List<Weight> }
+// How much a margin is wanted, as a multiple of its usual worth.
+pub table Interest | factor: F64 {
+  ignored          | 0.0
+  if_free          | 1e-6  // It only settles ties.
+  usual            | 1.0
+  at_any_weight    | 2_000.0
+}
+
+pub data Wish { edge: Edge, interest: Interest }
+
+// The margins to aim for, the least weight of each material, and the most that they may all weigh.
+pub data Aims { wishes: List<Wish>, least: List<Weight>, most: Grams }
 
 // A composition is rounded too, so a share that's this far outside a limit still meets it.
 const rounding_slack = 0.3e-6
 
 // To be a whole margin inside one limit is worth adding this share of the melt's weight.
-pub const margin_worth = 0.05
+const margin_worth = 0.05
 
 // When the model says that the limits can't be met, it may only be too far from the answer. So the
 // next round starts from as close as it can get.
@@ -44,23 +54,50 @@ pub fn best_weights(problem: Problem, model: Model, aims: Aims, allowance: F64) 
   weights
 }
 
+// Nothing is added for a margin that alone would add over `budget` grams to the lightest weights.
+// If only part of a margin can be had, the rest counts as being as dear as that part.
+pub fn wishes_within(problem: Problem, model: Model, bare: Aims, budget: F64) -> List<Wish> {
+  require bare.wishes.all(wish => wish.interest is :ignored)
+
+  count = model.yields.size
+  lightest = solve(problem, model, bare, :must_meet(0)) else return bare.wishes
+  List.filled_by(bare.wishes.size, at => {
+    edge = bare.wishes[at].edge
+    margin = model.inside(edge, edge.margin, 0, count)
+    lacking = margin.at_least - dot(margin.coefficients, lightest)
+    if lacking <= 0 { return Wish { edge, interest: :usual } }
+
+    var alone = copy bare
+    alone.wishes[at].interest = :at_any_weight
+    grams = solve(problem, model, alone, :must_meet(0))
+      else return Wish { edge, interest: :if_free }
+    extra = grams[..count].sum() - lightest[..count].sum() - least_weighable
+    gained = dot(margin.coefficients, grams) - dot(margin.coefficients, lightest)
+    Wish { edge, interest: if extra * lacking <= budget * gained { :usual } else { :if_free } }
+  })
+}
+
+const least_weighable = 0.001
+
 // The variables are the materials' weights, and then how far each edge falls short of what's aimed
 // for, in grams of additions that the shortfall is as bad as.
 fn solve(problem: Problem, model: Model, aims: Aims, demand: Demand) -> List<F64>? {
   require model.yields.size == problem.materials.size <= max_materials
   claim if result is some(values) { values.size >= model.yields.size }
 
-  edges = aims.edges
   material_count = model.yields.size
-  count = material_count + edges.size
-  var constraints = List<Constraint>(), room = as_float(problem.room)
-  for at, edge in edges {
+  count = material_count + aims.wishes.size
+  var constraints = List<Constraint>(), room = as_float(min(problem.room, aims.most))
+  var costs = List.filled(count, 1.0)
+  for at, wish in aims.wishes {
+    edge = wish.edge
     var aim = model.inside(edge, if demand is :may_miss { 0 } else { edge.margin }, 0, count)
     match demand {
       :may_miss => aim.coefficients[material_count + at] = 1 / missed_gram_worth
       :must_meet(allowance) => {
         constraints.push(model.inside(edge, -rounding_slack, allowance, count))
-        if edge.margin == 0 { continue }
+        if edge.margin == 0 or wish.interest is :ignored { continue }
+        costs[material_count + at] = wish.interest.factor
         aim.coefficients[material_count + at] = edge.margin / margin_worth
       }
     }
@@ -78,5 +115,5 @@ fn solve(problem: Problem, model: Model, aims: Aims, demand: Demand) -> List<F64
     if least > 0 { constraints.push(at_least(as_float(least), count, at)) }
   }
 
-  simplex.least_cost(List.filled(count, 1.0), constraints)
+  simplex.least_cost(costs, constraints)
 }
