@@ -198,6 +198,44 @@ test "margins that are each cheap add no more than 5% between them" {
   expect 39 <= furnace.propose_trim(180).weights.sum() <= 52.2
 }
 
+// ## Strays
+
+test "a stainless steel is thinned with iron, and with copper only if there's no iron" {
+  (stock, proposal) = each(
+    ("cu 500 Cu=100; STOCK fe 500 Fe=100", "OK add=fe:63.291 Ni=8.4643 Fe=71.7857 Cr=19.75"),
+    ("fe 500 Fe=100; STOCK cu 500 Cu=100", "OK add=fe:63.291 Ni=8.4643 Fe=71.7857 Cr=19.75"),
+    ("cu 500 Cu=100", "OK add=cu:63.291 Ni=8.4643 Fe=65.8333 Cr=19.75 Cu=5.9524"),
+  )
+  var furnace = cold("Fe=70 Cr=21 Ni=9", "STOCK {stock}; TARGET Cr=18..20 Ni=8..10.5")
+  expect ask(edit furnace, "TRIM") == proposal
+}
+
+test "a nickel alloy isn't thinned with graphite to save a fraction of a gram" {
+  var furnace = furnace_after("""
+    NEW 0; STOCK ni 30000 Ni=100; STOCK cr 5000 Cr=100; STOCK graphite 1000 C=100;
+    STOCK tungsten 1000 W=100; PUMP CHAMBER; ADD ni:7800,cr:2200; WAIT 270; POWER 35; WAIT 900;
+    POWER 12; WAIT 600; SAMPLE; WAIT 300; TARGET Cr=19..21
+    """)
+  expect ask(edit furnace, "TRIM") == "OK add=ni:408.692 Ni=79.2528 Cr=20.7472"
+}
+
+test "an element is a stray only if it has no limit and is under 1% of the estimate" {
+  (alloy, limit, material) = each(
+    ("Fe=78.0001 Cr=21 Cu=0.9999", "", "mixed"),
+    ("Fe=78 Cr=21 Cu=1", "", "cu"),
+    ("Fe=79 Cr=21", "Cu=..50", "cu"),
+    ("Fe=79 Cr=21", "Cu=0..100", "mixed"),
+  )
+  var furnace = cold(alloy, "STOCK cu 500 Cu=100; STOCK mixed 500 Fe=99 Cr=1")
+  run(edit furnace, "TARGET Cr=18..20 {limit}")
+  expect ask(edit furnace, "TRIM").starts_with("OK add={material}:")
+}
+
+test "the shelf and the crucible go by a stray's real grams" {
+  var furnace = cold("Cu=100", "STOCK nickel 24000 Ni=100; TARGET Cu=..4")
+  expect ask(edit furnace, "TRIM").ends_with(" Ni=96 Cu=4")
+}
+
 // ## Hot melts
 
 // Nickel with 20% of chromium, which has been heated under vacuum for 20 minutes.
