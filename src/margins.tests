@@ -1,11 +1,18 @@
-// Holds drawn trims to a plain model of what margins may add. The melts are a kilogram of cold
-// nickel alloy, which loses nothing. The shelf has nickel, and each other element in nickel.
+// Holds drawn trims to a plain model of what margins and strays may add. The melts are a kilogram
+// of cold nickel alloy, which loses nothing. The shelf has nickel, some fillers, and each limited
+// element in nickel or in iron. Iron and the fillers' elements are strays, so they count double.
 import random
-import ./amounts { as_float, Weight }
 import ./rehearsal { ask, field, furnace_after, run }
 
 // An element's percentages in the melt and in its lot, and its limits.
-data Part { symbol: Text, in_melt: F64, in_lot: F64, low: F64, high: F64 }
+data Part { symbol: Text, in_melt: F64, in_lot: F64, low: F64, high: F64, is_in_iron: Bool }
+
+fn Part.stray_share(self) -> F64 {
+  if @is_in_iron { 1 - @in_lot / 100 } else { 0 }
+}
+
+// The grams of its lot that bring it up to its lower limit, in a melt that ends at this weight.
+fn Part.lot_grams(self, total: F64) -> F64 { max(@low * total - 1_000 * @in_melt, 0) / @in_lot }
 
 // Most are near one of their limits, on either side of it.
 fn drawn_part(symbol: Str, edit rng: random.Rng) -> Part {
@@ -13,7 +20,8 @@ fn drawn_part(symbol: Str, edit rng: random.Rng) -> Part {
   high = low + F64(1 + rng.below(15)) / 10
   near = [low, high, (low + high) / 2][rng.below(3)]
   in_melt = near + F64(rng.below(41) - 20) / 1_000
-  Part { symbol, in_melt, in_lot: low * F64(12 + rng.below(30)), low, high }
+  in_lot = low * F64(12 + rng.below(30))
+  Part { symbol, in_melt, in_lot, low, high, is_in_iron: rng.below(3) == 0 }
 }
 
 // The same, but with one end of its limits moved in by the margin.
@@ -31,11 +39,10 @@ fn least_grams(parts: [Part]) -> F64 {
   var total = 1_000.0
   for part in parts { total = max(total, 1_000 * part.in_melt / part.high) }
   for _ in 0..100 {
-    lots = parts.sum(it => max(it.low * total - 1_000 * it.in_melt, 0) / it.in_lot)
-    total = max(total, 1_000 + lots)
+    total = max(total, 1_000 + parts.sum(it => it.lot_grams(total)))
   }
 
-  total - 1_000
+  total - 1_000 + parts.sum(it => it.lot_grams(total) * it.stray_share())
 }
 
 // The parts with each margin that alone would add no more than this.
@@ -53,35 +60,43 @@ fn with_margins_under(parts: List<Part>, grams: F64) -> List<Part> {
   })
 }
 
-fn proposed_grams(parts: [Part]) -> F64 {
+// What the proposal counts as. Nickel does all that a filler would, so none may be in it.
+fn proposed_grams(parts: [Part], fillers: [Text]) -> F64 {
   shares = parts.map(it => "{it.symbol}={it.in_melt.to_fixed(3)}").join(" ")
   nickel = (100 - parts.sum(it => it.in_melt)).to_fixed(3)
-  var furnace = furnace_after("STOCK m 1000 Ni={nickel} {shares}; ADD m:1000; STOCK ni 9000 Ni=100")
+  var furnace = furnace_after("STOCK m 1000 Ni={nickel} {shares}; ADD m:1000")
+  for at, filler in fillers { run(edit furnace, "STOCK filler-{at} 9000 {filler}") }
+
+  run(edit furnace, "STOCK ni 9000 Ni=100")
   for it in parts {
-    lot = "{it.symbol}={it.in_lot.to_fixed(1)} Ni={(100 - it.in_lot).to_fixed(1)}"
+    carrier = if it.is_in_iron { "Fe" } else { "Ni" }
+    lot = "{it.symbol}={it.in_lot.to_fixed(1)} {carrier}={(100 - it.in_lot).to_fixed(1)}"
     run(edit furnace, "STOCK {it.symbol} 9000 {lot}")
   }
 
   limits = parts.map(it => "{it.symbol}={it.low.to_fixed(1)}..{it.high.to_fixed(1)}")
   run(edit furnace, "TARGET {limits.join(" ")}")
   additions = field(ask(edit furnace, "TRIM 30"), "add")
+  expect not additions.contains("filler")
   if additions == "none" { return 0 }
-  as_float(additions.split(',').list().sum(it => {
-    Weight.read(it.cut(':').1 else "") else panic("not a weight")
-  }))
+  additions.split(',').list().sum(addition => {
+    (name, some(weight)) = addition.cut(':') else panic("not an addition")
+    grams = weight.to_float() else panic("not a weight")
+    grams * (1 + (parts.first_where(it => it.symbol == name)?.stray_share() else 0))
+  })
 }
+
+const all_fillers: List<Text> = ["Cu=100", "C=100", "Ni=99 Co=1", "Fe=50 Nb=50"]
 
 // Each weight is rounded to the milligram, and each share to four places.
 const rounding = 0.02
 const unsure_grams = 0.5
 
-test "margins add at most 5% of the melt, and nothing for one that alone would take more" (
-  seed: u32,
-) {
+test "a trim takes no needless stray, no dear margin, and at most 5% for margins" (seed: u32) {
   var rng = random.new(seed)
-  parts =
-    ["Cr", "Mo", "W", "Ti", "Al", "Si"][..1 + rng.below(6)].map(it => drawn_part(it, edit rng))
-  grams = proposed_grams(parts)
+  symbols = ["Cr", "Mo", "W", "Ti", "Al", "Si"][..1 + rng.below(6)]
+  parts = symbols.map(it => drawn_part(it, edit rng))
+  grams = proposed_grams(parts, all_fillers.filter(_ => rng.below(2) == 0))
   expect grams <= least_grams(parts) + 50 + rounding
   expect grams <= least_grams(with_margins_under(parts, 50 + unsure_grams)) + rounding
 }
