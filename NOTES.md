@@ -59,6 +59,8 @@ None.
 - A trim adds nothing if the melt will be within its limits anyway. Otherwise it adds as little weight
   as it can, while aiming a quarter of the way into each limit, or 0.25% if that's less. It stops
   short of a margin where the rest would come at over 5% of the melt's weight for a whole one.
+- Limits of `0..100` are no limit, so they don't keep an element from being a stray. What's waiting in
+  the lock isn't part of the estimate that decides it.
 - The melt's weight, for that 5%, is what the crucible holds now, solid or not, without the lock.
 - If only part of a margin can be had, as when the shelf runs short, it's had if the whole would have
   taken no more than 5% at the same rate. A margin that's too dear still settles ties.

@@ -75,6 +75,8 @@ The forecast counts metal that hasn't melted, so a trim of a kilogram or two may
 A trim is the lightest that meets the limits, plus what it takes to end a margin inside each of them.
 - All of its margins together add at most 5% of the melt's weight.
 - Nothing is added just for a margin that alone would take more than that, so a trim may end right on a limit.
+- An element is a *stray* if it has no limit and is under 1% of the present estimate. Wherever a trim is chosen by weight, that 5% included, each gram of a stray that it adds counts as two. The shelf and the crucible go by real grams.
+- So a stray may still be proposed, as a deoxidizer or when nothing else will do. A limit keeps it out, as in `Cu=..0.1`.
 
 ## The first charge
 `CHARGE 19000 0:270 35:1290 12:2100 LATE=Ti,Al,Mn,Mg` proposes a load that leaves 19,000 g in the crucible, or up to a gram more. It changes nothing.

@@ -4,15 +4,15 @@
 // only approximate, so each answer is tried on the full forecast, and the next starts from there.
 // Reactions and boiling are far from linear, so src/load_search.stet first finds the lightest trim,
 // from several starts. The margins come after that.
-import ./amounts { as_float, Composition, composition_of, Grams, in_grams, Masses, plus, Weight }
-import ./elements { Element }
+import ./amounts { as_float, Composition, composition_of, Grams, Masses, plus, split, Weight }
+import ./elements { Element, ElementIndex, per_element }
 import ./forecast { Outlook, seconds_in_lock, SecondsToPour, Step }
 import ./furnace { Seconds }
 import ./linear { coarse_probe_parts, edges_of }
 import ./load_program { Problem }
 import ./load_search { Goal, Search }
 import ./stock { Material }
-import ./target { Target }
+import ./target { Limits, Target }
 import ./trim_program { Aims, best_weights, Wish, wishes_within }
 
 // All that a trim may be based on. The true accounts aren't part of it.
@@ -89,6 +89,24 @@ fn Situation.masses_of(self, weights: [Weight]) -> Masses { stock.masses_of(weig
 
 fn Situation.nothing(self) -> List<Weight> { @materials.map(_ => Weight.units(0)) }
 
+// ## What a trim counts as
+
+// Whether an element has no limit, and is under 1% of the present estimate.
+fn Situation.is_stray(self, element: ElementIndex) -> Bool {
+  estimate = composition_of(@outlook.believed.in_crucible()) else panic("a trim needs an estimate")
+  @target.limits[element] == Limits {} and estimate[element] < 1
+}
+
+// The weight that a trim is chosen by, in which each gram of a stray counts as two.
+fn Situation.counted(self, added: Masses) -> Grams {
+  per_element(i => if @is_stray(i) { 2 * added[i] } else { added[i] }).sum()
+}
+
+fn Situation.counted_weight(self, weights: [Weight]) -> Grams { @counted(@masses_of(weights)) }
+
+// What all of a trim's margins together may add to that, which is 5% of the melt.
+fn Situation.margin_budget(self) -> Grams { @outlook.weight.div(20, :floor) }
+
 // ## The search
 
 // A trim has a descent and up to three aims, so all of its work takes about three seconds.
@@ -96,8 +114,8 @@ const work_to_descend = 2_000_000
 const work_to_aim = 700_000
 const max_rounds = 20
 
-// To the search, a trim is a load that's priced by the gram, and may leave any weight. It uses the
-// lock even for no weights, or the lock's air would count as a probe's effect.
+// To the search, a trim is a load that's priced by the counted gram, and may leave any weight. It
+// uses the lock even for no weights, or the lock's air would count as a probe's effect.
 fn Situation.problem(self) -> Problem {
   seconds = Seconds.of(@seconds_to_pour - seconds_in_lock)
   melt = @outlook.believed.weight() + @in_lock.sum()
@@ -106,7 +124,7 @@ fn Situation.problem(self) -> Problem {
     steps: if seconds is some(left) { [Step { power: @outlook.power, seconds: left }] } else { [] },
     in_lock: @in_lock,
     materials: @materials,
-    prices: @materials.map(_ => 1.0),
+    prices: @materials.map(it => as_float(@counted(split(1, it.composition)))),
     room: @room,
     scale: as_float(melt),
     least_left: 0,
@@ -116,7 +134,7 @@ fn Situation.problem(self) -> Problem {
 
 fn Situation.bare_aims(self) -> Aims {
   wishes = edges_of(@target).map(edge => Wish { edge, interest: :ignored })
-  Aims { wishes, least: @nothing(), most: @room }
+  Aims { wishes, least: @nothing(), most: 2 * @room }
 }
 
 // The lightest trim that can be found, with no margins.
@@ -170,36 +188,30 @@ fn Situation.with_margins(self, edit search: Search, lightest: Trim) -> Trim {
   claim @is_sound(result)
 
   // Margins add no more than 5% of the melt's weight.
-  claim 20 * (result.weights.sum(it => it.units) - lightest.weights.sum(it => it.units)) * 1_000_000
+  claim 20 * (@counted_weight(result.weights).units - @counted_weight(lightest.weights).units)
     <= @outlook.weight.units
 
   model = search.model_around(search.attempt(lightest.weights))
-  most = in_grams(lightest.weights.sum()) + @margin_budget()
+  most = @counted_weight(lightest.weights) + @margin_budget()
   wishes = wishes_within(search.problem, model, @bare_aims(), as_float(@margin_budget()))
   aims = Aims { wishes, least: @nothing(), most }
   afresh = @aim(edit search, aims)
   needed = best_weights(search.problem, model, aims, 0) else lightest.weights
-  is_close = afresh.weight() <= as_float(needed.sum()) + overshoot * as_float(@outlook.weight)
-  on_top = if is_close {
-    afresh
-  } else {
-    @aim(edit search, Aims { ..aims, least: lightest.weights })
-  }
+  close_enough = as_float(@counted_weight(needed)) + overshoot * as_float(@outlook.weight)
+  if afresh is :found(trim) and @weight_of(afresh) <= close_enough { return trim }
 
-  best = if on_top.weight() < afresh.weight() { on_top } else { afresh }
+  on_top = @aim(edit search, Aims { ..aims, least: lightest.weights })
+  best = if @weight_of(on_top) < @weight_of(afresh) { on_top } else { afresh }
   if best is :found(trim) { trim } else { lightest }
 }
 
 // A trim may be this share of the melt heavier than a closer model says that it need be.
 const overshoot = 0.005
 
-// What all of a trim's margins together may add, which is 5% of the melt.
-fn Situation.margin_budget(self) -> Grams { @outlook.weight.div(20, :floor) }
-
 type Finding = found(Trim) | missed(blocked_by: List<Element>)
 
-fn Finding.weight(self) -> F64 {
-  if self is :found(trim) { as_float(trim.weights.sum()) } else { F64.infinity() }
+fn Situation.weight_of(self, finding: Finding) -> F64 {
+  if finding is :found(trim) { as_float(@counted_weight(trim.weights)) } else { F64.infinity() }
 }
 
 // Weights are rounded to the milligram, which could keep an answer just outside a limit or the
@@ -210,7 +222,7 @@ const allowance_per_round = 0.0002
 // that's within the limits.
 fn Situation.aim(self, edit search: Search, aims: Aims) -> Finding {
   claim if result is :found(trim) {
-    @is_sound(trim) and in_grams(trim.weights.sum()) <= aims.most
+    @is_sound(trim) and @counted_weight(trim.weights) <= aims.most
   }
 
   var weights = copy aims.least, blocked_by = List<Element>()
@@ -220,7 +232,7 @@ fn Situation.aim(self, edit search: Search, aims: Aims) -> Finding {
     expected = @expected_of(weights) else break
     if round > 0
         and @can_load(weights)
-        and in_grams(weights.sum()) <= aims.most
+        and @counted_weight(weights) <= aims.most
         and @target.allows(expected) {
       return :found(Trim { weights, expected })
     }

@@ -1,5 +1,5 @@
 // The linear program that picks a trim's weights and margins, from a model of what each material
-// leaves.
+// leaves. The problem's prices are what a gram of each material counts as.
 import ./amounts { as_float, Grams, Weight }
 import ./linear { at_least, at_most, dot, Edge, Model }
 import ./load_program { Problem }
@@ -16,7 +16,7 @@ pub table Interest | factor: F64 {
 
 pub data Wish { edge: Edge, interest: Interest }
 
-// The margins to aim for, the least weight of each material, and the most that they may all weigh.
+// The margins to aim for, the least weight of each material, and the most that they may count as.
 pub data Aims { wishes: List<Wish>, least: List<Weight>, most: Grams }
 
 // A composition is rounded too, so a share that's this far outside a limit still meets it.
@@ -34,6 +34,7 @@ const missed_gram_worth = 10_000.0  // To miss a limit by a gram is as bad as ad
 // Returns none if rounding errors defeat the solver.
 pub fn best_weights(problem: Problem, model: Model, aims: Aims, allowance: F64) -> List<Weight>? {
   require model.yields.size == problem.materials.size <= max_materials
+  require problem.prices.size == problem.materials.size
 
   // The solver works in floats, so nothing may rest on its being right.
   claim never panics
@@ -71,7 +72,7 @@ pub fn wishes_within(problem: Problem, model: Model, bare: Aims, budget: F64) ->
     alone.wishes[at].interest = :at_any_weight
     grams = solve(problem, model, alone, :must_meet(0))
       else return Wish { edge, interest: :if_free }
-    extra = grams[..count].sum() - lightest[..count].sum() - least_weighable
+    extra = dot(problem.prices, grams) - dot(problem.prices, lightest) - least_weighable
     gained = dot(margin.coefficients, grams) - dot(margin.coefficients, lightest)
     Wish { edge, interest: if extra * lacking <= budget * gained { :usual } else { :if_free } }
   })
@@ -83,12 +84,13 @@ const least_weighable = 0.001
 // for, in grams of additions that the shortfall is as bad as.
 fn solve(problem: Problem, model: Model, aims: Aims, demand: Demand) -> List<F64>? {
   require model.yields.size == problem.materials.size <= max_materials
+  require problem.prices.size == problem.materials.size
   claim if result is some(values) { values.size >= model.yields.size }
 
   material_count = model.yields.size
   count = material_count + aims.wishes.size
-  var constraints = List<Constraint>(), room = as_float(min(problem.room, aims.most))
-  var costs = List.filled(count, 1.0)
+  var constraints = List<Constraint>(), room = as_float(problem.room)
+  var costs = List.filled_by(count, i => if i < material_count { problem.prices[i] } else { 1 })
   for at, wish in aims.wishes {
     edge = wish.edge
     var aim = model.inside(edge, if demand is :may_miss { 0 } else { edge.margin }, 0, count)
@@ -105,7 +107,12 @@ fn solve(problem: Problem, model: Model, aims: Aims, demand: Demand) -> List<F64
     constraints.push(aim)
   }
 
-  if demand is :must_meet(allowance) { room -= allowance }
+  if demand is :must_meet(allowance) {
+    room -= allowance
+    coefficients = List.filled_by(count, i => if i < material_count { -costs[i] } else { 0 })
+    constraints.push(Constraint { coefficients, at_least: 2 * allowance - as_float(aims.most) })
+  }
+
   constraints.push(at_most(room, count, i => i < material_count))
   for at, material in problem.materials {
     constraints.push(at_most(as_float(material.on_shelf), count, i => i == at))
