@@ -13,7 +13,7 @@ import ./load_program { Problem }
 import ./load_search { Goal, Search }
 import ./stock { Material }
 import ./target { Limits, Target }
-import ./trim_program { Aims, best_weights, Wish, wishes_within }
+import ./trim_program { Aims, best_weights, Spares, Wish, wishes_within }
 
 // All that a trim may be based on. The true accounts aren't part of it.
 pub data Situation {
@@ -196,7 +196,7 @@ fn Situation.with_margins(self, edit search: Search, lightest: Trim) -> Trim {
   wishes = wishes_within(search.problem, model, @bare_aims(), as_float(@margin_budget()))
   aims = Aims { wishes, least: @nothing(), most }
   afresh = @aim(edit search, aims)
-  needed = best_weights(search.problem, model, aims, 0) else lightest.weights
+  needed = best_weights(search.problem, model, aims, Spares {}) else lightest.weights
   close_enough = as_float(@counted_weight(needed)) + overshoot * as_float(@outlook.weight)
   if afresh is :found(trim) and @weight_of(afresh) <= close_enough { return trim }
 
@@ -214,10 +214,6 @@ fn Situation.weight_of(self, finding: Finding) -> F64 {
   if finding is :found(trim) { as_float(@counted_weight(trim.weights)) } else { F64.infinity() }
 }
 
-// Weights are rounded to the milligram, which could keep an answer just outside a limit or the
-// crucible. So each round asks for this many more grams to spare.
-const allowance_per_round = 0.0002
-
 // From the least weights, it goes straight to each model's answer, and stops at the first
 // that's within the limits.
 fn Situation.aim(self, edit search: Search, aims: Aims) -> Finding {
@@ -225,7 +221,7 @@ fn Situation.aim(self, edit search: Search, aims: Aims) -> Finding {
     @is_sound(trim) and @counted_weight(trim.weights) <= aims.most
   }
 
-  var weights = copy aims.least, blocked_by = List<Element>()
+  var weights = copy aims.least, blocked_by = List<Element>(), spares = Spares {}
   last_work = search.work + work_to_aim
   for round in 0..max_rounds {
     here = search.attempt(weights)
@@ -237,10 +233,12 @@ fn Situation.aim(self, edit search: Search, aims: Aims) -> Finding {
       return :found(Trim { weights, expected })
     }
 
-    blocked_by = @target.too_low(expected) + @target.too_high(expected)
+    (too_low, too_high) = (@target.too_low(expected), @target.too_high(expected))
+    blocked_by = too_low + too_high
     if search.work >= last_work { break }
+    if round > 0 { spares.widen(too_low, too_high) }
     model = search.model_around(here)
-    weights = best_weights(search.problem, model, aims, allowance_per_round * F64(round)) else break
+    weights = best_weights(search.problem, model, aims, spares) else break
   }
 
   :missed(blocked_by)

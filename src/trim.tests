@@ -189,6 +189,16 @@ test "a margin that's too dear isn't given away for nothing" {
   expect ask(edit furnace, "TRIM").starts_with("OK add=co:18.487 ")
 }
 
+// It takes a gram of nickel to thin the carbon, and the silicon's first weight rounds the wrong
+// way.
+test "a trace that ends on its limit isn't thinned further because another share was missed" {
+  var furnace = furnace_after("""
+    STOCK m 100 Ni=99.8371 Si=0.0821 C=0.0808; STOCK ni 900 Ni=100; STOCK si 900 Si=100; ADD m:100;
+    TARGET Si=0.1..0.101 C=..0.08
+    """)
+  expect furnace.propose_trim(30).weights.sum() <= 1
+}
+
 test "margins that are each cheap add no more than 5% between them" {
   var furnace = cold(
     "Ni=94.03 Cr=1.99 Mo=1.99 W=1.99",

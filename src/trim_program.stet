@@ -1,7 +1,8 @@
 // The linear program that picks a trim's weights and margins, from a model of what each material
 // leaves. The problem's prices are what a gram of each material counts as.
 import ./amounts { as_float, Grams, Weight }
-import ./linear { at_least, at_most, dot, Edge, Model }
+import ./elements { Element, element_count }
+import ./linear { Amounts, at_least, at_most, dot, Edge, Model }
 import ./load_program { Problem }
 import ./simplex { Constraint }
 import ./stock { max_materials }
@@ -19,6 +20,27 @@ pub data Wish { edge: Edge, interest: Interest }
 // The margins to aim for, the least weight of each material, and the most that they may count as.
 pub data Aims { wishes: List<Wish>, least: List<Weight>, most: Grams }
 
+// Weights are rounded to the milligram, which could keep an answer just outside a limit or the
+// crucible. So after a miss, the next answer has some grams to spare.
+pub data Spares {
+  weight: F64 = 0,
+  above_low: Amounts = [0.0; element_count],
+  below_high: Amounts = [0.0; element_count],
+}
+
+const spare_per_miss = 0.0002
+
+// It can take grams of metal to spare that much of a trace, so only what was missed gets more.
+pub fn Spares.widen(edit self, too_low: [Element], too_high: [Element]) {
+  @weight += spare_per_miss
+  for element in too_low { @above_low[Int(element)] += spare_per_miss }
+  for element in too_high { @below_high[Int(element)] += spare_per_miss }
+}
+
+fn Spares.at(self, edge: Edge) -> F64 {
+  if edge.inward > 0 { @above_low[edge.element] } else { @below_high[edge.element] }
+}
+
 // A composition is rounded too, so a share that's this far outside a limit still meets it.
 const rounding_slack = 0.3e-6
 
@@ -27,12 +49,12 @@ const margin_worth = 0.05
 
 // When the model says that the limits can't be met, it may only be too far from the answer. So the
 // next round starts from as close as it can get.
-type Demand = must_meet(allowance: F64) | may_miss
+type Demand = must_meet(spares: Spares) | may_miss
 
 const missed_gram_worth = 10_000.0  // To miss a limit by a gram is as bad as adding this many.
 
 // Returns none if rounding errors defeat the solver.
-pub fn best_weights(problem: Problem, model: Model, aims: Aims, allowance: F64) -> List<Weight>? {
+pub fn best_weights(problem: Problem, model: Model, aims: Aims, spares: Spares) -> List<Weight>? {
   require model.yields.size == problem.materials.size <= max_materials
   require problem.prices.size == problem.materials.size
 
@@ -43,7 +65,7 @@ pub fn best_weights(problem: Problem, model: Model, aims: Aims, allowance: F64) 
       and every at, weight in weights { 0 <= weight <= problem.materials[at].on_shelf }
   }
 
-  grams = try (solve(problem, model, aims, :must_meet(allowance))
+  grams = try (solve(problem, model, aims, :must_meet(spares))
     else solve(problem, model, aims, :may_miss))
   var weights = List<Weight>()
   for at, material in problem.materials {
@@ -61,7 +83,7 @@ pub fn wishes_within(problem: Problem, model: Model, bare: Aims, budget: F64) ->
   require bare.wishes.all(wish => wish.interest is :ignored)
 
   count = model.yields.size
-  lightest = solve(problem, model, bare, :must_meet(0)) else return bare.wishes
+  lightest = solve(problem, model, bare, :must_meet(Spares {})) else return bare.wishes
   List.filled_by(bare.wishes.size, at => {
     edge = bare.wishes[at].edge
     margin = model.inside(edge, edge.margin, 0, count)
@@ -70,7 +92,7 @@ pub fn wishes_within(problem: Problem, model: Model, bare: Aims, budget: F64) ->
 
     var alone = copy bare
     alone.wishes[at].interest = :at_any_weight
-    grams = solve(problem, model, alone, :must_meet(0))
+    grams = solve(problem, model, alone, :must_meet(Spares {}))
       else return Wish { edge, interest: :if_free }
     extra = dot(problem.prices, grams) - dot(problem.prices, lightest) - least_weighable
     gained = dot(margin.coefficients, grams) - dot(margin.coefficients, lightest)
@@ -90,14 +112,14 @@ fn solve(problem: Problem, model: Model, aims: Aims, demand: Demand) -> List<F64
   material_count = model.yields.size
   count = material_count + aims.wishes.size
   var constraints = List<Constraint>(), room = as_float(problem.room)
-  var costs = List.filled_by(count, i => if i < material_count { problem.prices[i] } else { 1 })
+  var costs = List.filled(count, 1.0)
   for at, wish in aims.wishes {
     edge = wish.edge
     var aim = model.inside(edge, if demand is :may_miss { 0 } else { edge.margin }, 0, count)
     match demand {
       :may_miss => aim.coefficients[material_count + at] = 1 / missed_gram_worth
-      :must_meet(allowance) => {
-        constraints.push(model.inside(edge, -rounding_slack, allowance, count))
+      :must_meet(spares) => {
+        constraints.push(model.inside(edge, -rounding_slack, spares.at(edge), count))
         if edge.margin == 0 or wish.interest is :ignored { continue }
         costs[material_count + at] = wish.interest.factor
         aim.coefficients[material_count + at] = edge.margin / margin_worth
@@ -107,10 +129,12 @@ fn solve(problem: Problem, model: Model, aims: Aims, demand: Demand) -> List<F64
     constraints.push(aim)
   }
 
-  if demand is :must_meet(allowance) {
-    room -= allowance
+  if demand is :must_meet(spares) {
+    room -= spares.weight
+    for at, price in problem.prices { costs[at] = price }  // The closest miss goes by real grams.
+
     coefficients = List.filled_by(count, i => if i < material_count { -costs[i] } else { 0 })
-    constraints.push(Constraint { coefficients, at_least: 2 * allowance - as_float(aims.most) })
+    constraints.push(Constraint { coefficients, at_least: 2 * spares.weight - as_float(aims.most) })
   }
 
   constraints.push(at_most(room, count, i => i < material_count))
