@@ -112,8 +112,9 @@ fn solve(problem: Problem, model: Model, aims: Aims, demand: Demand) -> List<F64
   material_count = model.yields.size
   count = material_count + aims.wishes.size
   var constraints = List<Constraint>(), room = as_float(problem.room)
-  var costs = List.filled(count, 1.0)
   for at, wish in aims.wishes {
+    invariant constraints.all(constraint => constraint.coefficients.size == count)
+
     edge = wish.edge
     var aim = model.inside(edge, if demand is :may_miss { 0 } else { edge.margin }, 0, count)
     match demand {
@@ -121,7 +122,6 @@ fn solve(problem: Problem, model: Model, aims: Aims, demand: Demand) -> List<F64
       :must_meet(spares) => {
         constraints.push(model.inside(edge, -rounding_slack, spares.at(edge), count))
         if edge.margin == 0 or wish.interest is :ignored { continue }
-        costs[material_count + at] = wish.interest.factor
         aim.coefficients[material_count + at] = edge.margin / margin_worth
       }
     }
@@ -129,20 +129,24 @@ fn solve(problem: Problem, model: Model, aims: Aims, demand: Demand) -> List<F64
     constraints.push(aim)
   }
 
+  var costs = List.filled(count, 1.0)  // The closest miss goes by real grams.
   if demand is :must_meet(spares) {
+    costs = problem.prices + aims.wishes.map(wish => wish.interest.factor)
     room -= spares.weight
-    for at, price in problem.prices { costs[at] = price }  // The closest miss goes by real grams.
-
     coefficients = List.filled_by(count, i => if i < material_count { -costs[i] } else { 0 })
     constraints.push(Constraint { coefficients, at_least: 2 * spares.weight - as_float(aims.most) })
   }
 
   constraints.push(at_most(room, count, i => i < material_count))
   for at, material in problem.materials {
+    invariant constraints.all(constraint => constraint.coefficients.size == count)
+
     constraints.push(at_most(as_float(material.on_shelf), count, i => i == at))
   }
 
   for at, least in aims.least {
+    invariant constraints.all(constraint => constraint.coefficients.size == count)
+
     if least > 0 { constraints.push(at_least(as_float(least), count, at)) }
   }
 
