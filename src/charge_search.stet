@@ -1,6 +1,7 @@
 // Searches for the cheapest weights that a melt-down leaves within some limits.
 import ./amounts { as_float, in_grams, Weight }
 import ./charge { Brief, weight_tolerance }
+import ./linear { coarse_probe_parts }
 import ./load_program { Problem }
 import ./load_search { Goal, Search }
 import ./target { no_limits, Target }
@@ -53,6 +54,9 @@ fn aim_for(edit search: Search, goal: Goal) {
   closest = search.best(goal.target)  // An earlier goal may have led somewhere better.
   if closest.weights != lossless.weights { search.descend(closest, goal) }
   search.descend(lossless, goal)
-  search.descend_with_coarse_probes(goal)
+  for probe_parts in coarse_probe_parts {
+    search.descend(search.best(goal.target), goal, probe_parts)
+  }
+
   search.descend_from_mixtures(goal)
 }

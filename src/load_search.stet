@@ -6,7 +6,7 @@
 import random
 import ./amounts { as_float, Composition, composition_of, Masses, Weight }
 import ./elements { element_count, per_element }
-import ./linear { coarse_probe_parts, fine_probe_parts, Model }
+import ./linear { fine_probe_parts, Model }
 import ./load_program { Bounds, Problem, Program }
 import ./stock { masses_of }
 import ./target { Target }
@@ -104,10 +104,6 @@ pub fn Search.best(self, target: Target) -> Attempt {
 // ## Where to start
 
 const mixtures = 12
-
-pub fn Search.descend_with_coarse_probes(edit self, goal: Goal) {
-  for probe_parts in coarse_probe_parts { @descend(@best(goal.target), goal, probe_parts) }
-}
 
 pub fn Search.descend_from_mixtures(edit self, goal: Goal) {
   var rng = random.new(1)  // This has nothing to do with the heat's seed.

@@ -128,7 +128,7 @@ fn Situation.problem(self) -> Problem {
     room: @room,
     scale: as_float(melt),
     least_left: 0,
-    most_left: 10 * (melt + @room),
+    most_left: 10 * (melt + @room),  // Not even a poor model comes near this.
   }
 }
 

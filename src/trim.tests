@@ -268,7 +268,7 @@ test "a melt gets its trim, though a little chromium would boil off, or the whol
 
 // This makes some additions on a copy of the furnace, and sets limits around what they lead to. The
 // search isn't certain to succeed, so the seeds are fixed.
-test "however much of a melt would boil away, a trim is found if some additions would work" {
+test "however much of a melt would boil away, a trim is found that isn't much heavier than one that works" {
   set_time_limit(120s)
   var rng = random.new(u32(each(0..40)))
   var furnace = hot(1 + rng.below(10), 12 + rng.below(14))
@@ -282,7 +282,10 @@ test "however much of a melt would boil away, a trim is found if some additions 
   run(edit furnace, "TARGET Cr={low}..{high}")
   proposal = ask(edit furnace, "TRIM {seconds}")
   expect proposal.starts_with("OK add=")
+  most = as_float(furnace.ledger.weight_charged() + furnace.ledger.weight().div(20, :floor))
+    + F64(nickel + chromium)
   make_trim(edit furnace, proposal, seconds)
+  expect as_float(furnace.ledger.weight_charged()) <= most
   expect low <= share(ask(edit furnace, "ESTIMATE"), :chromium) <= high
 }
 
