@@ -18,7 +18,8 @@ import ./target { Target }
 const work_per_forecast = 100
 const solver_effort_per_work = 2_000
 
-// Weights that can be loaded, and their forecast.
+// Weights that are on the shelf, and their forecast. To overfill the crucible is to miss the
+// weight.
 pub data Attempt {
   weights: List<Weight>,
   added: Masses,
@@ -52,13 +53,14 @@ pub fn Search.attempt(edit self, take weights: List<Weight>) -> Attempt {
   if @attempts.first_where(attempt => attempt.weights == weights) is some(known) { return known }
   added = masses_of(weights, @problem.materials)
   outcome = @forecast(added)
+  overfill = max(added.sum() - @problem.room, 0)
   attempt = Attempt {
     cost: @problem.rough_cost(weights.map(weight => as_float(weight))),
     weights,
     added,
     outcome,
     expected: composition_of(outcome),
-    weight_missed: as_float(@problem.weight_missed(outcome.sum())),
+    weight_missed: as_float(@problem.weight_missed(outcome.sum()) + overfill),
   }
 
   @attempts.push(attempt)
