@@ -23,7 +23,7 @@ The units are grams, percent by weight, seconds, °C, millibars and kilowatts. T
 |-|-|
 | `NEW`, `NEW 7` | Starts afresh, with no stock. The seed (1 by default) puts each element's rate of loss up to 30% away from the handbook rate that the furnace assumes. With seed 0, the handbook is right. |
 | `STOCK FeCr 2000 Cr=70 Fe=30` | Adds a material to the stock, up to 100 of them, of up to a tonne each. |
-| `PRICE FeCr 4.25`, `PRICE FeCr none` | Sets or removes a material's price per kilogram, from 0 to 1,000,000. Trims go by weight, and may use any material. |
+| `PRICE FeCr 4.25`, `PRICE FeCr none` | Sets or removes a material's price per kilogram, from 0 to 1,000,000. Trims go by weight, and may use any material, priced or not. |
 | `TARGET Cr=17..21 Ni=50.. O=..0.005` | Replaces the composition limits. Other elements have none. |
 | `PUMP CHAMBER` | Starts the pump, which reaches a working vacuum in five minutes. |
 | `ARGON 100` | Stops the pump and adds argon up to this pressure, which slows evaporation. |
@@ -92,7 +92,9 @@ After any fault in its arguments, it's refused as `already_charged` once anythin
 
 ## Known limits
 - **The liquidus is rough.** It's worked out from the main elements' melting points, and knows no eutectics. So it can be hundreds of degrees out for an alloy such as `Ni=50 Cr=50`.
-- **The search for a trim can miss one.** `no_trim` means that none was found, and not that there is none. The search often misses if a limit's two ends are the same, or it's only a few milligrams wide, as it may be in a melt of 100 g. It also often misses if much of the melt would boil away before the pour, so lower the power or ask for a shorter time. Otherwise a miss is rare, and so is a trim that's much heavier than it need be.
+- **The search for a trim can miss one.** `no_trim` means that none was found, and not that there is none. The search often misses if a limit's two ends are the same, or it's only a few milligrams wide, as it may be in a melt of 100 g. Otherwise a miss is rare. Of 3,000 drawn Ni-Cr heats (1 to 10 kg, 12 to 25 kW, 180 to 3,600 seconds), 36 got `no_trim`, and a search by bisection found no trim for those either. Of 1,500 odd mixtures that were known to have a trim, 4 were refused.
+- **It can miss the lightest trim too,** and the 5% for margins is counted from the lightest that it found. In 2 of 400 hot Ni-Cr heats it proposed over a kilogram too much, where the lightest trim was so rich in chromium that it barely melted. What a margin would take is judged by a linear model, so in a melt that's reacting or boiling, one that's near 5% may be judged wrongly.
+- **A trim for a melt that's mostly boiling away may end far from its forecast,** with a seed other than 0, and may weigh more than the melt. In that trial of 3,000, 712 trims had such a seed and no lab result. Of those, 154 ended over 0.25 from their chromium, and a few left nothing in the crucible. So lower the power or ask for a shorter time, if you can.
 - **The search for a charge can miss too.** It may then refuse, even by `blocked_by=weight`, or give up the margin, or propose one that's more than 0.1% too dear. In a trial of 1,140 drawn charges, a longer or a different search did better in 25. That was 5 of 400 nickel and iron alloys, 1 of 300 that stayed cold, 13 of 400 odd mixtures, and 6 of 40 that had a hundred odd materials and the longest melt-down. The worst cost nearly three times as much as it had to. A miss is likeliest with many materials, where a charge only partly melts or mostly boils away, or where a limit is so narrow that a milligram matters.
 - **The cheapest charge sits on its margins,** and may use any element that has no limit as a filler. Late additions thin the others out, so the trim may have to make those up too.
 
@@ -138,11 +140,15 @@ The forecasts in rules 6 and 9 are proved exact only for a heat with *no surpris
 ## What's checked at run time
 Each proposed trim is checked, on every call, to be in stock, to fit, and to have a forecast within the limits. Each proposed charge is checked in the same way, but for the lower limits of late elements, and to have a forecast with the weight that was asked, or up to a gram more. It's proved that neither is proposed unless it passes.
 
+A trim with margins is also checked to count as no more than the lightest that was found, plus 5% of the melt (rule 13).
+
 ## What's only tested
 - The physics, how close the estimate is to the truth, that a light trim or the cheapest charge is found when there is one, and what `blocked_by` names.
+- Which elements are strays and what they count as, and that nothing is added for a margin that's too dear. Drawn cold trims are held to a plain model of those rules and of the 5%.
+- That any proposal can be pasted (rule 12). Only `ADD none` with an empty lock is proved to be accepted.
 - That each request's other words are read correctly and reach the right function, and that each reply shows the right values.
 - What happens when callers act at the same time.
 
-The time that a proposal takes is measured by hand, since scripts run on an unoptimized build. The slowest `TRIM 3600` that was found took 3.5 seconds. A charge's search stops after a counted amount of work, and the slowest `CHARGE` of about 1,900 took 3.9 seconds.
+The time that a proposal takes is measured by hand, since scripts run on an unoptimized build. Each search stops after a counted amount of work. The slowest `TRIM 3600` of about 1,000, each with 100 materials and a limit on every element, took 3.2 seconds. The slowest `CHARGE` of about 1,900 took 3.9 seconds.
 
 Random heats hold each reply to the rules, from a cold start and from a melt. After each step, they try an `ADD` against the commands that it's short for. A test fails if fewer than a fifth of a fixed set of them reach a lab result, make a trim, have an `ADD` accepted, go stale in each of the two ways, or are poured without the override.
