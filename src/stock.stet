@@ -114,6 +114,12 @@ pub fn Stock.use_load(edit self) -> Masses {
 // ## Proposals, which have a weight for each material
 
 pub fn can_load(weights: [Weight], materials: [Material], room: Grams) -> Bool {
+  claim if result {
+    weights.size == materials.size
+      and weights.sum(weight => weight.units) * 1_000_000 <= room.units
+      and every at, weight in weights { 0 <= weight <= materials[at].on_shelf }
+  }
+
   weights.size == materials.size
     and in_grams(weights.sum()) <= room
     and every i, weight in weights { 0 <= weight <= materials[i].on_shelf }
