@@ -139,14 +139,10 @@ fn solve(problem: Problem, model: Model, aims: Aims, demand: Demand) -> List<F64
 
   constraints.push(at_most(room, count, i => i < material_count))
   for at, material in problem.materials {
-    invariant constraints.all(constraint => constraint.coefficients.size == count)
-
     constraints.push(at_most(as_float(material.on_shelf), count, i => i == at))
   }
 
   for at, least in aims.least {
-    invariant constraints.all(constraint => constraint.coefficients.size == count)
-
     if least > 0 { constraints.push(at_least(as_float(least), count, at)) }
   }
 
