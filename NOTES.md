@@ -61,7 +61,8 @@ None.
   short of a margin where the rest would come at over 5% of the melt's weight for a whole one.
 - Limits of `0..100` are no limit, so they don't keep an element from being a stray. What's waiting in
   the lock isn't part of the estimate that decides it.
-- A trim may be up to 0.5% of the melt heavier than its margins need, where its first answer overshoots.
+- In a hot melt a trim may overshoot its margins. A lighter one is looked for if that adds over 0.5% of
+  the melt.
 - The melt's weight, for the 5%, is what the crucible holds now, solid or not, without the lock.
 - If only part of a margin can be had, as when the shelf runs short, it's had if the whole would have
   taken no more than 5% at the same rate. A margin that's too dear still settles ties.
