@@ -122,3 +122,16 @@ test "an addition after the pour loads nothing, and takes no time" {
   expect ask(edit furnace, "ADD cr:5") == "ERR already_poured"
   expect furnace == before
 }
+
+test "after the pour, ADD none still waits, but not with a load in the lock" {
+  var furnace = furnace_after(
+    "NEW 0; STOCK ni 1000 Ni=100; ADD ni:900; POWER 40; WAIT 500; POUR OVERRIDE; OPEN OUTER"
+  )
+  expect ask(edit furnace, "ADD none") == "OK time=560"
+  expect ask(edit furnace, "LOAD ni 1") == "OK"
+  expect ask(edit furnace, "ADD none") == "ERR already_poured"
+
+  status = ask(edit furnace, "STATUS")
+  expect status.starts_with("OK time=560 ") and status.ends_with(" open_door=outer")
+  expect status.contains(" in_lock=1 ")
+}

@@ -1,6 +1,6 @@
 // These tests run the real main on a simulated network and clock.
 import tasks
-import server/scenarios { checkpoint, send_sigterm, write_bytes }
+import server/scenarios { checkpoint, close, send_sigterm, write_bytes }
 import ./rehearsal { field }
 import ./stock { max_materials }
 
@@ -37,6 +37,15 @@ test "a line of over 8,192 bytes closes the connection" {
     reply = write_bytes("ann", "{"COST #".pad_end(8_193, 'x')}\n", 1s)
     expect reply.bytes() == "ERR line_too_long\n"
     expect reply.is_closed()
+  })
+}
+
+// test/run.stet has a caller who closes only its sending side.
+test "a last line with no newline isn't carried out" {
+  with_server(() => {
+    expect write_bytes("ann", "NEW\nSTOCK ni 100 Ni=100", 1s).bytes() == "OK\n"
+    close("ann")
+    expect send("bo", "SHELF") == "OK lines=0"
   })
 }
 

@@ -69,6 +69,14 @@ test "when there's no trim, the reply names what the closest attempt leaves outs
   expect ask(edit furnace, "TRIM") == reply
 }
 
+test "no element is named if the whole melt would boil away" {
+  var furnace = furnace_after(
+    "NEW 0; STOCK mg 1000 Mg=100; ADD mg:1000; TARGET Mg=99..; PUMP CHAMBER; POWER 40"
+  )
+  expect ask(edit furnace, "TRIM 30") == "OK add=none Mg=100"
+  expect ask(edit furnace, "TRIM 3600") == "ERR no_trim"
+}
+
 test "a trim needs a melt and a target" {
   var furnace = Furnace()
   expect ask(edit furnace, "TRIM") == "ERR crucible_empty"
@@ -208,6 +216,17 @@ test "margins that are each cheap add no more than 5% between them" {
   expect 39 <= furnace.propose_trim(180).weights.sum() <= 52.2
 }
 
+// The margin takes 25.9 g, which is over 5% of 400 g and under 5% of 1,000 g.
+test "the 5% is of what's in the crucible, without the lock" {
+  var furnace = furnace_after("""
+    NEW 0; STOCK m 1000 Ni=89.9 Cr=10.1; STOCK ni 5000 Ni=100; TARGET Cr=5..10; ADD m:400;
+    OPEN OUTER; LOAD m 600
+    """)
+  expect ask(edit furnace, "TRIM") == "OK add=ni:9.997 Ni=90 Cr=10"
+  run(edit furnace, "ADD none")
+  expect ask(edit furnace, "TRIM") == "OK add=ni:35.897 Ni=90.25 Cr=9.75"
+}
+
 // ## Strays
 
 test "a stainless steel is thinned with iron, and with copper only if there's no iron" {
@@ -239,6 +258,16 @@ test "an element is a stray only if it has no limit and is under 1% of the estim
   var furnace = cold(alloy, "STOCK cu 500 Cu=100; STOCK mixed 500 Fe=99 Cr=1")
   run(edit furnace, "TARGET Cr=18..20 {limit}")
   expect ask(edit furnace, "TRIM").starts_with("OK add={material}:")
+}
+
+test "what's in the lock isn't part of the estimate that decides what's a stray" {
+  var furnace = furnace_after("""
+    NEW 0; STOCK m 1000 Fe=79 Cr=21; STOCK cu 500 Cu=100; STOCK mixed 500 Fe=99 Cr=1; ADD m:1000;
+    TARGET Cr=18..20; OPEN OUTER; LOAD cu 20
+    """)
+  expect ask(edit furnace, "TRIM") == "OK add=mixed:45.6 Fe=78.3731 Cr=19.75 Cu=1.8769"
+  run(edit furnace, "ADD none")
+  expect ask(edit furnace, "TRIM") == "OK add=cu:43.291 Fe=74.2976 Cr=19.75 Cu=5.9524"
 }
 
 test "the shelf and the crucible go by a stray's real grams" {

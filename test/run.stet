@@ -27,6 +27,18 @@ fn ask(client: net.Conn, request: Str, expected: Str = "OK") {
   if not reply.starts_with(expected) { panic("{request}: {reply.utf8_lossy()}") }
 }
 
+// A last line with no newline gets no reply, and isn't carried out.
+fn leave_line_unfinished(port: net.Port) {
+  client = net.connect("127.0.0.1", port)
+  client.add("NEW\nSTOCK ni 100 Ni=100".bytes)
+  Net.shutdown(client)
+  var replies = List<u8>()
+  while client.next() is some(bytes) { replies.extend(bytes) }
+
+  if replies != "OK\n" { panic("an unfinished line: {replies.utf8_lossy()}") }
+  ask(net.connect("127.0.0.1", port), "SHELF", "OK lines=0\n")
+}
+
 // It has every material to choose from, a limit on every element, and the longest melt-down.
 fn ask_for_largest_charge(client: net.Conn) {
   for lot in 0..100 { ask(client, "PRICE lot-{lot} {1_000_000 - 9_999 * lot}") }
@@ -92,6 +104,8 @@ fn main() {
   :started(server) = exec.start(command, exec.Start { output: :pipe, error: :inherit })
     else panic("the server didn't start")
   if Exec.stream(server, :output)?.next() is none { panic("the server didn't start") }
+
+  leave_line_unfinished(port)
 
   var clients = List<net.Conn>()
   for _ in 0..100 { clients.push(net.connect("127.0.0.1", port)) }
