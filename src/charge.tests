@@ -1,8 +1,8 @@
 import ./amounts { Share }
 import ./furnace { Furnace }
 import ./rehearsal {
-  add, ask, field, furnace_after, make_charge, recipe_before, recipe_prices, run, small_stock,
-  widest_gap,
+  add_by_steps, ask, field, furnace_after, make_charge, recipe_before, recipe_prices, run,
+  small_stock, widest_gap,
 }
 
 // ## Cold charges, which lose nothing
@@ -27,7 +27,7 @@ test "only priced materials are proposed, but whatever is in the lock is part of
     == "OK add=ni:6225,cr:2775 cost=152.25 margin=yes solid=10000 Ni=70.25 Cr=29.75"
   expect ask(edit furnace, "CHARGE 500 0:1") == "ERR no_charge blocked_by=weight"
 
-  add(edit furnace, "ni 6225,cr 2775")
+  add_by_steps(edit furnace, "ni:6225,cr:2775")
   expect ask(edit furnace, "CHARGE 10000 0:1") == "ERR already_charged"
 }
 
@@ -115,7 +115,7 @@ test "a charge that makes no sense is refused" {
 test "a charge's refusals come in order" {
   var furnace = furnace_after("STOCK ni 900 Ni=100")
   expect ask(edit furnace, "CHARGE 1000 0:1") == "ERR no_target"
-  add(edit furnace, "ni 900")
+  add_by_steps(edit furnace, "ni:900")
   expect ask(edit furnace, "CHARGE 1000 0:1 LATE={each("Xx", "ti")}") == "ERR unknown_element"
   expect ask(edit furnace, "CHARGE 1000 0:1") == "ERR already_charged"
   run(edit furnace, "POWER 40; WAIT 500; POUR OVERRIDE")

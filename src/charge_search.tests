@@ -3,7 +3,7 @@ import random
 import ./amounts { in_grams }
 import ./elements { Element }
 import ./prices { Money }
-import ./rehearsal { add, ask, field, furnace_after, make_charge, run, share, widest_gap }
+import ./rehearsal { add_by_steps, ask, field, furnace_after, make_charge, run, share, widest_gap }
 
 fn cost_in(reply: Str) -> Money { Money.read(field(reply, "cost")) else panic("not a number") }
 
@@ -134,14 +134,14 @@ test "if some charge would work, one is found that's no dearer, and it comes out
   var rng = random.new(u32(each(0..24))), furnace = furnace_after("NEW 0"), portions = List<Text>()
   for (name, composition, most) in drawn_stock {
     run(edit furnace, "STOCK {name} {2 * most} {composition}; PRICE {name} {1 + rng.below(40)}")
-    portions.push("{name} {most / 3 + rng.below(most / 2)}")
+    portions.push("{name}:{most / 3 + rng.below(most / 2)}")
   }
 
   setting = ["PUMP CHAMBER", "PUMP CHAMBER; WAIT 200; ARGON 20", "VENT"][rng.below(3)]
   run(edit furnace, "POWER 40; WAIT {250 + rng.below(100)}; {setting}")
   (heating, holding) = (200 + rng.below(150), 1 + rng.below(100))
   var known = copy furnace
-  add(edit known, portions.join(","))
+  add_by_steps(edit known, portions.join(","))
   run(edit known, "POWER 40; WAIT {heating}; POWER 13; WAIT {holding}")
 
   // It has melted enough to lose something, and it's the full margin inside these limits.

@@ -1,7 +1,7 @@
 import ./amounts { as_float, composition_of }
 import ./elements { Element }
 import ./furnace { Furnace }
-import ./rehearsal { add, ask, furnace_after, molten, run }
+import ./rehearsal { add_by_steps, ask, furnace_after, molten, run }
 
 // How far the estimate of an element is from the truth, in percent of the melt.
 fn Furnace.error(self, element: Element) -> F64 {
@@ -13,8 +13,8 @@ fn Furnace.error(self, element: Element) -> F64 {
 test "before any sample, the estimate comes from what was added" {
   var furnace = furnace_after("STOCK nickel 900 Ni=100; STOCK FeCr 100 Fe=30 Cr=70")
   expect ask(edit furnace, "ESTIMATE") == "ERR crucible_empty"
-  add(edit furnace, "nickel 900")
-  add(edit furnace, "FeCr 100")
+  add_by_steps(edit furnace, "nickel:900")
+  add_by_steps(edit furnace, "FeCr:100")
   expect ask(edit furnace, "ESTIMATE") == "OK sample=none age=none Ni=90 Fe=3 Cr=7"
 }
 
@@ -33,9 +33,9 @@ test "a sample corrects the estimate, but not until its result is back" {
 test "in a heat with the handbook's rates, stale results are brought exactly up to date" {
   var furnace = molten("Ni=79 Cr=20 Mn=1", seed: 0)
   run(edit furnace, "STOCK FeMn 900 Fe=20 Mn=80; SAMPLE")
-  add(edit furnace, "FeMn 300")
+  add_by_steps(edit furnace, "FeMn:300")
   run(edit furnace, "WAIT 100; SAMPLE; SAMPLE; ARGON 5; WAIT 20")
-  add(edit furnace, "FeMn 100")
+  add_by_steps(edit furnace, "FeMn:100")
   for _ in 0..400 {
     run(edit furnace, "WAIT 1")
     expect Element.all.all(element => furnace.error(element) < 0.00021)
@@ -58,7 +58,7 @@ test "drops in the same second share an entry in the journal" {
 
 test "a melt that outlasts the handbook's forecast has no estimate, but isn't called empty" {
   var furnace = furnace_after("NEW 4; STOCK manganese 5000 Mn=100; TARGET Mn=99..")
-  add(edit furnace, "manganese 5000")
+  add_by_steps(edit furnace, "manganese:5000")
   run(edit furnace, "PUMP CHAMBER; WAIT 300; POWER 13")
   while furnace.estimator.masses().sum() > 0 { run(edit furnace, "WAIT 1") }
 

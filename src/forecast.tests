@@ -3,7 +3,7 @@ import random
 import ./amounts { Share, Weight }
 import ./furnace { Furnace }
 import ./rehearsal {
-  add, ask, field, furnace_after, make_trim, molten, recipe_before, run, widest_gap,
+  add_by_steps, ask, field, furnace_after, make_trim, molten, recipe_before, run, widest_gap,
 }
 
 test "a trim allows for the lock, its own chill, and a pump or power that's just been set" {
@@ -27,7 +27,7 @@ test "a trim allows for the lock, its own chill, and a pump or power that's just
 
 test "the forecast warms the weight that's on the scale, and not the weight that's believed" {
   var furnace = furnace_after("NEW 4; STOCK charge 5000 Ni=10 Mn=90")
-  add(edit furnace, "charge 5000")
+  add_by_steps(edit furnace, "charge:5000")
   run(edit furnace, "PUMP CHAMBER; WAIT 300; POWER 13; WAIT 1500; POWER 0; WAIT 3600; POWER 13")
   expect furnace.ledger.weight() > furnace.estimator.masses().sum() + 100
 
@@ -44,7 +44,7 @@ test "a melt-down's forecast has the furnace's own accounts, however it was left
   forecast = furnace.outlook().forecast_melt_down(furnace.stock.masses_in_lock(), steps)
 
   run(edit furnace, "UNLOAD")
-  add(edit furnace, "charge 4000")
+  add_by_steps(edit furnace, "charge:4000")
   run(edit furnace, "POWER 0; WAIT 100; POWER 35.5; WAIT 700")
   expect furnace.ledger == forecast and forecast.weight() < 4_000
 }

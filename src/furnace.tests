@@ -1,9 +1,9 @@
 import ./elements { Element }
-import ./rehearsal { add, ask, furnace_after, molten, run }
+import ./rehearsal { add_by_steps, ask, furnace_after, molten, run }
 
 test "an addition is split into its elements with nothing rounded away" {
   var furnace = furnace_after("STOCK FeCr 10 Cr=70.0001 Fe=29.9999")
-  add(edit furnace, "FeCr 1.001")
+  add_by_steps(edit furnace, "FeCr:1.001")
   expect ask(edit furnace, "BALANCE") == """
     OK lines=2
     Fe charged=0.300298999 solid=0.300298999 melt=0 samples=0 vapor=0 gas=0 slag=0 ingot=0
@@ -14,7 +14,7 @@ test "an addition is split into its elements with nothing rounded away" {
 
 test "the crucible takes exactly 25 kg, counting what waits in the lock" {
   var furnace = furnace_after("STOCK nickel 90000 Ni=100")
-  add(edit furnace, "nickel 20000")
+  add_by_steps(edit furnace, "nickel:20000")
   run(edit furnace, "OPEN OUTER; LOAD nickel 3000")
   expect ask(edit furnace, "LOAD nickel 2000.001") == "ERR overfill"
   run(edit furnace, "LOAD nickel 2000; CLOSE OUTER; PUMP LOCK; WAIT 30; OPEN INNER; DROP")

@@ -1,7 +1,7 @@
 // Whole heats, checked by what a caller can see.
 import random
 import ./furnace { Furnace }
-import ./rehearsal { ask, field, find_field, recipe }
+import ./rehearsal { ask, field, find_field, portions_in, recipe }
 import ./witness { Milestone, Witness }
 
 const cheapest_recipe: [u8] = embed "../examples/alloy-718-cheapest.txt"
@@ -23,9 +23,9 @@ test "the first example recipe loads the trim that's proposed, and pours a good 
   text = recipe.utf8_lossy()
   proposals = work_recipe(text).filter(reply => reply.starts_with("OK add="))
   expect proposals.size == 1
-  for addition in field(proposals[0], "add").split(',') {
-    expect text.contains("LOAD {addition.replace(":", " ")}\n")
-  }
+  portions = portions_in(field(proposals[0], "add"))
+  expect not portions.is_empty()
+  for (name, weight) in portions { expect text.contains("LOAD {name} {weight}\n") }
 }
 
 test "the second makes its charge and its trim by one ADD each, and pours a good ingot" {

@@ -1,7 +1,7 @@
 import ./amounts { composition_of, Share }
 import ./elements { Element }
 import ./furnace { Furnace }
-import ./rehearsal { add, ask, furnace_after, molten, run }
+import ./rehearsal { add_by_steps, ask, furnace_after, molten, run }
 import ./replies { number }
 
 fn Furnace.manganese_percent(self) -> Share {
@@ -35,7 +35,7 @@ test "a sample takes 50 g out of the melt" {
 test "a sample needs enough metal, with all of it molten" {
   var furnace = furnace_after("STOCK nickel 100 Ni=100; POWER 40")
   expect ask(edit furnace, "SAMPLE") == "ERR crucible_empty"
-  add(edit furnace, "nickel 60")
+  add_by_steps(edit furnace, "nickel:60")
   expect ask(edit furnace, "SAMPLE") == "ERR not_molten"
   run(edit furnace, "WAIT 400; SAMPLE")
   expect ask(edit furnace, "SAMPLE") == "ERR too_little_melt"

@@ -1,6 +1,6 @@
 import ./furnace { Furnace }
 import ./ledger { Place }
-import ./rehearsal { add, ask, furnace_after, molten, run }
+import ./rehearsal { add_by_steps, ask, furnace_after, molten, run }
 
 fn Furnace.grams(self, element: Element, place: Place) -> F64 {
   as_float(@ledger.accounts[Int(element)].at(place))
@@ -48,7 +48,7 @@ test "aluminum takes the melt's oxygen into the slag as alumina" {
 // In so small a melt, one second's reaction would take more aluminum than there is.
 test "a reaction stops when its scarcer side runs out" {
   var furnace = furnace_after("STOCK alloy 1 Ni=98.9 Al=0.1 O=1; PUMP CHAMBER; POWER 40")
-  add(edit furnace, "alloy 1")
+  add_by_steps(edit furnace, "alloy:1")
   run(edit furnace, "WAIT 400")
   expect furnace.grams(:aluminum, :melt) == 0
   expect (furnace.grams(:aluminum, :slag) / furnace.grams(:oxygen, :slag)).is_near(54.0 / 48, 0.01)
@@ -67,14 +67,14 @@ test "air burns titanium" {
 
 test "a cold charge loses nothing" {
   var furnace = furnace_after("STOCK alloy 100 Mg=50 Mn=48 C=1 O=1; PUMP CHAMBER")
-  add(edit furnace, "alloy 100")
+  add_by_steps(edit furnace, "alloy:100")
   run(edit furnace, "WAIT 3600")
   expect furnace.ledger.at(:solid).sum() == 100
 }
 
 fn balance_of_heat(edit furnace: Furnace, seed: Int) -> Text {
   run(edit furnace, "NEW {seed}; STOCK alloy 1000 Ni=99 Mn=1; PUMP CHAMBER; POWER 20")
-  add(edit furnace, "alloy 1000")
+  add_by_steps(edit furnace, "alloy:1000")
   run(edit furnace, "WAIT 1200")
   ask(edit furnace, "BALANCE")
 }

@@ -2,7 +2,7 @@
 // of cold nickel alloy, which loses nothing. The shelf has nickel, some fillers, and each limited
 // element in nickel or in iron. Iron and the fillers' elements are strays, so they count double.
 import random
-import ./rehearsal { ask, field, furnace_after, run }
+import ./rehearsal { ask, field, furnace_after, portions_in, run }
 
 // An element's percentages in the melt and in its lot, and its limits.
 data Part { symbol: Text, in_melt: F64, in_lot: F64, low: F64, high: F64, is_in_iron: Bool }
@@ -78,9 +78,7 @@ fn proposed_grams(parts: [Part], fillers: [Text]) -> F64 {
   run(edit furnace, "TARGET {limits.join(" ")}")
   additions = field(ask(edit furnace, "TRIM 30"), "add")
   expect not additions.contains("filler")
-  if additions == "none" { return 0 }
-  additions.split(',').list().sum(addition => {
-    (name, some(weight)) = addition.cut(':') else panic("not an addition")
+  portions_in(additions).sum(((name, weight)) => {
     grams = weight.to_float() else panic("not a weight")
     grams * (1 + (parts.first_where(it => it.symbol == name)?.stray_share() else 0))
   })

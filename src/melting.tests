@@ -1,4 +1,4 @@
-import ./rehearsal { add, ask, furnace_after, molten, run }
+import ./rehearsal { add_by_steps, ask, furnace_after, molten, run }
 
 test "the liquidus is near that of real alloys" {
   (alloy, real) = each(
@@ -26,7 +26,7 @@ test "a milligram of anything hardly moves any liquidus" (
 
 test "a charge warms up, stays near its melting point while it melts, and then gets hotter" {
   var furnace = furnace_after("STOCK nickel 20000 Ni=100")
-  add(edit furnace, "nickel 20000")
+  add_by_steps(edit furnace, "nickel:20000")
   run(edit furnace, "PUMP CHAMBER; POWER 30; WAIT 1100")
   expect 1300 < furnace.temperature < 1455 and furnace.ledger.at(:melt).sum() == 0
 
@@ -47,7 +47,7 @@ test "an addition chills the melt, and tungsten dissolves more slowly than iron"
   var furnace = molten("Ni=100")
   run(edit furnace, "STOCK FeW 200 Fe=50 W=50")
   before = furnace.temperature
-  add(edit furnace, "FeW 200")
+  add_by_steps(edit furnace, "FeW:200")
   expect 5 < before - furnace.temperature < 15
 
   run(edit furnace, "WAIT 30")
@@ -60,12 +60,12 @@ test "an addition chills the melt, and tungsten dissolves more slowly than iron"
 
 test "a small addition that changes which element there's most of doesn't freeze the melt" {
   var furnace = furnace_after("STOCK alloy 20000 Ni=50.1 Cr=49.9; STOCK chromium 200 Cr=100")
-  add(edit furnace, "alloy 20000")
+  add_by_steps(edit furnace, "alloy:20000")
   run(edit furnace, "PUMP CHAMBER; WAIT 300; ARGON 100; POWER 17; WAIT 3600; WAIT 3600")
   expect furnace.ledger.at(:solid).sum() == 0
 
   before = furnace.temperature
-  add(edit furnace, "chromium 200")
+  add_by_steps(edit furnace, "chromium:200")
   run(edit furnace, "WAIT 120")
   expect furnace.temperature < before + 10 and furnace.ledger.at(:solid).sum() == 0
 }

@@ -1,5 +1,5 @@
 import ./furnace { Furnace }
-import ./rehearsal { add, ask, furnace_after, recipe, recipe_prices, run, small_stock }
+import ./rehearsal { add_by_steps, ask, furnace_after, recipe, recipe_prices, run, small_stock }
 
 test "the shelf shows a price only where there is one, and it can be set again or removed" {
   var furnace = furnace_after("STOCK ni 10 Ni=100; STOCK cr 10 Cr=100; PRICE ni 20")
@@ -43,7 +43,7 @@ test "a new heat has no prices" {
 test "the cost is of what's been dropped, at the present prices" {
   var furnace = furnace_after("{small_stock}; PRICE scrap none; OPEN OUTER; LOAD scrap 1000")
   expect ask(edit furnace, "COST") == "OK cost=0"
-  add(edit furnace, "ni 6225,cr 2775")
+  add_by_steps(edit furnace, "ni:6225,cr:2775")
   expect ask(edit furnace, "COST") == "OK cost=152.25 unpriced=scrap"
   run(edit furnace, "PRICE scrap 8.25; OPEN OUTER; LOAD ni 500")
   expect ask(edit furnace, "COST") == "OK cost=160.5"
@@ -54,14 +54,14 @@ test "the cost is of what's been dropped, at the present prices" {
 
 test "a cost is summed exactly, and then rounded half up" {
   (portions, cost) = each(
-    ("a 4.999", "0"),
-    ("a 5", "0.01"),
-    ("a 25", "0.03"),
-    ("a 2.5,b 2.5", "0.01"),
-    ("a 5,b 5", "0.01"),
+    ("a:4.999", "0"),
+    ("a:5", "0.01"),
+    ("a:25", "0.03"),
+    ("a:2.5,b:2.5", "0.01"),
+    ("a:5,b:5", "0.01"),
   )
   var furnace = furnace_after("STOCK a 99 Ni=100; STOCK b 99 Ni=100; PRICE a 1; PRICE b 1")
-  add(edit furnace, portions)
+  add_by_steps(edit furnace, portions)
   expect ask(edit furnace, "COST") == "OK cost={cost}"
 }
 

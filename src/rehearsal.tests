@@ -56,43 +56,53 @@ pub fn recipe_before(request: Str, seed: u32 = 7) -> Furnace {
   panic("the recipe has no {request}")
 }
 
-// Takes portions through the air lock, as in `add(edit furnace, "nickel 500,iron 20")`.
-pub fn add(edit furnace: Furnace, portions: Str) {
-  run(edit furnace, "OPEN OUTER")
-  for portion in portions.split(',') { run(edit furnace, "LOAD {portion}") }
-
-  drop_through_lock(edit furnace)
+// Reads what ADD takes and a proposal gives, such as "nickel:500,iron:20" or "none".
+pub fn portions_in(additions: Str) -> List<(Text, Text)> {
+  if additions == "none" { return [] }
+  additions.split(',').map(portion => {
+    (name, some(weight)) = portion.cut(':') else panic("not a portion: {portion}")
+    (copy name, copy weight)
+  })
 }
 
-fn drop_through_lock(edit furnace: Furnace) {
+// Takes additions through the air lock by the commands that ADD is short for. Most tests make their
+// melts in this way, so that those commands are tested as well as ADD is.
+pub fn add_by_steps(edit furnace: Furnace, additions: Str) {
+  run(edit furnace, "OPEN OUTER")
+  for (name, weight) in portions_in(additions) { run(edit furnace, "LOAD {name} {weight}") }
+
   run(edit furnace, "CLOSE OUTER; PUMP LOCK; WAIT 30; OPEN INNER; DROP; CLOSE INNER")
+}
+
+// Pastes a proposal's `add` into ADD, whatever it is, as README.md tells a caller to. If that drops
+// anything, the spelled-out commands have to leave the same furnace.
+fn paste(edit furnace: Furnace, proposal: Str) {
+  additions = field(proposal, "add")
+  run(edit furnace, "CLOSE INNER")
+  var spelled_out = copy furnace
+  run(edit furnace, "ADD {additions}")
+  if furnace.stock != spelled_out.stock {
+    add_by_steps(edit spelled_out, additions)
+    expect furnace == spelled_out
+  }
 }
 
 // Makes the trim in a reply to TRIM, and waits until the pour that it was for.
 pub fn make_trim(edit furnace: Furnace, proposal: Str, seconds_to_pour: Int) {
-  pour_at = furnace.time + seconds_to_pour
-  additions = field(proposal, "add")
-  run(edit furnace, "CLOSE INNER")
-  if additions != "none" {
-    add(edit furnace, additions.replace(":", " "))
-  } else if furnace.stock.weight_in_lock() > 0 {
-    run(edit furnace, "OPEN OUTER")
-    drop_through_lock(edit furnace)
-  }
-
-  if furnace.time < pour_at { run(edit furnace, "WAIT {pour_at - furnace.time}") }
+  paste(edit furnace, proposal)
+  if seconds_to_pour > 30 { run(edit furnace, "WAIT {seconds_to_pour - 30}") }
 }
 
 // Makes the charge in a reply to CHARGE, and works steps such as "0:270 35:1290".
 pub fn make_charge(edit furnace: Furnace, proposal: Str, steps: Str) {
-  make_trim(edit furnace, proposal, 30)
+  paste(edit furnace, proposal)
   for step in steps.words() { run(edit furnace, "POWER {step.replace(":", "; WAIT ")}") }
 }
 
 // A furnace with 20 kg of an alloy, which is held molten under vacuum at about 1550 °C.
 pub fn molten(alloy: Str, seed: u32 = default_seed) -> Furnace {
   var furnace = furnace_after("NEW {seed}; STOCK charge 20000 {alloy}")
-  add(edit furnace, "charge 20000")
+  add_by_steps(edit furnace, "charge:20000")
   run(edit furnace, "PUMP CHAMBER; WAIT 300; POWER 40")
   while furnace.temperature < 1550 { run(edit furnace, "WAIT 1") }
 

@@ -1,12 +1,12 @@
 import ./amounts { Share }
 import ./elements { Element }
 import ./furnace { Furnace }
-import ./rehearsal { add, ask, furnace_after, molten, recipe_before, run }
+import ./rehearsal { add_by_steps, ask, furnace_after, molten, recipe_before, run }
 
 // Under argon, this melt stays at its sampled composition.
 fn sampled() -> Furnace {
   var furnace = furnace_after("STOCK alloy 1050 Ni=70 Co=30; PUMP CHAMBER; WAIT 300; ARGON 900")
-  add(edit furnace, "alloy 1050")
+  add_by_steps(edit furnace, "alloy:1050")
   run(edit furnace, "POWER 13; WAIT 3600; SAMPLE; WAIT 300")
   furnace
 }
@@ -54,7 +54,7 @@ test "no override pours a crucible that's empty, partly solid or too cold" {
 
   furnace = molten("Ni=100")
   run(edit furnace, "STOCK tungsten 10 W=100")
-  add(edit furnace, "tungsten 10")
+  add_by_steps(edit furnace, "tungsten:10")
   expect ask(edit furnace, "POUR OVERRIDE") == "ERR not_molten"
 
   run(edit furnace, "WAIT 100; POWER 0")
@@ -139,11 +139,11 @@ test "a result is good for 900 seconds from its sample, and a newer one helps on
 test "drops add up from the sample on, and only the override pours once they pass a tenth" {
   var furnace = recipe_before("SAMPLE")
   run(edit furnace, "SAMPLE; ARGON 100; TARGET Ni=50..60")
-  add(edit furnace, "nickel 1928")
+  add_by_steps(edit furnace, "nickel:1928")
   run(edit furnace, "WAIT 270")
   expect ask(edit furnace, "READY") == "OK ready=yes"
 
-  add(edit furnace, "nickel 1")
+  add_by_steps(edit furnace, "nickel:1")
   run(edit furnace, "WAIT 30")
   expect ask(edit furnace, "READY") == "OK ready=no why=stale_result"
 
@@ -156,16 +156,16 @@ test "drops add up from the sample on, and only the override pours once they pas
 test "exactly a tenth is still good, and what waits in the lock doesn't count" {
   var furnace = furnace_after("STOCK nickel 9000 Ni=100")
   run(edit furnace, "PUMP CHAMBER; WAIT 300; ARGON 1000; TARGET Ni=99..")
-  add(edit furnace, "nickel 1050.002")
+  add_by_steps(edit furnace, "nickel:1050.002")
   run(edit furnace, "POWER 40; WAIT 380; POWER 13; WAIT 60; SAMPLE")
   expect ask(edit furnace, "STATUS").contains(" solid=0 melt=1000 ")
 
-  add(edit furnace, "nickel 100")
+  add_by_steps(edit furnace, "nickel:100")
   run(edit furnace, "WAIT 270; OPEN OUTER; LOAD nickel 5000")
   expect ask(edit furnace, "READY") == "OK ready=yes"
 
   run(edit furnace, "UNLOAD")
-  add(edit furnace, "nickel 0.001")
+  add_by_steps(edit furnace, "nickel:0.001")
   run(edit furnace, "WAIT 10")
   expect ask(edit furnace, "READY") == "OK ready=no why=stale_result"
 }
@@ -174,7 +174,7 @@ test "an old sample from a small melt doesn't vouch for a full crucible" {
   var furnace = furnace_after("NEW 7; STOCK ni 200 Ni=100; STOCK NiMn 24000 Ni=98 Mn=2")
   run(edit furnace, "OPEN OUTER; LOAD ni 200; CLOSE OUTER; OPEN INNER; DROP; CLOSE INNER")
   run(edit furnace, "PUMP CHAMBER; WAIT 300; POWER 14; WAIT 3600; SAMPLE; WAIT 300")
-  add(edit furnace, "NiMn 24000")
+  add_by_steps(edit furnace, "NiMn:24000")
   run(edit furnace, "WAIT 3600; WAIT 1800; TARGET Mn=0.43..0.5")
   expect ask(edit furnace, "POUR") == "ERR stale_result"
 }

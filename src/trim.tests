@@ -2,7 +2,9 @@ import random
 import ./amounts { Share }
 import ./elements { Element }
 import ./furnace { Furnace }
-import ./rehearsal { add, ask, furnace_after, make_trim, molten, recipe_before, run, share }
+import ./rehearsal {
+  add_by_steps, ask, furnace_after, make_trim, molten, recipe_before, run, share,
+}
 
 fn Furnace.propose_trim(self, seconds_to_pour: SecondsToPour) -> Trim {
   propose(@situation(seconds_to_pour))
@@ -11,7 +13,7 @@ fn Furnace.propose_trim(self, seconds_to_pour: SecondsToPour) -> Trim {
 // A kilogram of cold metal, which loses nothing, so that trims can be worked out by hand.
 fn cold(alloy: Str, script: Str) -> Furnace {
   var furnace = furnace_after("STOCK charge 1000 {alloy}; {script}")
-  add(edit furnace, "charge 1000")
+  add_by_steps(edit furnace, "charge:1000")
   furnace
 }
 
@@ -98,7 +100,7 @@ test "a trim makes up for what's lost since the sample, and what will be by the 
   later = furnace.propose_trim(300).weights[1]
   expect later > soon + 30
 
-  add(edit furnace, "NiMn {later}")
+  add_by_steps(edit furnace, "NiMn:{later}")
   run(edit furnace, "WAIT 270")
   expect ask(edit furnace, "POUR").contains(" within_limits=yes ")
 }
@@ -328,7 +330,7 @@ fn at_time_for_pour(seed: u32, setting: Str) -> Furnace {
   run(edit furnace, "TARGET Mn=0.97..1.03 Mg=0.0291..0.0309; {setting}")
   weights = furnace.propose_trim(180).weights
   run(edit furnace, "OPEN OUTER; LOAD NiMn {weights[1]}")
-  add(edit furnace, "NiMg {weights[2]}")
+  add_by_steps(edit furnace, "NiMg:{weights[2]}")
   run(edit furnace, "WAIT 150")
   furnace
 }
