@@ -1,5 +1,5 @@
 // ADD, which is short for the commands that take a load through the lock.
-import ./rehearsal { ask, furnace_after, molten, small_stock }
+import ./rehearsal { ask, furnace_after, molten, sampled_ni_cr, small_stock }
 
 const charged_estimate = "OK sample=none age=none Ni=70.25 Cr=29.75"
 const charged_status = "OK time=30 power=0 temperature=20 liquidus=1381 solid=10000 melt=0 in_lock=0 pressure=962.5966 pump=off lock_air=962.5966 lock_pump=off open_door=none"
@@ -48,10 +48,8 @@ test "with an empty lock, ADD none just waits, and leaves the doors and pumps al
 }
 
 test "a trim that adds nothing can be pasted, and the pour comes when it was forecast" {
-  var furnace = furnace_after("""
-    NEW 0; STOCK ni 30000 Ni=100; STOCK cr 5000 Cr=100; PUMP CHAMBER; ADD ni:7800,cr:2200; WAIT 270;
-    POWER 35; WAIT 900; POWER 12; WAIT 600; SAMPLE; WAIT 300; TARGET Cr=19..23
-    """)
+  var furnace = sampled_ni_cr()
+  rehearsal.run(edit furnace, "TARGET Cr=19..23")
   expect ask(edit furnace, "TRIM") == "OK add=none Ni=78.4029 Cr=21.5971"
   expect ask(edit furnace, "ADD none") == "OK time=2130"
   expect ask(edit furnace, "WAIT 150") == "OK time=2280"

@@ -37,7 +37,7 @@ test "the forecast warms the weight that's on the scale, and not the weight that
 }
 
 test "a melt-down's forecast has the furnace's own accounts, however it was left" {
-  setting = each("SHELF", "PUMP CHAMBER", "POWER 40; WAIT 200", "PUMP CHAMBER; WAIT 99; ARGON 50")
+  setting = each("", "PUMP CHAMBER", "POWER 40; WAIT 200", "PUMP CHAMBER; WAIT 99; ARGON 50")
   var furnace = furnace_after("NEW 0; STOCK charge 9000 {alloy}; {setting}")
   run(edit furnace, "OPEN OUTER; LOAD charge 4000")
   steps = [Step { power: 0, seconds: 100 }, Step { power: 35.5, seconds: 700 }]

@@ -1,18 +1,15 @@
 // Whole heats, checked by what a caller can see.
 import random
 import ./furnace { Furnace }
-import ./rehearsal { ask, field, find_field, portions_in, recipe }
+import ./rehearsal { ask, field, find_field, portions_in, recipe, requests_in }
 import ./witness { Milestone, Witness }
 
 const cheapest_recipe: [u8] = embed "../examples/alloy-718-cheapest.txt"
 
 // Expects each request to be accepted and the ingot to be good, and returns the replies.
-fn work_recipe(text: Str) -> List<Text> {
-  var furnace = Furnace(), replies = List<Text>()
-  for line in text.lines() {
-    if not line.is_blank() and not line.starts_with("#") { replies.push(ask(edit furnace, line)) }
-  }
-
+fn work_recipe(requests: [Text]) -> List<Text> {
+  var furnace = Furnace()
+  replies = requests.map(request => ask(edit furnace, request))
   expect replies.all(reply => reply.starts_with("OK"))
   expect replies.any(reply => reply.contains(" within_limits=yes "))
   replies
@@ -20,21 +17,21 @@ fn work_recipe(text: Str) -> List<Text> {
 
 test "the first example recipe loads the trim that's proposed, and pours a good ingot" {
   set_time_limit(120s)
-  text = recipe.utf8_lossy()
-  proposals = work_recipe(text).filter(reply => reply.starts_with("OK add="))
+  requests = requests_in(recipe)
+  proposals = work_recipe(requests).filter(reply => reply.starts_with("OK add="))
   expect proposals.size == 1
   portions = portions_in(field(proposals[0], "add"))
   expect not portions.is_empty()
-  for (name, weight) in portions { expect text.contains("LOAD {name} {weight}\n") }
+  for (name, weight) in portions { expect requests.has("LOAD {name} {weight}") }
 }
 
 test "the second makes its charge and its trim by one ADD each, and pours a good ingot" {
   set_time_limit(120s)
-  text = cheapest_recipe.utf8_lossy()
-  replies = work_recipe(text)
+  requests = requests_in(cheapest_recipe)
+  replies = work_recipe(requests)
   proposed = replies.filter_map(reply => find_field(reply, "add"))
   expect proposed.size == 2
-  expect text.lines().filter(line => line.starts_with("ADD ")).join("\n")
+  expect requests.filter(line => line.starts_with("ADD ")).join("\n")
     == proposed.map(additions => "ADD {additions}").join("\n")
 
   // Each ADD comes straight after its proposal.

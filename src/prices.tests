@@ -1,5 +1,7 @@
 import ./furnace { Furnace }
-import ./rehearsal { add_by_steps, ask, furnace_after, recipe, recipe_prices, run, small_stock }
+import ./rehearsal {
+  add_by_steps, ask, furnace_after, recipe, recipe_prices, requests_in, run, small_stock,
+}
 
 test "the shelf shows a price only where there is one, and it can be set again or removed" {
   var furnace = furnace_after("STOCK ni 10 Ni=100; STOCK cr 10 Cr=100; PRICE ni 20")
@@ -78,9 +80,7 @@ test "the largest stock at the top price has a cost" {
 
 test "prices change none of the example recipe's replies, and it costs 348.58" {
   var plain = Furnace(), priced = Furnace()
-  text = recipe.utf8_lossy()
-  for line in text.lines() {
-    if line.is_blank() or line.starts_with("#") { continue }
+  for line in requests_in(recipe) {
     expect ask(edit priced, line) == ask(edit plain, line)
     if line.starts_with("TARGET") { run(edit priced, recipe_prices) }
   }

@@ -30,9 +30,11 @@ pub fn ask(edit furnace: Furnace, line: Str) -> Text {
   reply
 }
 
-// Runs requests that are separated by semicolons, and expects each to be accepted.
+// Runs requests that are separated by semicolons, and expects each to be accepted. There may be
+// none.
 pub fn run(edit furnace: Furnace, script: Str) {
   for line in script.split(';') {
+    if line.is_blank() { continue }
     reply = ask(edit furnace, line)
     if not reply.starts_with("OK") { panic("{line}: {reply}") }
   }
@@ -44,16 +46,17 @@ pub fn furnace_after(script: Str) -> Furnace {
   furnace
 }
 
+// A recipe's lines, without its comments and blank lines.
+pub fn requests_in(text: [u8]) -> List<Text> {
+  lines = text.utf8_lossy()
+  lines.lines().filter(line => not line.is_blank() and not line.starts_with("#")).map(it => copy it)
+}
+
 // Runs the example recipe up to the first line that says this, and not that line.
 pub fn recipe_before(request: Str, seed: u32 = 7) -> Furnace {
-  var furnace = Furnace()
-  text = recipe.utf8_lossy().replace("NEW 7", "NEW {seed}")
-  for line in text.lines() {
-    if line == request { return furnace }
-    if not line.is_blank() and not line.starts_with("#") { run(edit furnace, line) }
-  }
-
-  panic("the recipe has no {request}")
+  requests = requests_in(recipe)
+  end = requests.find_where(it => it == request) else panic("the recipe has no {request}")
+  furnace_after(requests[..end].join(";").replace("NEW 7", "NEW {seed}"))
 }
 
 // Reads what ADD takes and a proposal gives, such as "nickel:500,iron:20" or "none".
@@ -109,6 +112,21 @@ pub fn molten(alloy: Str, seed: u32 = default_seed) -> Furnace {
   run(edit furnace, "POWER 13")
   while furnace.ledger.at(:solid).sum() > 0 { run(edit furnace, "WAIT 1") }
 
+  furnace
+}
+
+// So many grams of nickel and chromium, still cold, under vacuum and at the handbook's rates.
+pub fn ni_cr_charge(nickel: Int, chromium: Int) -> Furnace {
+  furnace_after("""
+    NEW 0; STOCK ni 30000 Ni=100; STOCK cr 5000 Cr=100; PUMP CHAMBER; ADD ni:{nickel},cr:{chromium};
+    WAIT 270
+    """)
+}
+
+// A 10 kg melt with about 21.6% of chromium, whose lab result has just come back.
+pub fn sampled_ni_cr() -> Furnace {
+  var furnace = ni_cr_charge(7_800, 2_200)
+  run(edit furnace, "POWER 35; WAIT 900; POWER 12; WAIT 600; SAMPLE; WAIT 300")
   furnace
 }
 

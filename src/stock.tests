@@ -1,3 +1,4 @@
+import ./furnace { Furnace }
 import ./rehearsal { ask, furnace_after, run }
 
 test "the shelf lists each material in the order that it was stocked" {
@@ -26,7 +27,7 @@ test "a material that makes no sense is refused" {
 }
 
 test "the stock lists a hundred materials" {
-  var furnace = furnace_after("SHELF")
+  var furnace = Furnace()
   for lot in 0..100 { run(edit furnace, "STOCK lot-{lot} 1000000 Ni=100") }
 
   expect ask(edit furnace, "STOCK another 1 Ni=100") == "ERR stock_full"

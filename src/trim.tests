@@ -3,7 +3,8 @@ import ./amounts { Share }
 import ./elements { Element }
 import ./furnace { Furnace }
 import ./rehearsal {
-  add_by_steps, ask, furnace_after, make_trim, molten, recipe_before, run, share,
+  add_by_steps, ask, furnace_after, make_trim, molten, ni_cr_charge, recipe_before, run,
+  sampled_ni_cr, share,
 }
 
 fn Furnace.propose_trim(self, seconds_to_pour: SecondsToPour) -> Trim {
@@ -11,7 +12,7 @@ fn Furnace.propose_trim(self, seconds_to_pour: SecondsToPour) -> Trim {
 }
 
 // A kilogram of cold metal, which loses nothing, so that trims can be worked out by hand.
-fn cold(alloy: Str, script: Str) -> Furnace {
+fn cold(alloy: Str, script: Str = "") -> Furnace {
   var furnace = furnace_after("STOCK charge 1000 {alloy}; {script}")
   add_by_steps(edit furnace, "charge:1000")
   furnace
@@ -82,7 +83,7 @@ test "no element is named if the whole melt would boil away" {
 test "a trim needs a melt and a target" {
   var furnace = Furnace()
   expect ask(edit furnace, "TRIM") == "ERR crucible_empty"
-  furnace = cold("Ni=100", "SHELF")
+  furnace = cold("Ni=100")
   expect ask(edit furnace, "TRIM") == "ERR no_target"
 }
 
@@ -242,11 +243,8 @@ test "a stainless steel is thinned with iron, and with copper only if there's no
 }
 
 test "a nickel alloy isn't thinned with graphite to save a fraction of a gram" {
-  var furnace = furnace_after("""
-    NEW 0; STOCK ni 30000 Ni=100; STOCK cr 5000 Cr=100; STOCK graphite 1000 C=100;
-    STOCK tungsten 1000 W=100; PUMP CHAMBER; ADD ni:7800,cr:2200; WAIT 270; POWER 35; WAIT 900;
-    POWER 12; WAIT 600; SAMPLE; WAIT 300; TARGET Cr=19..21
-    """)
+  var furnace = sampled_ni_cr()
+  run(edit furnace, "STOCK graphite 1000 C=100; STOCK tungsten 1000 W=100; TARGET Cr=19..21")
   expect ask(edit furnace, "TRIM") == "OK add=ni:408.692 Ni=79.2528 Cr=20.7472"
 }
 
@@ -281,10 +279,9 @@ test "the shelf and the crucible go by a stray's real grams" {
 
 // Nickel with 20% of chromium, which has been heated under vacuum for 20 minutes.
 fn hot(kilograms: Int, kilowatts: Int) -> Furnace {
-  furnace_after("""
-    NEW 0; STOCK ni 30000 Ni=100; STOCK cr 5000 Cr=100; PUMP CHAMBER;
-    ADD ni:{800 * kilograms},cr:{200 * kilograms}; WAIT 270; POWER {kilowatts}; WAIT 1200
-    """)
+  var furnace = ni_cr_charge(800 * kilograms, 200 * kilograms)
+  run(edit furnace, "POWER {kilowatts}; WAIT 1200")
+  furnace
 }
 
 test "a melt gets its trim, though a little chromium would boil off, or the whole melt would" {
@@ -360,7 +357,7 @@ test "if some trim would work, one is found, and it can be loaded" (seed: u32, i
   var furnace = if is_hot {
     molten("Ni=78 Cr=20 Mn=1.9 C=0.09 O=0.01")
   } else {
-    cold(random_alloy(edit rng), "SHELF")
+    cold(random_alloy(edit rng))
   }
 
   run(edit furnace, "OPEN OUTER")
