@@ -31,9 +31,3 @@ test "the inner door stays shut until the lock's air has been pumped out" {
   run(edit furnace, "WAIT 20; OPEN INNER; CLOSE INNER; OPEN OUTER; CLOSE OUTER; WAIT 60")
   expect ask(edit furnace, "OPEN INNER") == "ERR lock_not_pumped"
 }
-
-test "a wait is a whole number of seconds, up to an hour" {
-  var furnace = furnace_after("WAIT 3600")
-  expect ask(edit furnace, "WAIT {each("0", "-1", "1.5", "3601")}") == "ERR bad_arguments"
-  expect ask(edit furnace, "WAIT 1") == "OK time=3601"
-}

@@ -1,4 +1,4 @@
-import ./rehearsal { add_by_steps, ask, furnace_after, molten, run }
+import ./rehearsal { add_by_steps, furnace_after, molten, run }
 
 test "the liquidus is near that of real alloys" {
   (alloy, real) = each(
@@ -68,9 +68,4 @@ test "a small addition that changes which element there's most of doesn't freeze
   add_by_steps(edit furnace, "chromium:200")
   run(edit furnace, "WAIT 120")
   expect furnace.temperature < before + 10 and furnace.ledger.at(:solid).sum() == 0
-}
-
-test "the power is from 0 to 40 kW" {
-  var furnace = furnace_after("POWER 0; POWER 12.5; POWER 40")
-  expect ask(edit furnace, "POWER {each("-1", "40.1", "high")}") == "ERR bad_arguments"
 }

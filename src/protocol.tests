@@ -38,3 +38,14 @@ test "argon is added to a pressure of over 0, and up to 1,000 millibars" {
   expect ask(edit furnace, "ARGON 1000") == "OK"
   expect ask(edit furnace, "STATUS").contains(" pressure=1000 pump=off ")
 }
+
+test "a wait is a whole number of seconds, up to an hour" {
+  var furnace = furnace_after("WAIT 3600")
+  expect ask(edit furnace, "WAIT {each("0", "-1", "1.5", "3601")}") == "ERR bad_arguments"
+  expect ask(edit furnace, "WAIT 1") == "OK time=3601"
+}
+
+test "the power is from 0 to 40 kW" {
+  var furnace = furnace_after("POWER 0; POWER 12.5; POWER 40")
+  expect ask(edit furnace, "POWER {each("-1", "40.1", "high")}") == "ERR bad_arguments"
+}
