@@ -2,9 +2,11 @@
 import ./amounts { Share }
 import ./commands
 import ./elements { Element }
+import ./forecast { SecondsToPour }
 import ./furnace { default_seed, Furnace }
 import ./protocol
 import ./queries
+import ./trim { Trim }
 
 pub const recipe: [u8] = embed "../examples/alloy-718.txt"
 
@@ -77,6 +79,11 @@ pub fn add_by_steps(edit furnace: Furnace, additions: Str) {
   run(edit furnace, "CLOSE OUTER; PUMP LOCK; WAIT 30; OPEN INNER; DROP; CLOSE INNER")
 }
 
+// What TRIM would propose, before it's written as a reply.
+pub fn proposed_trim(furnace: Furnace, seconds_to_pour: SecondsToPour) -> Trim {
+  trim.propose(furnace.situation(seconds_to_pour))
+}
+
 // Pastes a proposal's `add` into ADD, whatever it is, as README.md tells a caller to. If that drops
 // anything, the spelled-out commands have to leave the same furnace.
 fn paste(edit furnace: Furnace, proposal: Str) {
@@ -100,6 +107,13 @@ pub fn make_trim(edit furnace: Furnace, proposal: Str, seconds_to_pour: Int) {
 pub fn make_charge(edit furnace: Furnace, proposal: Str, steps: Str) {
   paste(edit furnace, proposal)
   for step in steps.words() { run(edit furnace, "POWER {step.replace(":", "; WAIT ")}") }
+}
+
+// A kilogram of cold metal, which loses nothing, so that trims can be worked out by hand.
+pub fn cold(alloy: Str, script: Str = "") -> Furnace {
+  var furnace = furnace_after("STOCK charge 1000 {alloy}; {script}")
+  add_by_steps(edit furnace, "charge:1000")
+  furnace
 }
 
 // A furnace with 20 kg of an alloy, which is held molten under vacuum at about 1550 °C.
