@@ -1,7 +1,7 @@
 // Proposes the cheapest first charge. src/charge_search.stet does the searching, and what it finds
 // is checked here.
 import ./amounts { Composition, composition_of, Grams, in_grams, Masses, plus, Weight }
-import ./charge_search { best_weights }
+import ./charge_search { cheapest_weights }
 import ./elements { Element }
 import ./forecast { MeltDown, Outlook }
 import ./ledger { Ledger }
@@ -81,7 +81,7 @@ pub fn propose(brief: Brief) -> Charge {
   }
 
   limits = brief.target.without_lower_limits(brief.order.late)
-  weights = best_weights(brief, limits)
+  weights = cheapest_weights(brief, limits)
   if not can_load(weights, brief.materials, brief.room) { panic("every attempt can be loaded") }
 
   ledger = brief.forecast(masses_of(weights, brief.materials))

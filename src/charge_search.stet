@@ -9,7 +9,7 @@ import ./target { no_limits, Target }
 const max_work = 4_000_000  // This takes about three seconds.
 
 // The cheapest weights with the margin, or else within the limits, or else the closest to them.
-pub fn best_weights(brief: Brief, limits: Target) -> List<Weight> {
+pub fn cheapest_weights(brief: Brief, limits: Target) -> List<Weight> {
   problem = problem_of(brief)
   var search = Search(problem)
   if limits.inside_margins() is some(inner) {

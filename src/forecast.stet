@@ -31,13 +31,8 @@ pub fn Outlook.forecast(self, load: Masses, seconds: SecondsToPour) -> Masses {
   if load == no_masses {
     @after_waiting(seconds).believed.in_crucible()
   } else {
-    @forecast_with_drop(load, seconds)
+    @after_adding(load).after_waiting(seconds - seconds_in_lock).believed.in_crucible()
   }
-}
-
-// The same, but the lock is used even for no load. Opening it changes the chamber's air a little.
-pub fn Outlook.forecast_with_drop(self, load: Masses, seconds: SecondsToPour) -> Masses {
-  @after_adding(load).after_waiting(seconds - seconds_in_lock).believed.in_crucible()
 }
 
 // The accounts once a load has gone through the lock, and each of the steps has been worked.
@@ -66,6 +61,7 @@ pub spec fn Outlook.later_by(self, steps: [Step], count: Int) -> Outlook? {
   Outlook { ..try @later_by(steps, count - 1), power: step.power }.later(step.seconds)
 }
 
+// The outlook once an ADD has taken this load through the lock.
 pub fn Outlook.after_adding(self, load: Masses) -> Outlook {
   loaded = @after_loading() catch _ { panic("one door is closed before the other opens") }
   pumped = loaded.after_waiting(seconds_in_lock)
@@ -84,7 +80,7 @@ pub fn Outlook.after_loading(self) -> Outlook {
 pub fn Outlook.after_dropping(self, load: Masses) -> Outlook {
   var outlook = copy self
   outlook.chamber.open(:inner)
-  outlook.temperature = heat.after_adding(@temperature, @weight, load.sum())
+  outlook.temperature = heat.after_chill(@temperature, @weight, load.sum())
   outlook.weight += load.sum()
   outlook.believed.charge(load)
   outlook.chamber.close(:inner)

@@ -85,10 +85,10 @@ pub fn Furnace.new(seed: u32 = default_seed) -> Furnace {
 
 pub fn Furnace.add_stock(edit self, name: Name, composition: Composition, weight: Portion) {
   claim if succeeds {
-    @stock.is_after_adding(old @stock, name, composition, weight)
+    @stock.is_after_stocking(old @stock, name, composition, weight)
   }
 
-  @stock.add(name, composition, weight)
+  @stock.add_material(name, composition, weight)
 }
 
 pub fn Furnace.set_price(edit self, name: Name, price: Price?) {
@@ -162,7 +162,7 @@ pub fn Furnace.drop_load(edit self) {
   @check_open(:inner)
   if @stock.weight_in_lock() == 0 { fail Refusal.lock_empty }
   if @ledger.at(:ingot).sum() > 0 { fail Refusal.already_poured }
-  @temperature = heat.after_adding(@temperature, @ledger.weight(), @stock.weight_in_lock())
+  @temperature = heat.after_chill(@temperature, @ledger.weight(), @stock.weight_in_lock())
   masses = @stock.use_load()
   @ledger.charge(masses)
   @estimator.note_addition(masses)

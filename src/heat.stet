@@ -31,7 +31,7 @@ pub fn after_second(temperature: F64, power: Power, weight: Grams, melted: Grams
 }
 
 // The temperature once a cold addition has taken its share of the heat.
-pub fn after_adding(temperature: F64, weight: Grams, added: Grams) -> F64 {
+pub fn after_chill(temperature: F64, weight: Grams, added: Grams) -> F64 {
   kept = joules_per_degree(weight) / joules_per_degree(weight + added)
   room_temperature + (temperature - room_temperature) * kept
 }

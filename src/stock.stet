@@ -34,9 +34,9 @@ pub type Stock { pub readonly materials: List<Material> = [] }
 
 pub fn Stock.new() -> Stock { Stock {} }
 
-pub fn Stock.add(edit self, name: Name, composition: Composition, weight: Portion) {
+pub fn Stock.add_material(edit self, name: Name, composition: Composition, weight: Portion) {
   claim @nanograms_in_lock() == old @nanograms_in_lock()
-  claim if succeeds { @is_after_adding(old self, name, composition, weight) }
+  claim if succeeds { @is_after_stocking(old self, name, composition, weight) }
 
   if composition.sum(share => share.units) != 1_000_000 { fail Refusal.not_100_percent }
   if @materials.any(material => material.name == name) { fail Refusal.name_taken }
@@ -176,7 +176,7 @@ pub spec fn Material.is_now(self, earlier: Material, on_shelf: Int, in_lock: Int
     and @in_lock.units == in_lock
 }
 
-pub spec fn Stock.is_after_adding(
+pub spec fn Stock.is_after_stocking(
   self,
   earlier: Stock,
   name: Name,

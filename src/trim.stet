@@ -13,7 +13,7 @@ import ./load_program { Problem }
 import ./load_search { Goal, Search }
 import ./stock { Material }
 import ./target { Limits, Target }
-import ./trim_program { Aims, best_weights, Spares, Wish, wishes_within }
+import ./trim_program { Aims, Spares, Wish, wishes_within }
 
 // All that a trim may be based on. The true accounts aren't part of it.
 pub data Situation {
@@ -196,7 +196,7 @@ fn Situation.with_margins(self, edit search: Search, lightest: Trim) -> Trim {
   wishes = wishes_within(search.problem, model, @bare_aims(), as_float(@margin_budget()))
   aims = Aims { wishes, least: @nothing(), most }
   afresh = @aim(edit search, aims)
-  needed = best_weights(search.problem, model, aims, Spares {}) else lightest.weights
+  needed = trim_program.answer(search.problem, model, aims, Spares {}) else lightest.weights
   close_enough = as_float(@counted_weight(needed)) + overshoot * as_float(@outlook.weight)
   if afresh is :found(trim) and @weight_of(afresh) <= close_enough { return trim }
 
@@ -238,7 +238,7 @@ fn Situation.aim(self, edit search: Search, aims: Aims) -> Finding {
     if search.work >= last_work { break }
     if round > 0 { spares.widen(too_low, too_high) }
     model = search.model_around(here)
-    weights = best_weights(search.problem, model, aims, spares) else break
+    weights = trim_program.answer(search.problem, model, aims, spares) else break
   }
 
   :missed(blocked_by)

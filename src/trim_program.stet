@@ -54,7 +54,7 @@ type Demand = must_meet(spares: Spares) | may_miss
 const missed_gram_worth = 10_000.0  // To miss a limit by a gram is as bad as adding this many.
 
 // Returns none if rounding errors defeat the solver.
-pub fn best_weights(problem: Problem, model: Model, aims: Aims, spares: Spares) -> List<Weight>? {
+pub fn answer(problem: Problem, model: Model, aims: Aims, spares: Spares) -> List<Weight>? {
   require model.yields.size == problem.materials.size <= max_materials
   require problem.prices.size == problem.materials.size
 
