@@ -58,12 +58,7 @@ pub fn run(edit furnace: Furnace, command: Command) -> Text {
     :unload => furnace.unload()
     :drop => furnace.drop_load()
     :add(additions) => {
-      if additions.is_empty() and furnace.stock.weight_in_lock() == 0 {
-        furnace.wait(seconds_in_lock)  // A trim's forecast leaves the lock alone too.
-      } else {
-        furnace = after_adding(furnace, additions)
-      }
-
+      run_add(edit furnace, additions)
       return time_report(furnace)
     }
     :power(power) => furnace.power = power
@@ -84,6 +79,17 @@ pub fn run(edit furnace: Furnace, command: Command) -> Text {
   }
 
   "OK"
+}
+
+// ## ADD
+
+// With nothing to drop, it leaves the lock alone and only waits, as a trim's forecast does.
+fn run_add(edit furnace: Furnace, additions: [(Name, Portion)]) {
+  if additions.is_empty() and furnace.stock.weight_in_lock() == 0 {
+    furnace.wait(seconds_in_lock)
+  } else {
+    furnace = after_adding(furnace, additions)
+  }
 }
 
 // Takes the additions through the lock. It works on a copy, so that a step that's refused doesn't
@@ -129,6 +135,8 @@ spec fn has_same_heat(a: Furnace, b: Furnace) -> Bool {
     and a.lab == b.lab
     and identical(a.estimator, b.estimator)
 }
+
+// ## Replies
 
 fn time_report(furnace: Furnace) -> Text { "OK time={furnace.time}" }
 

@@ -110,11 +110,14 @@ pub fn results_agree(a: Furnace, b: Furnace, sample_number: Int) -> Bool {
   outcome_of(a, :result(sample_number)) == outcome_of(b, :result(sample_number))
 }
 
-// How long a command waits, if that's all that it does.
-spec fn plain_wait(furnace: Furnace, command: Command) -> Int? {
+// The furnace as a command's wait begins, and how many seconds that wait is. It's none if the
+// command has no wait, or is refused before it.
+spec fn wait_in(furnace: Furnace, command: Command) -> (Furnace, Int)? {
   match command {
-    :wait(seconds) => seconds
-    :add(additions) if additions.size == 0 and furnace.stock.nanograms_in_lock() == 0 => 30
+    :wait(seconds) => (furnace, seconds)
+    :add(additions) if additions.size == 0 and furnace.stock.nanograms_in_lock() == 0 =>
+      (furnace, 30)
+    :add(additions) if commands.after_loading(furnace, additions) returns loaded => (loaded, 30)
     else => none
   }
 }
@@ -123,27 +126,17 @@ spec fn plain_wait(furnace: Furnace, command: Command) -> Int? {
 pub fn beliefs_stay_alike(edit a: Furnace, edit b: Furnace, command: Command) -> ProofOnly<Bool>
     fails nothing {
   proved require look_alike(a, b)
-  proved require if plain_wait(a, command) is some(seconds) {
-    have_same_temperatures(a, b, seconds) and have_same_results(a, b, a.time + seconds)
-  }
-
-  proved require if command is :add(additions)
-      and plain_wait(a, command) is none
-      and commands.after_loading(a, additions) returns x
-      and commands.after_loading(b, additions) returns y {
-    have_same_temperatures(x, y, 30) and have_same_results(a, b, a.time + 30)
+  proved require if wait_in(a, command) is some((x, seconds))
+      and wait_in(b, command) is some((y, _)) {
+    have_same_temperatures(x, y, seconds) and have_same_results(a, b, a.time + seconds)
   }
 
   claim result
 
-  proof if plain_wait(a, command) is some(seconds) { beliefs_agree_later(a, b, seconds) }
-  proof if command is :add(additions)
-      and plain_wait(a, command) is none
-      and commands.after_loading(a, additions) returns x
-      and commands.after_loading(b, additions) returns y {
+  proof if wait_in(a, command) is some((x, seconds)) and wait_in(b, command) is some((y, _)) {
     prove x.stock == y.stock
     prove x.chamber == y.chamber
-    beliefs_agree_later(x, y, 30)
+    beliefs_agree_later(x, y, seconds)
   }
 
   // A refused command changes nothing, as `run` claims.
