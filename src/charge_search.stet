@@ -2,7 +2,7 @@
 import ./amounts { as_float, in_grams, Weight }
 import ./charge { Brief, weight_tolerance }
 import ./linear { coarse_probe_parts }
-import ./load_program { Problem }
+import ./load_problem { Problem }
 import ./load_search { Goal, Search }
 import ./target { no_limits, Target }
 
@@ -39,7 +39,7 @@ fn problem_of(brief: Brief) -> Problem {
     steps: brief.order.steps,
     in_lock: brief.in_lock,
     materials: brief.materials,
-    prices: brief.materials.map(
+    unit_costs: brief.materials.map(
       it => as_float(brief.prices.get(it.name) else panic("a brief's materials are priced"))
     ),
     room: brief.room,

@@ -1,40 +1,14 @@
-// The linear program that picks a load's weights, from a model of what each material leaves.
-import ./amounts { as_float, Grams, Masses, plus, Weight }
+// The linear program that picks each step of a descent, from a model of what each material leaves.
+// src/load_problem.stet has what it shares with the trim's program.
+import ./amounts { as_float, Weight }
 import ./elements { element_count }
-import ./forecast { Outlook, Step }
-import ./linear { at_most, dot, edges_of, Model }
+import ./linear { dot, edges_of, Model }
+import ./load_problem { descent_slack, Problem, rounding_reach }
 import ./simplex { Constraint }
-import ./stock { can_load, Material }
+import ./stock { can_load }
 import ./target { Target }
 
-// What a load is chosen from, and what happens to it. It goes through the lock with what's already
-// there, and then the steps are worked.
-pub data Problem {
-  outlook: Outlook,
-  steps: List<Step>,
-  in_lock: Masses,
-  materials: [Material],
-  prices: List<F64>,  // There's one for each material, in any unit.
-  room: Grams,
-  scale: F64,  // Roughly how many grams the melt will have.
-  least_left: Grams,
-  most_left: Grams,
-}
-
-pub fn Problem.forecast(self, added: Masses) -> Masses {
-  @outlook.forecast_melt_down(plus(@in_lock, added), @steps).in_crucible()
-}
-
-// How far this is from the weights that may be left.
-pub fn Problem.weight_missed(self, left: Grams) -> Grams {
-  max(max(@least_left - left, left - @most_left), 0)
-}
-
-// A composition is rounded, so a share that's up to this far outside a limit still meets it.
-const rounding_reach = 0.4999e-6
-
-// An answer keeps to the limits as they're written, unless this slack saves that share of its cost.
-const rounding_slack = 0.495e-6
+// An answer keeps to the limits as they're written, unless the slack saves this share of its cost.
 const slack_saving = 0.0003
 
 // Each material counts as this much dearer than the one before it, as ties can stall the solver.
@@ -51,7 +25,8 @@ pub type Program {
   target: Target,
   bounds: [Bounds; element_count],
 
-  // For each demand, the grams by which to overshoot it, since earlier answers fell short.
+  // For each demand, the grams by which to overshoot it, since earlier answers fell short. They
+  // grow with the shortfall, because a charge's weight and margins leave no room to overshoot.
   spares: List<F64>,
   pivots_left: Size = max_pivots,
 }
@@ -100,11 +75,11 @@ fn Program.to_milligrams(self, grams: [F64]) -> List<Weight>? {
 
 // ## Costs
 
-// In proportion to the prices, but for the tie breaker.
-pub fn Problem.rough_cost(self, grams: [F64]) -> F64 { dot(@unit_costs(), grams) }
+// In proportion to the problem's costs, but for the tie breaker.
+pub fn rough_cost(problem: Problem, grams: [F64]) -> F64 { dot(untied_costs(problem), grams) }
 
-fn Problem.unit_costs(self) -> List<F64> {
-  List.filled_by(@prices.size, at => @prices[at] + tie_breaker * F64(at + 1))
+fn untied_costs(problem: Problem) -> List<F64> {
+  List.filled_by(problem.unit_costs.size, at => problem.unit_costs[at] + tie_breaker * F64(at + 1))
 }
 
 // ## The demands, which are the least weight, the most, and then each end of each limit
@@ -154,8 +129,8 @@ pub fn Program.widen_spares(edit self, model: Model, weights: [Weight], share: F
 // ## Solving
 
 fn Program.cheapest(edit self, model: Model) -> List<F64>? {
-  costs = @problem.unit_costs()
-  with_slack = try @solve(costs, @demands(model, rounding_slack))
+  costs = untied_costs(@problem)
+  with_slack = try @solve(costs, @demands(model, descent_slack))
   exact = @solve(costs, @demands(model, 0)) else return with_slack
   if dot(costs, with_slack) < (1 - slack_saving) * dot(costs, exact) { with_slack } else { exact }
 }
@@ -163,16 +138,16 @@ fn Program.cheapest(edit self, model: Model) -> List<F64>? {
 // To miss the weight by a gram is as bad as missing a limit by this many.
 const missed_weight_worth = 10.0
 
-// After the materials, there's a variable for the grams by which each demand is missed. The prices
-// only break ties.
+// After the materials, there's a variable for the grams by which each demand is missed. A descent
+// goes on from here, so nothing counts but coming closer, and the costs only break ties.
 fn Program.closest(edit self, model: Model) -> List<F64>? {
-  prices = @problem.unit_costs()
-  var costs = prices.map(price => tie_breaker * price / prices.sum())
-  var demands = @demands(model, rounding_slack)
-  count = prices.size + demands.size
+  untied = untied_costs(@problem)
+  var costs = untied.map(cost => tie_breaker * cost / untied.sum())
+  var demands = @demands(model, descent_slack)
+  count = untied.size + demands.size
   for at, edit demand in demands {
     demand.coefficients.grow_to(count, 0)
-    demand.coefficients[prices.size + at] = 1
+    demand.coefficients[untied.size + at] = 1
     costs.push(if at < weight_demands { missed_weight_worth } else { 1 })
   }
 
@@ -183,14 +158,9 @@ fn Program.closest(edit self, model: Model) -> List<F64>? {
 fn Program.solve(edit self, costs: [F64], take constraints: List<Constraint>) -> List<F64>? {
   for at, spare in @spares { constraints[at].at_least += spare }
 
-  materials = @problem.materials
-  constraints.push(at_most(as_float(@problem.room), costs.size, i => i < materials.size))
-  for at, material in materials {
-    constraints.push(at_most(as_float(material.on_shelf), costs.size, i => i == at))
-  }
-
+  @problem.add_stock_constraints(edit constraints, costs.size)
   for element, bounds in @bounds {
-    var shares = materials.map(material => as_float(material.composition[element]) / 100)
+    var shares = @problem.materials.map(material => as_float(material.composition[element]) / 100)
     shares.grow_to(costs.size, 0)
     constraints.push(Constraint { coefficients: shares.map(it => -it), at_least: -bounds.most })
     constraints.push(Constraint { coefficients: shares, at_least: bounds.least })

@@ -7,7 +7,8 @@ import random
 import ./amounts { as_float, Composition, composition_of, Masses, Weight }
 import ./elements { element_count, per_element }
 import ./linear { fine_probe_parts, Model }
-import ./load_program { Bounds, Problem, Program }
+import ./load_problem { Problem }
+import ./load_program { Bounds, Program, rough_cost }
 import ./stock { masses_of }
 import ./target { Target }
 
@@ -55,7 +56,7 @@ pub fn Search.attempt(edit self, take weights: List<Weight>) -> Attempt {
   outcome = @forecast(added)
   overfill = max(added.sum() - @problem.room, 0)
   attempt = Attempt {
-    cost: @problem.rough_cost(weights.map(weight => as_float(weight))),
+    cost: rough_cost(@problem, weights.map(weight => as_float(weight))),
     weights,
     added,
     outcome,

@@ -9,7 +9,7 @@ test "an attempt that overfills the crucible isn't the best, however cheap it is
     steps: [],
     in_lock: furnace.stock.masses_in_lock(),
     materials: furnace.stock.materials,
-    prices: [0, 1],
+    unit_costs: [0, 1],
     room: furnace.room(),
     scale: 25_000,
     least_left: 0,

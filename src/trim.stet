@@ -9,7 +9,7 @@ import ./elements { Element, ElementIndex, per_element }
 import ./forecast { Outlook, seconds_in_lock, SecondsToPour, Step }
 import ./furnace { Seconds }
 import ./linear { coarse_probe_parts, edges_of }
-import ./load_program { Problem }
+import ./load_problem { Problem }
 import ./load_search { Goal, Search }
 import ./stock { Material }
 import ./target { Limits, Target }
@@ -114,7 +114,7 @@ const work_to_descend = 2_000_000
 const work_to_aim = 700_000
 const max_rounds = 20
 
-// To the search, a trim is a load that's priced by the counted gram, and may leave any weight. It
+// To the search, a trim is a load that costs its counted grams, and may leave any weight. It
 // uses the lock even for no weights, or the lock's air would count as a probe's effect.
 fn Situation.problem(self) -> Problem {
   seconds = Seconds.of(@seconds_to_pour - seconds_in_lock)
@@ -124,7 +124,7 @@ fn Situation.problem(self) -> Problem {
     steps: if seconds is some(left) { [Step { power: @outlook.power, seconds: left }] } else { [] },
     in_lock: @in_lock,
     materials: @materials,
-    prices: @materials.map(it => as_float(@counted(split(1, it.composition)))),
+    unit_costs: @materials.map(it => as_float(@counted(split(1, it.composition)))),
     room: @room,
     scale: as_float(melt),
     least_left: 0,

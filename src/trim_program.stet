@@ -1,9 +1,9 @@
 // The linear program that picks a trim's weights and margins, from a model of what each material
-// leaves. The problem's prices are what a gram of each material counts as.
+// leaves. src/load_problem.stet has what it shares with the descent's program.
 import ./amounts { as_float, Grams, Weight }
 import ./elements { Element, element_count }
-import ./linear { Amounts, at_least, at_most, dot, Edge, Model }
-import ./load_program { Problem }
+import ./linear { Amounts, at_least, dot, Edge, Model }
+import ./load_problem { Problem, trim_slack }
 import ./simplex { Constraint }
 import ./stock { max_materials }
 
@@ -41,9 +41,6 @@ fn Spares.at(self, edge: Edge) -> F64 {
   if edge.inward > 0 { @above_low[edge.element] } else { @below_high[edge.element] }
 }
 
-// A composition is rounded too, so a share that's this far outside a limit still meets it.
-const rounding_slack = 0.3e-6
-
 // To be a whole margin inside one limit is worth adding this share of the melt's weight.
 const margin_worth = 0.05
 
@@ -56,7 +53,7 @@ const missed_gram_worth = 10_000.0  // To miss a limit by a gram is as bad as ad
 // Returns none if rounding errors defeat the solver.
 pub fn answer(problem: Problem, model: Model, aims: Aims, spares: Spares) -> List<Weight>? {
   require model.yields.size == problem.materials.size <= max_materials
-  require problem.prices.size == problem.materials.size
+  require problem.unit_costs.size == problem.materials.size
 
   // The solver works in floats, so nothing may rest on its being right.
   claim never panics
@@ -94,7 +91,7 @@ pub fn wishes_within(problem: Problem, model: Model, bare: Aims, budget: F64) ->
     alone.wishes[at].interest = :at_any_weight
     grams = solve(problem, model, alone, :must_meet(Spares {}))
       else return Wish { edge, interest: :if_free }
-    extra = dot(problem.prices, grams) - dot(problem.prices, lightest) - least_weighable
+    extra = dot(problem.unit_costs, grams) - dot(problem.unit_costs, lightest) - least_weighable
     gained = dot(margin.coefficients, grams) - dot(margin.coefficients, lightest)
     Wish { edge, interest: if extra * lacking <= budget * gained { :usual } else { :if_free } }
   })
@@ -106,12 +103,12 @@ const least_weighable = 0.001
 // for, in grams of additions that the shortfall is as bad as.
 fn solve(problem: Problem, model: Model, aims: Aims, demand: Demand) -> List<F64>? {
   require model.yields.size == problem.materials.size <= max_materials
-  require problem.prices.size == problem.materials.size
+  require problem.unit_costs.size == problem.materials.size
   claim if result is some(values) { values.size >= model.yields.size }
 
   material_count = model.yields.size
   count = material_count + aims.wishes.size
-  var constraints = List<Constraint>(), room = as_float(problem.room)
+  var constraints = List<Constraint>(), spare_room = 0.0
   for at, wish in aims.wishes {
     invariant constraints.all(constraint => constraint.coefficients.size == count)
 
@@ -120,7 +117,7 @@ fn solve(problem: Problem, model: Model, aims: Aims, demand: Demand) -> List<F64
     match demand {
       :may_miss => aim.coefficients[material_count + at] = 1 / missed_gram_worth
       :must_meet(spares) => {
-        constraints.push(model.inside(edge, -rounding_slack, spares.at(edge), count))
+        constraints.push(model.inside(edge, -trim_slack, spares.at(edge), count))
         if edge.margin == 0 or wish.interest is :ignored { continue }
         aim.coefficients[material_count + at] = edge.margin / margin_worth
       }
@@ -131,17 +128,13 @@ fn solve(problem: Problem, model: Model, aims: Aims, demand: Demand) -> List<F64
 
   var costs = List.filled(count, 1.0)  // The closest miss goes by real grams.
   if demand is :must_meet(spares) {
-    costs = problem.prices + aims.wishes.map(wish => wish.interest.factor)
-    room -= spares.weight
+    costs = problem.unit_costs + aims.wishes.map(wish => wish.interest.factor)
+    spare_room = spares.weight
     coefficients = List.filled_by(count, i => if i < material_count { -costs[i] } else { 0 })
     constraints.push(Constraint { coefficients, at_least: 2 * spares.weight - as_float(aims.most) })
   }
 
-  constraints.push(at_most(room, count, i => i < material_count))
-  for at, material in problem.materials {
-    constraints.push(at_most(as_float(material.on_shelf), count, i => i == at))
-  }
-
+  problem.add_stock_constraints(edit constraints, count, spare_room)
   for at, least in aims.least {
     if least > 0 { constraints.push(at_least(as_float(least), count, at)) }
   }
