@@ -21,7 +21,8 @@ pub data Wish { edge: Edge, interest: Interest }
 pub data Aims { wishes: List<Wish>, least: List<Weight>, most: Grams }
 
 // Weights are rounded to the milligram, which could keep an answer just outside a limit or the
-// crucible. So after a miss, the next answer has some grams to spare.
+// crucible. So after a miss, the next answer has some grams to spare. A trim has no exact weight
+// to keep to, so unlike a descent's, these grow by a fixed step.
 pub data Spares {
   weight: F64 = 0,
   above_low: Amounts = [0.0; element_count],
@@ -44,13 +45,8 @@ fn Spares.at(self, edge: Edge) -> F64 {
 // To be a whole margin inside one limit is worth adding this share of the melt's weight.
 const margin_worth = 0.05
 
-// When the model says that the limits can't be met, it may only be too far from the answer. So the
-// next round starts from as close as it can get.
-type Demand = must_meet(spares: Spares) | may_miss
-
-const missed_gram_worth = 10_000.0  // To miss a limit by a gram is as bad as adding this many.
-
-// Returns none if rounding errors defeat the solver.
+// The weights that the model gives for these aims, or else the closest to the limits. Returns none
+// if rounding errors defeat the solver.
 pub fn answer(problem: Problem, model: Model, aims: Aims, spares: Spares) -> List<Weight>? {
   require model.yields.size == problem.materials.size <= max_materials
   require problem.unit_costs.size == problem.materials.size
@@ -62,8 +58,7 @@ pub fn answer(problem: Problem, model: Model, aims: Aims, spares: Spares) -> Lis
       and every at, weight in weights { 0 <= weight <= problem.materials[at].on_shelf }
   }
 
-  grams = try (solve(problem, model, aims, :must_meet(spares))
-    else solve(problem, model, aims, :may_miss))
+  grams = try (within_limits(problem, model, aims, spares) else closest(problem, model, aims))
   var weights = List<Weight>()
   for at, material in problem.materials {
     weight = try Weight.from_float(grams[at], :half_even)
@@ -80,7 +75,7 @@ pub fn wishes_within(problem: Problem, model: Model, bare: Aims, budget: F64) ->
   require bare.wishes.all(wish => wish.interest is :ignored)
 
   count = model.yields.size
-  lightest = solve(problem, model, bare, :must_meet(Spares {})) else return bare.wishes
+  lightest = within_limits(problem, model, bare) else return bare.wishes
   List.filled_by(bare.wishes.size, at => {
     edge = bare.wishes[at].edge
     margin = model.inside(edge, edge.margin, 0, count)
@@ -89,8 +84,7 @@ pub fn wishes_within(problem: Problem, model: Model, bare: Aims, budget: F64) ->
 
     var alone = copy bare
     alone.wishes[at].interest = :at_any_weight
-    grams = solve(problem, model, alone, :must_meet(Spares {}))
-      else return Wish { edge, interest: :if_free }
+    grams = within_limits(problem, model, alone) else return Wish { edge, interest: :if_free }
     extra = dot(problem.unit_costs, grams) - dot(problem.unit_costs, lightest) - least_weighable
     gained = dot(margin.coefficients, grams) - dot(margin.coefficients, lightest)
     Wish { edge, interest: if extra * lacking <= budget * gained { :usual } else { :if_free } }
@@ -99,44 +93,81 @@ pub fn wishes_within(problem: Problem, model: Model, bare: Aims, budget: F64) ->
 
 const least_weighable = 0.001
 
-// The variables are the materials' weights, and then how far each edge falls short of what's aimed
-// for, in grams of additions that the shortfall is as bad as.
-fn solve(problem: Problem, model: Model, aims: Aims, demand: Demand) -> List<F64>? {
+// ## The two programs
+//
+// In each, the variables are the materials' weights, and then how far each edge falls short of
+// what's aimed for, in grams of additions that the shortfall is as bad as.
+
+// The least counted grams that meet every limit, with the margins that are worth their weight.
+fn within_limits(
+  problem: Problem,
+  model: Model,
+  aims: Aims,
+  spares: Spares = Spares {},
+) -> List<F64>? {
   require model.yields.size == problem.materials.size <= max_materials
   require problem.unit_costs.size == problem.materials.size
   claim if result is some(values) { values.size >= model.yields.size }
 
   material_count = model.yields.size
-  count = material_count + aims.wishes.size
-  var constraints = List<Constraint>(), spare_room = 0.0
+  costs = problem.unit_costs + aims.wishes.map(wish => wish.interest.factor)
+  count = costs.size
+  var constraints = List<Constraint>()
   for at, wish in aims.wishes {
     invariant constraints.all(constraint => constraint.coefficients.size == count)
 
     edge = wish.edge
-    var aim = model.inside(edge, if demand is :may_miss { 0 } else { edge.margin }, 0, count)
-    match demand {
-      :may_miss => aim.coefficients[material_count + at] = 1 / missed_gram_worth
-      :must_meet(spares) => {
-        constraints.push(model.inside(edge, -trim_slack, spares.at(edge), count))
-        if edge.margin == 0 or wish.interest is :ignored { continue }
-        aim.coefficients[material_count + at] = edge.margin / margin_worth
-      }
-    }
+    constraints.push(model.inside(edge, -trim_slack, spares.at(edge), count))
+    if edge.margin == 0 or wish.interest is :ignored { continue }
 
-    constraints.push(aim)
+    var margin = model.inside(edge, edge.margin, 0, count)
+    margin.coefficients[material_count + at] = edge.margin / margin_worth
+    constraints.push(margin)
   }
 
-  var costs = List.filled(count, 1.0)  // The closest miss goes by real grams.
-  if demand is :must_meet(spares) {
-    costs = problem.unit_costs + aims.wishes.map(wish => wish.interest.factor)
-    spare_room = spares.weight
-    coefficients = List.filled_by(count, i => if i < material_count { -costs[i] } else { 0 })
-    constraints.push(Constraint { coefficients, at_least: 2 * spares.weight - as_float(aims.most) })
+  // Together they count as no more than the most, and a spare gram may count as two.
+  coefficients = List.filled_by(count, i => if i < material_count { -costs[i] } else { 0 })
+  constraints.push(Constraint { coefficients, at_least: 2 * spares.weight - as_float(aims.most) })
+  solve(problem, aims, costs, constraints, spare_room: spares.weight)
+}
+
+const missed_gram_worth = 10_000.0  // To miss a limit by a gram is as bad as adding this many.
+
+// When the model says that the limits can't be met, it may only be too far from the answer. So the
+// next round starts from as close as it can get. Unlike a descent's closest miss, this one decides
+// what `blocked_by` names, so it goes by real grams, and strays make no difference to it.
+fn closest(problem: Problem, model: Model, aims: Aims) -> List<F64>? {
+  require model.yields.size == problem.materials.size <= max_materials
+  claim if result is some(values) { values.size >= model.yields.size }
+
+  material_count = model.yields.size
+  count = material_count + aims.wishes.size
+  var constraints = List<Constraint>()
+  for at, wish in aims.wishes {
+    invariant constraints.all(constraint => constraint.coefficients.size == count)
+
+    var limit = model.inside(wish.edge, 0, 0, count)
+    limit.coefficients[material_count + at] = 1 / missed_gram_worth
+    constraints.push(limit)
   }
 
-  problem.add_stock_constraints(edit constraints, count, spare_room)
+  solve(problem, aims, List.filled(count, 1.0), constraints)
+}
+
+// Keeps to the crucible, the shelf and the least weights as well.
+fn solve(
+  problem: Problem,
+  aims: Aims,
+  costs: [F64],
+  take constraints: List<Constraint>,
+  spare_room: F64 = 0,
+) -> List<F64>? {
+  require constraints.all(constraint => constraint.coefficients.size == costs.size)
+  claim if result is some(values) { values.size == costs.size }
+
+  problem.add_stock_constraints(edit constraints, costs.size, spare_room)
   for at, least in aims.least {
-    if least > 0 { constraints.push(at_least(as_float(least), count, at)) }
+    if least > 0 { constraints.push(at_least(as_float(least), costs.size, at)) }
   }
 
   simplex.least_cost(costs, constraints)
