@@ -4,16 +4,17 @@
 // only approximate, so each answer is tried on the full forecast, and the next starts from there.
 // Reactions and boiling are far from linear, so src/load_search.stet first finds the lightest trim,
 // from several starts. The margins come after that.
-import ./amounts { as_float, Composition, composition_of, Grams, Masses, plus, split, Weight }
-import ./elements { Element, ElementIndex, per_element }
+import ./amounts { as_float, Composition, composition_of, Grams, Masses, plus, Weight }
+import ./elements { Element }
 import ./forecast { Outlook, seconds_in_lock, SecondsToPour, Step }
 import ./furnace { Seconds }
-import ./linear { coarse_probe_parts, edges_of }
+import ./linear { coarse_probe_parts, edges_of, Model }
 import ./load_problem { Problem }
 import ./load_search { Goal, Search }
 import ./stock { Material }
-import ./target { Limits, Target }
+import ./target { Target }
 import ./trim_program { Aims, Spares, Wish, wishes_within }
+import ./trim_weight { counted_grams, margin_budget }
 
 // All that a trim may be based on. The true accounts aren't part of it.
 pub data Situation {
@@ -89,23 +90,12 @@ fn Situation.masses_of(self, weights: [Weight]) -> Masses { stock.masses_of(weig
 
 fn Situation.nothing(self) -> List<Weight> { @materials.map(_ => Weight.units(0)) }
 
-// ## What a trim counts as
-
-// Whether an element has no limit, and is under 1% of the present estimate.
-fn Situation.is_stray(self, element: ElementIndex) -> Bool {
-  estimate = composition_of(@outlook.believed.in_crucible()) else panic("a trim needs an estimate")
-  @target.limits[element] == Limits {} and estimate[element] < 1
+// This weight of one material, and none of the others.
+fn Situation.only(self, material: Int, weight: Weight) -> List<Weight> {
+  var weights = @nothing()
+  weights[material] = weight
+  weights
 }
-
-// The weight that a trim is chosen by, in which each gram of a stray counts as two.
-fn Situation.counted(self, added: Masses) -> Grams {
-  per_element(i => if @is_stray(i) { 2 * added[i] } else { added[i] }).sum()
-}
-
-fn Situation.counted_weight(self, weights: [Weight]) -> Grams { @counted(@masses_of(weights)) }
-
-// What all of a trim's margins together may add to that, which is 5% of the melt.
-fn Situation.margin_budget(self) -> Grams { @outlook.weight.div(20, :floor) }
 
 // ## The search
 
@@ -124,7 +114,7 @@ fn Situation.problem(self) -> Problem {
     steps: if seconds is some(left) { [Step { power: @outlook.power, seconds: left }] } else { [] },
     in_lock: @in_lock,
     materials: @materials,
-    unit_costs: @materials.map(it => as_float(@counted(split(1, it.composition)))),
+    unit_costs: List.filled_by(@materials.size, at => as_float(counted_grams(self, @only(at, 1)))),
     room: @room,
     scale: as_float(melt),
     least_left: 0,
@@ -150,7 +140,7 @@ fn Situation.lightest(self, edit search: Search) -> Trim {
   }
 
   // A little more of a metal may all boil away, and so may the melt, where a lot wouldn't.
-  if not search.has_met(@target) or search.best(@target).cost > as_float(@margin_budget()) {
+  if not search.has_met(@target) or search.best(@target).cost > as_float(margin_budget(self)) {
     search.descend_from_mixtures(goal)
   }
 
@@ -171,9 +161,7 @@ fn Situation.speck(self) -> Trim? {
   claim if result is some(trim) { @is_sound(trim) }
 
   for at in 0..@materials.size {
-    var weights = @nothing()
-    weights[at] = 0.001
-    if @trim_of(weights) is some(trim) { return trim }
+    if @trim_of(@only(at, 0.001)) is some(trim) { return trim }
   }
 
   none
@@ -188,37 +176,64 @@ fn Situation.with_margins(self, edit search: Search, lightest: Trim) -> Trim {
   claim @is_sound(result)
 
   // Margins add no more than 5% of the melt's weight.
-  claim 20 * (@counted_weight(result.weights).units - @counted_weight(lightest.weights).units)
+  claim 20
+      * (counted_grams(self, result.weights).units - counted_grams(self, lightest.weights).units)
     <= @outlook.weight.units
 
   model = search.model_around(search.attempt(lightest.weights))
-  most = @counted_weight(lightest.weights) + @margin_budget()
-  wishes = wishes_within(search.problem, model, @bare_aims(), as_float(@margin_budget()))
-  aims = Aims { wishes, least: @nothing(), most }
-  afresh = @aim(edit search, aims)
-  needed = trim_program.answer(search.problem, model, aims, Spares {}) else lightest.weights
-  close_enough = as_float(@counted_weight(needed)) + overshoot * as_float(@outlook.weight)
-  if afresh is :found(trim) and @weight_of(afresh) <= close_enough { return trim }
+  aims = @aims_with_margins(search.problem, model, lightest)
+  afresh = @aim(edit search, aims).trim()
+  if afresh is some(trim) {
+    modeled = trim_program.answer(search.problem, model, aims, Spares {}) else lightest.weights
+    if not @overshoots(trim.weights, modeled) { return trim }
+  }
 
-  on_top = @aim(edit search, Aims { ..aims, least: lightest.weights })
-  best = if @weight_of(on_top) < @weight_of(afresh) { on_top } else { afresh }
-  if best is :found(trim) { trim } else { lightest }
+  on_top = @aim(edit search, Aims { ..aims, least: lightest.weights }).trim()
+  @lighter_of(afresh, on_top) else lightest
+}
+
+// The margins that aren't too dear, by a model around the lightest trim, and the budget for them.
+fn Situation.aims_with_margins(self, problem: Problem, model: Model, lightest: Trim) -> Aims {
+  claim result.most == counted_grams(self, lightest.weights) + margin_budget(self)
+
+  budget = margin_budget(self)
+  Aims {
+    wishes: wishes_within(problem, model, @bare_aims(), as_float(budget)),
+    least: @nothing(),
+    most: counted_grams(self, lightest.weights) + budget,
+  }
+}
+
+// Of two that count the same, it's the first.
+fn Situation.lighter_of(self, first: Trim?, second: Trim?) -> Trim? {
+  claim result == first or result == second
+
+  (some(a), some(b)) = (first, second) else return first else second
+  if counted_grams(self, b.weights) < counted_grams(self, a.weights) { b } else { a }
 }
 
 // A trim may be this share of the melt heavier than a closer model says that it need be.
-const overshoot = 0.005
+const max_overshoot = 0.005
+
+fn Situation.overshoots(self, weights: [Weight], modeled: [Weight]) -> Bool {
+  as_float(counted_grams(self, weights))
+    > as_float(counted_grams(self, modeled)) + max_overshoot * as_float(@outlook.weight)
+}
 
 type Finding = found(Trim) | missed(blocked_by: List<Element>)
 
-fn Situation.weight_of(self, finding: Finding) -> F64 {
-  if finding is :found(trim) { as_float(@counted_weight(trim.weights)) } else { F64.infinity() }
+fn Finding.trim(take self) -> Trim? {
+  match take self {
+    :found(trim) => trim
+    :missed(_) => none
+  }
 }
 
 // From the least weights, it goes straight to each model's answer, and stops at the first
 // that's within the limits.
 fn Situation.aim(self, edit search: Search, aims: Aims) -> Finding {
   claim if result is :found(trim) {
-    @is_sound(trim) and @counted_weight(trim.weights) <= aims.most
+    @is_sound(trim) and counted_grams(self, trim.weights) <= aims.most
   }
 
   var weights = copy aims.least, blocked_by = List<Element>(), spares = Spares {}
@@ -228,7 +243,7 @@ fn Situation.aim(self, edit search: Search, aims: Aims) -> Finding {
     expected = @expected_of(weights) else break
     if round > 0
         and @can_load(weights)
-        and @counted_weight(weights) <= aims.most
+        and counted_grams(self, weights) <= aims.most
         and @target.allows(expected) {
       return :found(Trim { weights, expected })
     }

@@ -6,6 +6,7 @@ import ./linear { Amounts, at_least, dot, Edge, Model }
 import ./load_problem { Problem, trim_slack }
 import ./simplex { Constraint }
 import ./stock { max_materials }
+import ./trim_weight { margin_worth }
 
 // How much a margin is wanted, as a multiple of its usual worth.
 pub table Interest | factor: F64 {
@@ -41,9 +42,6 @@ pub fn Spares.widen(edit self, too_low: [Element], too_high: [Element]) {
 fn Spares.at(self, edge: Edge) -> F64 {
   if edge.inward > 0 { @above_low[edge.element] } else { @below_high[edge.element] }
 }
-
-// To be a whole margin inside one limit is worth adding this share of the melt's weight.
-const margin_worth = 0.05
 
 // The weights that the model gives for these aims, or else the closest to the limits. Returns none
 // if rounding errors defeat the solver.
