@@ -73,6 +73,16 @@ test "a melt gets its trim even if just to open the lock would bring it within t
   expect ask(edit furnace, "TRIM") == "OK add=NiMn:6.413 Ni=99.8309 Mn=0.1691"
 }
 
+test "if the lock's air is all that a melt needs, its trim is a milligram of what's on the shelf" {
+  var furnace = furnace_after("""
+    NEW 0; STOCK m 4000 Ni=99 Mn=1; STOCK ni 500 Ni=100; PUMP CHAMBER; ADD m:4000; WAIT 270;
+    POWER 35; WAIT 579; POWER 12; WAIT 100; TARGET Mn=0.2836..
+    """)
+  expect ask(edit furnace, "TRIM 60") == "OK add=none Ni=99.7164 Mn=0.2836"
+  run(edit furnace, "TARGET Mn=0.2837..")
+  expect ask(edit furnace, "TRIM 60") == "OK add=ni:0.001 Ni=99.7163 Mn=0.2837"
+}
+
 // ## Rounding
 
 // It takes a gram of nickel to thin the carbon, and the silicon's first weight rounds the wrong
