@@ -1,4 +1,4 @@
-// The example recipes run as they're written.
+// The example recipes, and the heat in README.md, run as they're written.
 import ./furnace { Furnace }
 import ./rehearsal { ask, field, find_field, portions_in, recipe, requests_in }
 
@@ -40,4 +40,19 @@ test "the second makes its charge and its trim by one ADD each, and pours a good
 
   expect replies[replies.size - 2].starts_with("OK weight=19986.164 within_limits=yes Ni=50.252 ")
   expect replies.last() == "OK cost=332.37"
+}
+
+const readme: [u8] = embed "../README.md"
+
+test "the heat in README.md gets the replies that it shows, and pours a good ingot" {
+  var furnace = Furnace(), last_reply = ""
+  text = readme.utf8_lossy()
+  for line in text.lines() {
+    (request, some(shown)) = line.cut('#') else continue
+    if not request.starts_with("    ") or request.is_blank() { continue }
+    last_reply = ask(edit furnace, request)
+    expect last_reply == shown.trim()
+  }
+
+  expect last_reply.contains(" within_limits=yes ")
 }
