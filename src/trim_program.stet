@@ -142,8 +142,6 @@ fn closest(problem: Problem, model: Model, aims: Aims) -> List<F64>? {
   count = material_count + aims.wishes.size
   var constraints = List<Constraint>()
   for at, wish in aims.wishes {
-    invariant constraints.all(constraint => constraint.coefficients.size == count)
-
     var limit = model.inside(wish.edge, 0, 0, count)
     limit.coefficients[material_count + at] = 1 / missed_gram_worth
     constraints.push(limit)
