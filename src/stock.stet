@@ -140,6 +140,7 @@ pub fn masses_of(weights: [Weight], materials: [Material]) -> Masses {
         == range_list(0, done).sum(at => weights[at].units * materials[at].composition[i].units)
     }
 
+    if weights[done] == 0 { continue }  // Most are, in a large stock.
     masses = plus(masses, split(weights[done], material.composition))
   }
 
